@@ -20,6 +20,15 @@ pub fn Zone.gap_floor(self) -> Pages { @min / 4 }
 // Returns the pages from one watermark to the next.
 pub fn Zone.gap(self, scale: Scale) -> Pages { max(@gap_floor(), @size * scale / scale_unit) }
 
+// Returns the smallest factor whose gap is at least `pages`, which may be too large to be a Scale.
+pub fn Zone.first_scale_reaching(self, pages: Int) -> Int {
+  require 0 <= pages <= 1 << 41
+  claim result >= 1
+  claim every scale: Scale { (@gap(scale) >= pages) == (scale >= result) }
+
+  if pages <= @gap_floor() { 1 } else { (pages * scale_unit).ceil_div(@size) }
+}
+
 // This follows __setup_per_zone_wmarks in the kernel's mm/page_alloc.c.
 pub fn Zone.watermarks(self, scale: Scale) -> Watermarks {
   claim 0 <= result.min <= result.low <= result.high
