@@ -4,7 +4,7 @@
 pub type Scale = Int where 1 <= it <= 3000
 
 // The scale factor counts ten-thousandths of a zone.
-const scale_unit = 10_000
+pub const scale_unit = 10_000
 
 // With 4 KiB pages this is 4 PiB, which is all that a 52-bit physical address can reach.
 pub type Pages = Int where 0 <= it <= 1 << 40

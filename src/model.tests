@@ -1,0 +1,93 @@
+import ./trace { Sample }
+import ./workloads { Workload, prices, recorded_cost }
+
+const normal = Workload {}.zone
+
+fn fitted(recording: Recording) -> ZoneModel {
+  ZoneModel.fit(recording, prices) else panic("the recording has samples")
+}
+
+fn is_near(value: F64, expected: F64, tolerance: F64) -> Bool {
+  (value - expected).abs() <= tolerance * expected.abs()
+}
+
+test "a zone with no samples has no model" {
+  expect ZoneModel.fit(Recording { zone: normal }, prices) is none
+}
+
+test "headroom follows the watermark that held it up" {
+  expect Interval { headroom: 30.0, burst: 0.0, gap: 100.0 }.headroom_under(F64(300)) == 230.0
+  expect Interval { headroom: 150.0, burst: 0.0, gap: 100.0 }.headroom_under(F64(300)) == 450.0
+  expect is_near(
+    Interval { headroom: 1e5, burst: 0.0, gap: 100.0 }.headroom_under(F64(300)),
+    1e5,
+    1e-4,
+  )
+}
+
+test "headroom under the recorded gap is what was recorded" {
+  interval = Interval {
+    headroom: each(-5.0, 0.0, 64.0, 96.0, 128.0, 999.0),
+    burst: 0.0,
+    gap: each(0.0, 64.0),
+  }
+
+  expect interval.headroom_under(interval.gap) == interval.headroom
+}
+
+test "the cost at the recorded factor is the recorded cost" {
+  scale = each(10, 60, 2000)
+  recording = Workload {}.record(scale, 1000)
+  expect fitted(recording).cost(scale) == recorded_cost(recording)
+}
+
+test "a trace from one factor predicts the cost of others" {
+  model = fitted(Workload {}.record(10, 3000))
+  for scale in [20, 40, 200, 1000] {
+    expect is_near(model.cost(scale), recorded_cost(Workload {}.record(scale, 3000)), 0.25)
+  }
+}
+
+test "a trace from two factors shows how fast refaults grow" {
+  workload = Workload { refault_growth: 10.0 }
+  samples = workload.record(10, 2000).samples + workload.record(400, 2000).samples
+  model = fitted(Recording { zone: normal, samples })
+  expect is_near(model.cost(200), recorded_cost(workload.record(200, 4000)), 0.05)
+}
+
+test "a trace with no stalls has none to save, but a narrower gap would bring some" {
+  recording = Workload { base_refaults: 0.0 }.record(300, 1000)
+  expect recorded_cost(recording) == 0.0
+  model = fitted(recording)
+  expect model.cost(300) == 0.0
+  expect model.cost(10) > recorded_cost(Workload { base_refaults: 0.0 }.record(10, 1000)) / 4.0
+}
+
+test "factors that give the same watermarks cost the same" {
+  model = fitted(Workload {}.record(10, 200))
+  expect model.cost(1) == model.cost(5) > model.cost(6)
+  expect model.derivatives(4) == Derivatives { slope: 0.0, curvature: 0.0 }
+}
+
+test "the slope and the curvature agree with the costs on either side" {
+  model = fitted(Workload {}.record(10, 1000))
+  scale = each(15, 30, 50)
+
+  // One page is a hundredth of a factor here. A whole factor would step over the curve's knee.
+  gap = F64(normal.gap(scale))
+  below = model.cost_of_gap(gap - 1.0)
+  here = model.cost_of_gap(gap)
+  above = model.cost_of_gap(gap + 1.0)
+  expect is_near(model.derivatives(scale).slope, (above - below) / 0.02, 1e-3)
+  expect is_near(model.derivatives(scale).curvature, (above - 2.0 * here + below) / 1e-4, 1e-3)
+}
+
+test "any samples at all give a finite cost" (
+  zone: Zone,
+  first: Sample,
+  rest: List<Sample>,
+  scale: Scale,
+) {
+  samples = ([first] + rest).map(sample => Sample { ..sample, free: sample.free % (zone.size + 1) })
+  expect fitted(Recording { zone, samples }).cost(scale) < F64.infinity()
+}
