@@ -27,11 +27,15 @@ fn Interval.headroom_under<T: Elementary>(self, gap: T) -> T {
   // Below low, the zone had fallen some way since kswapd woke, and would fall as far from any low.
   if @headroom <= @gap { return gap + (@headroom - @gap) }
 
-  // Between low and high, it was some fraction of the way through kswapd's cycle.
-  if @headroom <= 2.0 * @gap { return gap * (@headroom / @gap) }
+  // Between low and high, it was some fraction of the way through kswapd's cycle. Having filled one
+  // gap doesn't show that kswapd would keep a very different one as full, so the part of the gap
+  // that's counted on falls from all of it to half, which is a whole cycle's average.
+  ratio = (gap + 1.0) / (@gap + 1.0)
+  filled = gap * (0.5 + ratio / (1.0 + ratio * ratio))
+  if @headroom <= 2.0 * @gap { return gap + filled * (@headroom / @gap - 1.0) }
 
-  // Above high, it had pages to spare, and the watermarks matter only as high comes up to them.
-  (4.0 * gap * gap + (@headroom - 2.0 * @gap) * (@headroom + 2.0 * @gap)).sqrt()
+  // Above high, it had pages to spare, and the watermarks matter only as they come up to those.
+  ((gap + filled).powi(2) + (@headroom - 2.0 * @gap) * (@headroom + 2.0 * @gap)).sqrt()
 }
 
 // A curve that's been adjusted to give the recorded total under the recorded gaps. No curve gives a

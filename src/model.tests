@@ -17,7 +17,8 @@ test "a zone with no samples has no model" {
 
 test "headroom follows the watermark that held it up" {
   expect Interval { headroom: 30.0, burst: 0.0, gap: 100.0 }.headroom_under(F64(300)) == 230.0
-  expect Interval { headroom: 150.0, burst: 0.0, gap: 100.0 }.headroom_under(F64(300)) == 450.0
+  expect Interval { headroom: 148.5, burst: 0.0, gap: 99.0 }.headroom_under(F64(299))
+    == 299.0 + 299.0 * 0.8 / 2.0
   expect is_near(
     Interval { headroom: 1e5, burst: 0.0, gap: 100.0 }.headroom_under(F64(300)),
     1e5,
@@ -45,6 +46,14 @@ test "a trace from one factor predicts the cost of others" {
   model = fitted(Workload {}.record(10, 3000))
   for scale in [20, 40, 200, 1000] {
     expect is_near(model.cost(scale), recorded_cost(Workload {}.record(scale, 3000)), 0.25)
+  }
+}
+
+test "a gap that's far smaller than the bursts doesn't make wider ones look too good" {
+  workload = Workload { mean_burst: 8000.0 }
+  model = fitted(workload.record(10, 5000))
+  for scale in [80, 160, 320] {
+    expect model.cost(scale) >= 0.95 * recorded_cost(workload.record(scale, 5000))
   }
 }
 
