@@ -1,0 +1,88 @@
+// Searches a range of scale factors for the one that costs least over all zones.
+import ./limits { ScaleRange }
+import ./model { Cost, ZoneModel }
+import ./zones { Scale }
+
+// A scale factor and its predicted cost.
+pub data Candidate { scale: Scale, cost: Cost }
+
+pub fn total_cost(models: [ZoneModel], scale: Scale) -> Cost {
+  models.sum(model => model.cost(scale))
+}
+
+pub fn price(models: [ZoneModel], scale: Scale) -> Candidate {
+  Candidate { scale, cost: total_cost(models, scale) }
+}
+
+// Takes Newton steps until nothing nearby is cheaper. It leaves `start` only for a lower cost.
+pub fn descend(models: [ZoneModel], range: ScaleRange, start: Candidate) -> Candidate {
+  require range.has(start.scale)
+  claim range.has(result.scale)
+  claim before ZoneModel.cost(_, scale) { range.has(scale) }
+  claim before ZoneModel.derivatives(_, scale) { range.has(scale) }
+  claim if start.cost == total_cost(models, start.scale) {
+    result.cost == total_cost(models, result.scale)
+  }
+
+  claim result.cost < start.cost or identical(result, start)
+
+  var best = survey(models, range, start)
+  loop {
+    best = newton_step(models, range, best) else neighbor_step(models, range, best) else return best
+  }
+}
+
+// Each zone's gap starts to grow at a factor of its own, so the cost can have several dips. This
+// looks across the whole range, to start the descent in the deepest that it sees.
+fn survey(models: [ZoneModel], range: ScaleRange, start: Candidate) -> Candidate {
+  var best = start, scale = range.first
+  loop {
+    best = cheaper(models, scale, best) else best
+    if scale == range.last { return best }
+    scale = min(scale + scale / 2 + 1, range.last)
+  }
+}
+
+// A step that would leave the range stops at its end, and one that doesn't help is halved.
+fn newton_step(models: [ZoneModel], range: ScaleRange, here: Candidate) -> Candidate? {
+  require range.has(here.scale)
+
+  var slope = 0.0, curvature = 0.0
+  for model in models {
+    derivatives = model.derivatives(here.scale)
+    slope += derivatives.slope
+    curvature += derivatives.curvature
+  }
+
+  // Newton's step would go uphill where the cost curves down. On level ground it's NaN.
+  wanted = (-slope / curvature.abs()).round()
+  if wanted.is_nan() { return none }
+  var step = wanted.to_int_clamped(range.first - here.scale, range.last - here.scale)
+  while step != 0 {
+    invariant range.has(here.scale + step)
+
+    if cheaper(models, here.scale + step, here) is some(found) { return found }
+    step /= 2
+  }
+
+  none
+}
+
+// Tries the nearest factor on each side that changes a gap. That gets off the stretches where the
+// kernel's floor or its rounding holds the cost level.
+fn neighbor_step(models: [ZoneModel], range: ScaleRange, here: Candidate) -> Candidate? {
+  var below = range.first - 1, above = range.last + 1
+  for model in models {
+    gap = model.zone.gap(here.scale)
+    below = max(below, model.zone.first_scale_reaching(gap) - 1)
+    above = min(above, model.zone.first_scale_reaching(gap + 1))
+  }
+
+  if range.has(below) and cheaper(models, below, here) is some(found) { return found }
+  if range.has(above) { cheaper(models, above, here) } else { none }
+}
+
+fn cheaper(models: [ZoneModel], scale: Scale, best: Candidate) -> Candidate? {
+  candidate = price(models, scale)
+  if candidate.cost < best.cost { candidate } else { none }
+}

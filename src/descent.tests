@@ -1,0 +1,97 @@
+import random
+import ./workloads { Workload, prices, recorded_cost }
+import ./zones { Zone }
+
+const everything = ScaleRange { first: 1, last: 3000 }
+
+fn model_of(workload: Workload, intervals: Int = 300) -> ZoneModel {
+  ZoneModel.fit(workload.record(10, intervals), prices) else panic("it has samples")
+}
+
+fn descend_from(models: [ZoneModel], range: ScaleRange, start: Scale) -> Candidate {
+  descend(models, range, price(models, start))
+}
+
+fn lowest_cost(models: [ZoneModel], range: ScaleRange) -> F64 {
+  var lowest = F64.infinity()
+  for scale in range.first..=range.last {
+    lowest = min(lowest, models.sum(model => model.cost(scale)))
+  }
+
+  lowest
+}
+
+test "the descent finds the cheapest factor from any start" {
+  models = [model_of(Workload {})]
+  lowest = lowest_cost(models, everything)
+  for start in [1, 10, 100, 3000] {
+    expect descend_from(models, everything, start).cost == lowest
+  }
+}
+
+test "a step that would leave the range stops at its end" {
+  models = [model_of(Workload {})]
+  low = ScaleRange { first: 8, last: 14 }
+  high = ScaleRange { first: 900, last: 2000 }
+  expect newton_step(models, low, price(models, 10))?.scale == 14
+  expect newton_step(models, high, price(models, 1500))?.scale == 900
+  expect descend_from(models, low, 10).scale == 14
+  expect descend_from(models, high, 1500).scale == 900
+  expect descend_from(models, ScaleRange { first: 7, last: 7 }, 7).scale == 7
+}
+
+test "the descent gets off the stretch that the kernel's floor holds level" {
+  models = [model_of(Workload { zone: Zone { name: "a", size: 1_000_000, min: 8000 } })]
+  expect newton_step(models, everything, price(models, 10)) is none
+  expect neighbor_step(models, everything, price(models, 10))?.scale == 21
+}
+
+test "the start is kept when nothing is cheaper" {
+  models = [model_of(Workload { mean_burst: 0.0, base_refaults: 0.0 })]
+  expect descend_from(models, everything, 10) == Candidate { scale: 10, cost: 0.0 }
+}
+
+// Returns up to four zones with unrelated workloads, whose sizes are multiples of `unit`.
+fn mixed_zones(seed: Int, unit: Int) -> List<ZoneModel> {
+  var rng = random.new(seed), models = List<ZoneModel>()
+  for _ in 0..rng.between(1, 4) {
+    size = (1 << rng.between(8, 25)).round_up(unit)
+    workload = Workload {
+      zone: Zone { name: "a", size, min: size / rng.between(20, 2000) },
+      mean_burst: F64(size) * 0.02 * rng.float().powi(2),
+      base_refaults: 5000.0 * rng.float().powi(3),
+      seed: rng.below(1000),
+    }
+
+    models.push(model_of(workload, intervals: 40))
+  }
+
+  models
+}
+
+test "the descent matches a search of every factor, over zones that disagree" {
+  models = mixed_zones(each(0..40), unit: 10_000)
+  expect descend_from(models, everything, 10).cost == lowest_cost(models, everything)
+}
+
+// A tiny zone's gap grows by a page every few factors, which puts shallow dips along the bottom.
+test "where gaps are rounded, the descent ends in a dip within 0.1% of the lowest" {
+  models = mixed_zones(each(0..40), unit: 1)
+  found = descend_from(models, everything, 10)
+  around = ScaleRange { first: max(found.scale - 1, 1), last: min(found.scale + 1, 3000) }
+  expect found.cost == lowest_cost(models, around)
+  expect found.cost <= 1.001 * lowest_cost(models, everything)
+}
+
+test "when the workload is run again, the factor that's found costs close to the least" {
+  workload = Workload { mean_burst: each(300.0, 1500.0, 8000.0) }
+  found = descend_from([model_of(workload, intervals: 5000)], everything, 10)
+  cost = recorded_cost(workload.record(found.scale, 5000))
+  for other in 10..1000 by 10 {
+    expect cost <= 1.02 * recorded_cost(workload.record(other, 5000))
+  }
+
+  // New bursts may be larger than any that were traced, so the best factor for them can't be known.
+  later = Workload { ..workload, seed: 2 }
+  expect recorded_cost(later.record(found.scale, 5000)) < recorded_cost(later.record(10, 5000))
+}
