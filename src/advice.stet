@@ -1,0 +1,72 @@
+// Decides what to recommend, and what to call it.
+import ./descent { Candidate }
+import ./limits { Limits, ScaleRange }
+import ./model { Prices, ZoneModel }
+import ./trace { Recording }
+import ./zones { Scale, Zone }
+
+pub table Refusal  | message: Str {
+  no_allowed_scale | "no scale factor in the allowed range keeps every gap within its bounds"
+  no_samples       | "the trace has no samples to fit"
+}
+
+// `keep` means that nothing cheaper was found. `forced` means that the current factor breaks the
+// limits, and that keeping to them saves nothing.
+pub type Verdict = improvement | keep | forced
+
+pub data Advice {
+  models: List<ZoneModel>,
+  allowed: ScaleRange,
+  current: Candidate,
+  best: Candidate,
+}
+
+pub fn Advice.verdict(self) -> Verdict {
+  claim (result == :improvement) == (@best.cost < @current.cost)
+
+  if @best.cost < @current.cost { return :improvement }
+  if @best.scale == @current.scale { :keep } else { :forced }
+}
+
+pub fn zones_of(recordings: [Recording]) -> List<Zone> {
+  recordings.map(recording => recording.zone)
+}
+
+// A zone that has no samples adds nothing to the cost, but its gaps are still kept within bounds.
+pub fn advise(
+  recordings: [Recording],
+  limits: Limits,
+  prices: Prices,
+  current_scale: Scale,
+) -> Advice {
+  spec zones = zones_of(recordings)
+  claim if succeeds { limits.allows(zones, result.best.scale) }
+  claim if succeeds {
+    result.current.scale == current_scale
+      and result.current.cost == descent.total_cost(result.models, current_scale)
+      and result.best.cost == descent.total_cost(result.models, result.best.scale)
+  }
+
+  // The descent is only ever given factors that the limits allow.
+  claim before descent.descend(_, range, _) {
+    every scale: Scale {
+      if range.has(scale) { limits.allows(zones_of(recordings), scale) }
+    }
+  }
+
+  // Nobody whose setting is within the limits is told to change it for nothing.
+  claim if succeeds and limits.allows(zones, current_scale) { result.verdict() != :forced }
+
+  // It's refused only if there's nothing to choose from, or nothing to go on.
+  claim fails
+    == (recordings.all(recording => recording.samples.is_empty())
+      or every scale: Scale { not limits.allows(zones, scale) })
+
+  allowed = limits.allowed_scales(zones_of(recordings)) else fail Refusal.no_allowed_scale
+  if recordings.all(recording => recording.samples.is_empty()) { fail Refusal.no_samples }
+  models = recordings.filter_map(recording => ZoneModel.fit(recording, prices))
+
+  current = descent.price(models, current_scale)
+  start = descent.price(models, current_scale.clamp(allowed.first, allowed.last))
+  Advice { best: descent.descend(models, allowed, start), models, allowed, current }
+}

@@ -1,0 +1,69 @@
+import ./trace { Sample }
+import ./workloads { Workload, prices }
+
+const open = Limits { min_scale: 1, max_scale: 3000, min_gap: 0, max_gap: 1 }
+const unsampled = Recording { zone: Zone { name: "DMA", size: 10_000, min: 80 } }
+
+fn busy() -> Recording { Workload {}.record(10, 300) }
+
+test "a stalling zone gets a wider gap, and is then told to keep it" {
+  first = advise([busy()], open, prices, 10)
+  expect first.verdict() == :improvement and first.best.scale > 10
+
+  again = advise([busy()], open, prices, first.best.scale)
+  expect again.verdict() == :keep and again.best == first.best
+}
+
+test "a zone that keeps too much free gets a narrower gap" {
+  advice = advise([Workload {}.record(2000, 300)], open, prices, 2000)
+  expect advice.verdict() == :improvement and advice.best.scale < 1000
+}
+
+test "free stalls make the narrowest gap the best, and free refaults a wide one" {
+  expect advise([busy()], open, Prices { ..prices, stall: 0s }, 10).best.scale == 1
+  expect advise([busy()], open, Prices { ..prices, refault: 0s }, 10).best.cost == 0.0
+}
+
+test "limits that force a dearer factor aren't an improvement" {
+  advice = advise([busy()], Limits { ..open, max_gap: 0.0008 }, prices, 10)
+  expect advice.best.scale == 8 and advice.best.cost > advice.current.cost
+  expect advice.verdict() == :forced
+}
+
+test "a tie isn't an improvement" {
+  advice = advise([busy()], Limits { ..open, max_scale: 4 }, prices, 5)
+  expect advice.best.cost == advice.current.cost and advice.verdict() == :forced
+}
+
+test "a zone with no samples still limits the factor" {
+  limits = Limits { ..open, max_gap: 0.002 }
+  expect advise([busy(), unsampled], limits, prices, 10).best.scale == 20
+  expect advise(
+    [busy(), unsampled],
+    Limits { ..limits, max_gap: 0.0019 },
+    prices,
+    10,
+  ) fails :no_allowed_scale
+}
+
+test "nothing is recommended without samples" {
+  expect advise([unsampled], open, prices, 10) fails :no_samples
+}
+
+test "any samples give advice within the range" (
+  size: u32,
+  first: Sample,
+  rest: List<Sample>,
+  range: ScaleRange,
+  current: Scale,
+) {
+  zone = Zone { name: "a", size: Int(size) + 1, min: Int(size) / 100 }
+  samples = ([first] + rest.first_items(50)).map(sample => Sample {
+    ..sample,
+    free: sample.free % (zone.size + 1),
+  })
+
+  limits = Limits { ..open, min_scale: range.first, max_scale: range.last }
+  advice = advise([Recording { zone, samples }], limits, prices, current)
+  expect range.has(advice.best.scale) and advice.best.cost < F64.infinity()
+}
