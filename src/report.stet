@@ -1,0 +1,107 @@
+// Puts the advice into words.
+import printf
+import unicode
+import ./advice { Advice, Refusal }
+import ./limits { Limits }
+import ./model { Cost }
+import ./trace { Recording, UnreadLine }
+import ./zones { Scale, Zone }
+
+const setting = "vm.watermark_scale_factor"
+
+pub fn recommendation(advice: Advice, recordings: [Recording]) -> Text {
+  claim result.starts_with("Improvement") == (advice.best.cost < advice.current.cost)
+
+  "{headline(advice)}\n\n{zone_table(advice, recordings)}\n{cautions(advice, recordings)}"
+}
+
+fn headline(advice: Advice) -> Text {
+  (best, current) = (advice.best.scale, advice.current.scale)
+  (cost, cost_now) = (milliseconds(advice.best.cost), milliseconds(advice.current.cost))
+  match advice.verdict() {
+    :improvement => """
+      Improvement: change {setting} from {current} to {best}.
+      The predicted cost is {cost} ms, against {cost_now} ms now, which saves {saving(advice)}.
+      """
+    :keep => """
+      No change: keep {setting} at {current}.
+      The predicted cost is {cost_now} ms, and no cheaper factor was found.
+      """
+    :forced => """
+      No saving: {setting} {current} breaks the limits, and {best} is the best found within them.
+      The predicted cost is {cost} ms, against {cost_now} ms now.
+      """
+  }
+}
+
+fn milliseconds(cost: Cost) -> Text { (cost / 1000.0).to_fixed(3) }
+
+fn saving(advice: Advice) -> Text {
+  percent = 100.0 * (1.0 - advice.best.cost / advice.current.cost)
+  if percent < 0.1 { "under 0.1%" } else { "{percent.to_fixed(1)}%" }
+}
+
+fn zone_table(advice: Advice, recordings: [Recording]) -> Text {
+  var rows: List<List<Text>> = [
+    ["zone", "samples", "min", "low", "high", "cost (ms)", "cost now (ms)"],
+  ]
+  for recording in recordings {
+    zone = recording.zone
+    marks = zone.watermarks(advice.best.scale)
+    rows.push([
+      zone.name,
+      "{recording.samples.size}",
+      "{marks.min}",
+      "{marks.low}",
+      "{marks.high}",
+      zone_cost(advice, zone, advice.best.scale),
+      zone_cost(advice, zone, advice.current.scale),
+    ])
+  }
+
+  unicode.format_table(rows, [:left, :right, :right, :right, :right, :right, :right])
+}
+
+fn zone_cost(advice: Advice, zone: Zone, scale: Scale) -> Text {
+  model = advice.models.first_where(each => each.zone == zone) else return "unknown"
+  milliseconds(model.cost(scale))
+}
+
+// Says what the advice rests on.
+fn cautions(advice: Advice, recordings: [Recording]) -> Text {
+  (first, last, best) = (advice.allowed.first, advice.allowed.last, advice.best.scale)
+  var text = "Watermarks are in pages. The limits allow factors from {first} to {last}.\n"
+  if best == first or best == last { text += "{best} is at the end of that range.\n" }
+
+  scales = recordings.flat_map(recording => recording.samples.map(sample => sample.scale))
+  (some(lowest), some(highest)) = (scales.min(), scales.max()) else panic("advice needs samples")
+  if lowest == highest {
+    text += "The trace is from factor {lowest} alone, so how refaults grow with the gap is assumed.\n"
+  } else if not (lowest <= best <= highest) {
+    text += "The trace is from factors {lowest} to {highest}, so the cost at {best} is extrapolated.\n"
+  }
+
+  text
+}
+
+pub fn unread_lines(lines: [UnreadLine]) -> Text {
+  var text = "{lines.size.with_noun("trace line", "trace lines")} could not be read:\n"
+  for line in lines {
+    // Tabs only separate fields, so they needn't show as damage.
+    entry = "{line.file}:{line.number}: {line.problem.message}: {line.text.replace("\t", " ")}"
+    text += "{printf.replace_control_chars(entry)}\n"
+  }
+
+  text
+}
+
+// If the limits are the trouble, this shows which zones are behind it.
+pub fn refusal(reason: Refusal, limits: Limits, zones: [Zone]) -> Text {
+  if reason is :no_samples { return reason.message }
+  by_zone = zones.map(zone => match limits.allowed_scales([zone]) {
+    some(range) => "{zone.name} allows {range.first} to {range.last}"
+    none => "{zone.name} allows none"
+  })
+
+  "{reason.message} ({by_zone.join(", ")})"
+}

@@ -1,0 +1,72 @@
+import ./descent { Candidate }
+import ./limits { ScaleRange }
+import ./trace { Sample }
+import ./workloads { Workload, prices }
+
+const open = Limits { min_scale: 1, max_scale: 3000, min_gap: 0, max_gap: 1 }
+const dma = Zone { name: "DMA", size: 3840, min: 8 }
+
+fn advice_for(
+  best: Candidate,
+  current: Candidate = Candidate { scale: 10, cost: 8000.0 },
+) -> Advice {
+  Advice { models: [], allowed: ScaleRange { first: 5, last: 500 }, current, best }
+}
+
+fn recorded_at(scales: [Scale]) -> List<Recording> {
+  samples = scales.map(scale => Sample { free: 0, burst: 0, refaults: 0, stalls: 0, scale })
+  [Recording { zone: dma, samples }]
+}
+
+test "the headline sets the two costs side by side" {
+  expect headline(advice_for(Candidate { scale: 50, cost: 2000.0 })) == """
+    Improvement: change vm.watermark_scale_factor from 10 to 50.
+    The predicted cost is 2.000 ms, against 8.000 ms now, which saves 75.0%.
+    """
+  expect headline(advice_for(Candidate { scale: 10, cost: 8000.0 })) == """
+    No change: keep vm.watermark_scale_factor at 10.
+    The predicted cost is 8.000 ms, and no cheaper factor was found.
+    """
+  expect headline(advice_for(Candidate { scale: 50, cost: 8001.0 })) == """
+    No saving: vm.watermark_scale_factor 10 breaks the limits, and 50 is the best found within them.
+    The predicted cost is 8.001 ms, against 8.000 ms now.
+    """
+  expect saving(advice_for(Candidate { scale: 50, cost: 7999.0 })) == "under 0.1%"
+}
+
+test "the table has every zone, and its costs add up to the headline's" {
+  recordings = [Workload {}.record(10, 300), Recording { zone: dma }]
+  given = advice.advise(recordings, Limits { ..open, max_scale: 50 }, prices, 10)
+  rows = zone_table(given, recordings).lines().map(line => line.words().list().join(" "))
+  expect rows == [
+    "zone samples min low high cost (ms) cost now (ms)",
+    "Normal 300 2000 7000 12000 {milliseconds(given.best.cost)} {milliseconds(given.current.cost)}",
+    "DMA 0 8 27 46 unknown unknown",
+  ]
+}
+
+test "the cautions say where the advice goes beyond the trace, or meets a limit" {
+  limits = "Watermarks are in pages. The limits allow factors from 5 to 500.\n"
+  middle = advice_for(Candidate { scale: 50, cost: 0.0 })
+  expect cautions(middle, recorded_at([50, 10])) == limits
+  expect cautions(middle, recorded_at([10, 10]))
+    == limits + "The trace is from factor 10 alone, so how refaults grow with the gap is assumed.\n"
+  expect cautions(middle, recorded_at([49, 10]))
+    == limits + "The trace is from factors 10 to 49, so the cost at 50 is extrapolated.\n"
+
+  end = each(5, 500)
+  expect cautions(advice_for(Candidate { scale: end, cost: 0.0 }), recorded_at([1, 900]))
+    == limits + "{end} is at the end of that range.\n"
+}
+
+test "an unread line can't control the terminal" {
+  line = UnreadLine { file: "a\nb", number: 7, text: "x\t\u{1b}[2J", problem: :unknown_zone }
+  expect unread_lines([line])
+    == "1 trace line could not be read:\na\u{fffd}b:7: no --zone has this name: x \u{fffd}[2J\n"
+}
+
+test "a refusal names the zones that the limits don't suit" {
+  limits = Limits { ..open, min_gap: 0.002, max_gap: 0.05 }
+  expect refusal(:no_allowed_scale, limits, [dma, Zone { name: "full", size: 100, min: 90 }])
+    .ends_with("its bounds (DMA allows 21 to 502, full allows none)")
+}
