@@ -30,7 +30,10 @@ pub fn Workload.record(self, scale: Scale, intervals: Int) -> Recording {
     // kswapd wakes below low, frees pages three times as fast as they go, and sleeps at high.
     free = max(free - burst, marks.min)
     if free < marks.low { is_kswapd_awake = true }
-    if is_kswapd_awake { free = min(free + (3.0 * @mean_burst).to_int_clamped(), marks.high) }
+    if is_kswapd_awake {
+      free = min(free + (3.0 * @mean_burst).to_int_clamped(), marks.high)
+    }
+
     if free == marks.high { is_kswapd_awake = false }
   }
 
