@@ -54,6 +54,11 @@ pub fn advise(
     }
   }
 
+  // Apart from the current factor, which is there to compare with, no other is even priced.
+  claim before ZoneModel.cost(_, scale) {
+    scale == current_scale or limits.allows(zones_of(recordings), scale)
+  }
+
   // Nobody whose setting is within the limits is told to change it for nothing.
   claim if succeeds and limits.allows(zones, current_scale) { result.verdict() != :forced }
 
