@@ -8,6 +8,8 @@
   comparison, but it's never recommended, and its watermarks aren't printed.
 - **What is a trace's format, and what is a cost?** The spec gives neither. README.md has the format
   that was chosen. A cost is time spent waiting, at a price per refault and per stall.
+- **Does a trace cover several scale factors?** It may. With only one, how refaults grow with the gap
+  is assumed and not fitted, and the report says so. The model has never met a real kernel's trace.
 
 ## Rules that must always hold
 1. In every zone and at every scale factor, min is at most low, and low is at most high.
@@ -17,3 +19,17 @@
 4. I'm never told that a setting is an improvement unless it's predicted to cost less than mine.
 5. The watermarks that I'm shown are the ones that the kernel's formula gives for that factor.
 6. No trace line is dropped in silence: it's used, or it's listed, or it's blank or a comment.
+
+## Other rules
+- A zone with no samples gets watermarks and limits the factor, but its cost is `unknown`, and is left
+  out of the totals.
+- The predicted cost at the factor that the whole trace was recorded under is the recorded cost.
+- Each zone's cost is rounded to a microsecond, and a tie keeps the current factor. Any lower cost is
+  an improvement, however slight.
+- A line is unread if its zone wasn't given, or FREE is above the zone's size. The order of lines
+  doesn't matter, and a repeated line counts twice.
+- Unread lines go to standard output in full, with control characters replaced, even when there's no
+  recommendation. A file that can't be read stops the run, with nothing on standard output.
+- The default MIN assumes 4 KiB pages, and that the zones given are all of the machine's memory.
+- A zone has 1 to 2^40 pages, and a name with no spaces or `=` that doesn't begin with `#`. A fraction
+  has at most six decimal places.
