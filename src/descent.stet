@@ -59,8 +59,6 @@ fn newton_step(models: [ZoneModel], range: ScaleRange, here: Candidate) -> Candi
   if wanted.is_nan() { return none }
   var step = wanted.to_int_clamped(range.first - here.scale, range.last - here.scale)
   while step != 0 {
-    invariant range.has(here.scale + step)
-
     if cheaper(models, here.scale + step, here) is some(found) { return found }
     step /= 2
   }

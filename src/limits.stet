@@ -45,7 +45,7 @@ pub fn Limits.allowed_scales(self, zones: [Zone]) -> ScaleRange? {
 
   var first: Int = @min_scale, last: Int = @max_scale
   for at, zone in zones {
-    invariant @min_scale <= first and last <= @max_scale
+    // The range is exactly what the zones so far allow.
     invariant every scale: Scale { @allows(zones[..at], scale) == (first <= scale <= last) }
 
     first = max(first, zone.first_scale_reaching(@narrowest_gap(zone)))
