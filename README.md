@@ -72,4 +72,4 @@ Proved, for every input on which the code returns:
 Only tested: reading the options and a line's fields, the numbers and lists in the printed report,
 the fit, its slope and curvature, and how near the descent comes to the cheapest factor (within 0.1%
 of a full search). The predictions are tested against a simulated zone, and not a real kernel. That a
-cost is never negative or NaN is checked at run time. A million lines take about 4 seconds and 100 MB.
+cost is never negative or NaN is checked at run time. A million lines take about 4 seconds and 115 MB.

@@ -4,7 +4,7 @@
 // those pages from the cache, so more of them are faulted back in. Each zone has a curve for each.
 import extra/dual { Dual, Elementary }
 import ./curve { Curve, Point, Prior }
-import ./trace { Recording }
+import ./trace { Recording, Sample }
 import ./zones { Scale, Zone, scale_unit }
 
 // Microseconds of waiting. It's rounded to a whole number, so costs that print alike are equal.
@@ -111,8 +111,18 @@ pub type ZoneModel {
 
 // Returns none if there are no samples to fit.
 pub fn ZoneModel.fit(recording: Recording, prices: Prices) -> ZoneModel? {
-  Recording { zone, samples } = recording
-  if samples.is_empty() { return none }
+  if recording.samples.is_empty() { return none }
+
+  // A sum of floats depends on their order, and the fit can magnify the difference.
+  fit_in_order(recording.zone, recording.samples.sorted(), prices)
+}
+
+pub proof fn order_is_ignored(a: Recording, b: Recording, prices: Prices) {
+  require a.zone == b.zone, is_permutation(a.samples, b.samples)
+  claim identical(ZoneModel.fit(a, prices), ZoneModel.fit(b, prices))
+}
+
+fn fit_in_order(zone: Zone, samples: [Sample], prices: Prices) -> ZoneModel {
   intervals = samples.map(sample => Interval {
     headroom: F64(sample.free - zone.min),
     burst: F64(sample.burst),

@@ -1,4 +1,3 @@
-import ./trace { Sample }
 import ./workloads { Workload, prices, recorded_cost }
 
 const normal = Workload {}.zone
@@ -99,4 +98,19 @@ test "any samples at all give a finite cost" (
 ) {
   samples = ([first] + rest).map(sample => Sample { ..sample, free: sample.free % (zone.size + 1) })
   expect fitted(Recording { zone, samples }).cost(scale) < F64.infinity()
+}
+
+// Floats that are added in another order round differently, and here the fit magnified that.
+test "the order of the samples doesn't change a cost" {
+  zone = Zone { name: "a", size: 11_132_183, min: 4156 }
+  var samples: List<Sample> = [
+    Sample { free: zone.size, burst: 0, refaults: 1_061_355, stalls: 0, scale: 3000 },
+    Sample { free: zone.size, burst: 0, refaults: 298_775, stalls: 0, scale: 10 },
+    Sample { free: 5_730_482, burst: 100_457_070_454_542_515, refaults: 0, stalls: 0, scale: 3000 },
+  ]
+
+  cost = fitted(Recording { zone, samples }).cost(10)
+  samples.swap(0, each(0..3))
+  samples.swap(1, each(1..3))
+  expect fitted(Recording { zone, samples }).cost(10) == cost
 }

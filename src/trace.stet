@@ -6,6 +6,8 @@ pub type Count = Int where it >= 0
 // One interval in one zone. `free` is from its start, and the counts are for that interval alone.
 pub data Sample { free: Pages, burst: Count, refaults: Count, stalls: Count, scale: Scale }
 
+pub Sample is Ordered
+
 pub data Recording { zone: Zone, samples: List<Sample> = [] }
 
 pub table Problem | message: Str {
