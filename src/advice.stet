@@ -29,6 +29,10 @@ pub fn Advice.verdict(self) -> Verdict {
 }
 
 pub fn zones_of(recordings: [Recording]) -> List<Zone> {
+  // Other claims use this list, so they wouldn't notice if it left a zone out.
+  claim result.size == recordings.size
+  claim every at, recording in recordings { result[at] == recording.zone }
+
   recordings.map(recording => recording.zone)
 }
 
@@ -47,6 +51,21 @@ pub fn advise(
       and result.best.cost == descent.total_cost(result.models, result.best.scale)
   }
 
+  // Both costs are of the whole machine. Each zone that has samples counts once, by its own model.
+  claim if succeeds {
+    identical(result.models, recordings.filter_map(recording => ZoneModel.fit(recording, prices)))
+  }
+
+  claim if succeeds {
+    result.models.map(model => model.zone)
+      == recordings.filter(recording => not recording.samples.is_empty()).map(each => each.zone)
+  }
+
+  // The range that's reported is exactly what the limits allow.
+  claim if succeeds {
+    every scale: Scale { result.allowed.has(scale) == limits.allows(zones, scale) }
+  }
+
   // The descent is only ever given factors that the limits allow.
   claim before descent.descend(_, range, _) {
     every scale: Scale {
@@ -58,6 +77,8 @@ pub fn advise(
   claim before ZoneModel.cost(_, scale) {
     scale == current_scale or limits.allows(zones_of(recordings), scale)
   }
+
+  claim before ZoneModel.derivatives(_, scale) { limits.allows(zones_of(recordings), scale) }
 
   // Nobody whose setting is within the limits is told to change it for nothing.
   claim if succeeds and limits.allows(zones, current_scale) { result.verdict() != :forced }

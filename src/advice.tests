@@ -1,5 +1,5 @@
 import ./trace { Sample }
-import ./workloads { Workload, prices }
+import ./workloads { Workload, prices, recorded_cost }
 
 const open = Limits { min_scale: 1, max_scale: 3000, min_gap: 0, max_gap: 1 }
 const unsampled = Recording { zone: Zone { name: "DMA", size: 10_000, min: 80 } }
@@ -66,4 +66,15 @@ test "any samples give advice within the range" (
   limits = Limits { ..open, min_scale: range.first, max_scale: range.last }
   advice = advise([Recording { zone, samples }], limits, prices, current)
   expect range.has(advice.best.scale) and advice.best.cost < F64.infinity()
+}
+
+test "a dear zone counts wherever it comes among quiet ones" {
+  quiet = Workload { zone: Zone { name: "quiet", size: 100_000, min: 100 }, mean_burst: 0.0 }
+  var recordings = List.filled(each(2, 3, 40), quiet.record(10, 3))
+  recordings.insert(each(0, 1, recordings.size), unsampled)
+  recordings.insert(each(0, 2, recordings.size), busy())
+
+  advice = advise(recordings, open, prices, 10)
+  expect advice.current.cost == recordings.sum(recording => recorded_cost(recording))
+  expect advice.verdict() == :improvement and advice.best.scale > 20
 }

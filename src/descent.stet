@@ -7,6 +7,9 @@ import ./zones { Scale }
 pub data Candidate { scale: Scale, cost: Cost }
 
 pub fn total_cost(models: [ZoneModel], scale: Scale) -> Cost {
+  // Other claims use this total, so they wouldn't notice if it left a zone out.
+  claim ZoneModel.cost.calls.size == models.size
+
   models.sum(model => model.cost(scale))
 }
 

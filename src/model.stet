@@ -111,6 +111,13 @@ pub type ZoneModel {
 
 // Returns none if there are no samples to fit.
 pub fn ZoneModel.fit(recording: Recording, prices: Prices) -> ZoneModel? {
+  claim (result is none) == recording.samples.is_empty()
+  claim if result is some(model) { model.zone == recording.zone and model.prices == prices }
+
+  // Each curve is fitted to as many points as there are samples.
+  claim before curve.fit(points, _) { points.size == recording.samples.size }
+  claim if result is some(model) { model.intervals.size == recording.samples.size }
+
   if recording.samples.is_empty() { return none }
 
   // A sum of floats depends on their order, and the fit can magnify the difference.
