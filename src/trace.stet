@@ -31,6 +31,9 @@ pub type Trace {
 
 // A line that has no SCALE is taken to have been recorded at `default_scale`.
 pub fn Trace.new(zones: [Zone], default_scale: Scale) -> Trace {
+  claim result.zones() == zones and result.default_scale == default_scale
+  claim result.sample_count() == 0 and result.unread.is_empty()
+
   Trace { recordings: zones.map(zone => Recording { zone }), default_scale }
 }
 
@@ -40,6 +43,22 @@ pub fn Trace.add(edit self, line: Line) {
     == (old self).sample_count()
       + old @unread.size
       + if is_blank_or_comment(line.bytes) { 0 } else { 1 }
+
+  // A sample goes to its own zone and no other, and nothing that was read earlier is lost.
+  claim @zones() == (old self).zones() and @default_scale == old @default_scale
+  claim if is_blank_or_comment(line.bytes) {
+    identical(self, old self)
+  } else if (old self).parse(line.bytes) returns (place, sample) {
+    @unread == old @unread and every at, earlier in old @recordings {
+      @recordings[at].samples
+        == if at == place { earlier.samples + [sample] } else { earlier.samples }
+    }
+  } else {
+    @recordings == old @recordings
+      and (old @unread).is_prefix_of(@unread)
+      and @unread.last() is some(entry)
+      and entry.shows(line)
+  }
 
   if is_blank_or_comment(line.bytes) { return }
   (at, sample) = @parse(line.bytes) catch problem {
@@ -58,10 +77,48 @@ pub fn Trace.add(edit self, line: Line) {
 
 spec fn Trace.sample_count(self) -> Int { @recordings.sum(recording => recording.samples.size) }
 
-fn is_blank_or_comment(line: [u8]) -> Bool { line.trim_start().first() is none | some('#') }
+pub spec fn Trace.zones(self) -> [Zone] { @recordings.map(recording => recording.zone) }
+
+spec fn UnreadLine.shows(self, line: Line) -> Bool {
+  @file == line.file and @number == line.number and @text == line.bytes.utf8_lossy()
+}
+
+fn is_blank_or_comment(line: [u8]) -> Bool {
+  // The claims on `add` excuse these lines, so they wouldn't notice if this took in others.
+  claim result == (line.first_where(byte => not byte.is_space()) is none | some('#'))
+
+  line.trim_start().first() is none | some('#')
+}
+
+// The format, as README.md gives it.
+spec fn is_line_of(zone: Zone, words: [List<u8>]) -> Bool {
+  words.size is 5 | 6
+    and words[0] == zone.name.bytes
+    and (every at in 1..5 { words[at].parse_digits(10) is not none })
+    and (words[1].parse_digits(10) is some(free) and free <= zone.size)
+    and (words.size == 5 or words[5].parse_digits(10) is some(1..=3000))
+}
 
 // Returns the position of the line's zone, and its sample.
 fn Trace.parse(self, line: [u8]) -> (Int, Sample) {
+  spec words = line.word_list()
+  claim if succeeds {
+    (at, sample) = result
+    0 <= at < @recordings.size
+      and is_line_of(@recordings[at].zone, words)
+      and sample.free == words[1].parse_digits(10)
+      and sample.burst == words[2].parse_digits(10)
+      and sample.refaults == words[3].parse_digits(10)
+      and sample.stalls == words[4].parse_digits(10)
+      and sample.scale
+        == if words.size == 6 { words[5].parse_digits(10) } else { some(@default_scale) }
+  }
+
+  // A good line is never refused.
+  claim if fails and @zones().all_distinct(zone => zone.name) {
+    every zone in @zones() { not is_line_of(zone, words) }
+  }
+
   fields = line.words().list()
   if fields.size is not 5 | 6 { fail Problem.field_count }
   at = @recordings.find_where(recording => recording.zone.name.bytes == fields[0])
