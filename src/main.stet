@@ -40,14 +40,36 @@ table Outcome         | exit_code: u8 {
 }
 
 fn read_into(edit trace: Trace, take reader: io.Reader, file: Str) {
+  claim trace.zones() == (old trace).zones()
+  claim if succeeds { io.Reader.each_line returned _ }
+
   var number = 0
   reader.each_line(bytes => {
+    // Every line reaches the trace once, whole, and under its own number.
+    claim Trace.add.calls.size == 1 and number == old number + 1
+    claim any Trace.add(_, line) returned _ {
+      line.bytes == bytes and line.file == file and line.number == number
+    }
+
     number += 1
     trace.add(Line { file, number, bytes })
   })
 }
 
 fn read_traces(options: Options) -> Trace {
+  claim if succeeds { result.zones() == zone_argument.to_zones(options.zones) }
+
+  // Every file is read to its end, or else the run stops.
+  claim if succeeds {
+    read_into never failed and read_into.calls.size == max(options.traces.size, 1)
+  }
+
+  claim if succeeds {
+    every file in options.traces { read_into(file: file.text()) returned _ }
+  }
+
+  claim before Trace.new(_, scale) { scale == options.current }
+
   var trace = Trace(zone_argument.to_zones(options.zones), default_scale: options.current)
   if options.traces.is_empty() { read_into(edit trace, io.stdin(), "-") }
   for file in options.traces {

@@ -70,6 +70,23 @@ test "unread lines are listed by file and line, and don't change the advice" wit
   })
 }
 
+// The longest is more than the reader takes from a file at once.
+test "a line of any length is used, or listed in full" with scenarios {
+  size = each(1, 200, 4096, 200_000)
+  (padding, damage) = (" ".repeat(size), "x".repeat(size))
+  trace = "a 300 50 60{padding}0\n{damage}\n#{damage}\n{padding}a 220 180 40 2"
+  (operand, name) = each(("long", "long"), ("", "-"))
+  with_tool(() => {
+    write_file("long", trace)
+    expect run_command("-z a=100000:100 {operand}", input: trace) == CommandResult {
+      exit_code: 1,
+      stdout: run_command("-z a=100000:100 small").stdout
+        + "\n1 trace line could not be read:\n"
+        + "{name}:2: expected ZONE FREE BURST REFAULTS STALLS [SCALE]: {damage}\n",
+    }
+  })
+}
+
 test "there's no advice without a trace, samples or an allowed factor" with scenarios {
   with_tool(() => {
     expect run_command("-z a=1000 small x") == refused("\"x\": no such file or folder")
