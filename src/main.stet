@@ -84,7 +84,58 @@ fn complain(outcome: Outcome, message: Str) -> Outcome {
   outcome
 }
 
+// This is for the claims alone. If `run` used it too, a slip here would change both.
+spec fn Options.limits(self) -> Limits {
+  Limits { min_scale: @min_scale, max_scale: @max_scale, min_gap: @min_gap, max_gap: @max_gap }
+}
+
 fn run(options: Options) -> Outcome {
+  // The advice is for just what the operator gave.
+  claim before read_traces(asked) { identical(asked, options) }
+  claim before advice.advise(recordings, bounds, prices, current) {
+    bounds == options.limits()
+      and prices.refault == options.refault_cost
+      and prices.stall == options.stall_cost
+      and current == options.current
+      and last read_traces returned recorded
+      and recordings == recorded.recordings
+  }
+
+  // Whatever comes between, no report is made for a factor that breaks the operator's limits.
+  claim before report.recommendation(given, recordings) {
+    zones = advice.zones_of(recordings)
+    zones == zone_argument.to_zones(options.zones)
+      and options.limits().allows(zones, given.best.scale)
+  }
+
+  claim before report.recommendation(given, recordings) {
+    last advice.advise(advised_on) returned advised
+      and identical(given, advised)
+      and recordings == advised_on
+  }
+
+  // The output begins with that report, unless a file couldn't be read or the advice was refused.
+  claim if succeeds {
+    (result == :not_advised) == (read_traces failed _ or advice.advise failed _)
+  }
+
+  claim if succeeds and result != :not_advised {
+    last report.recommendation returned text
+      and io.printed() is some(output)
+      and output.starts_with(text)
+  }
+
+  // The output ends with the unread lines, even if there's no advice.
+  claim if succeeds and last read_traces returned recorded {
+    if recorded.unread.is_empty() {
+      result is :advised | :not_advised
+    } else {
+      result is :advised_with_unread | :not_advised
+        and io.printed() is some(output)
+        and output.ends_with(report.unread_lines(recorded.unread))
+    }
+  }
+
   recorded = read_traces(options) catch e { return complain(:not_advised, "{e}") }
   Options { min_scale, max_scale, min_gap, max_gap, .. } = options
   bounds = Limits { min_scale, max_scale, min_gap, max_gap }
@@ -110,6 +161,12 @@ fn run(options: Options) -> Outcome {
 }
 
 fn main() -> u8 {
+  claim before run(options) {
+    last cli.read<Options> returned asked and identical(options, asked)
+  }
+
+  claim never uses Stdout except [cli.read, cli.report, run]
+
   options = cli.read<Options>("wmtune") catch e { return cli.report(e) }
   outcome = run(options) catch e { complain(:output_lost, "the output is incomplete: {e}") }
   outcome.exit_code

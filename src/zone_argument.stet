@@ -36,6 +36,13 @@ fn parse_pages(digits: Str) -> Pages? { Pages.of(try digits.parse_digits(10)) }
 // A zone that has no MIN gets its share of the reserve that the kernel chooses at boot, taking
 // these zones to be all of the machine's memory.
 pub fn to_zones(arguments: [ZoneArgument]) -> List<Zone> {
+  claim result.size == arguments.size
+  claim every at, argument in arguments {
+    result[at].name == argument.name
+      and result[at].size == argument.size
+      and (argument.min is none or argument.min == result[at].min)
+  }
+
   total = arguments.sum(argument => Int(argument.size))
   arguments.map(argument => Zone {
     name: argument.name,
