@@ -3,7 +3,7 @@ import printf
 import unicode
 import ./advice { Advice, Refusal }
 import ./limits { Limits }
-import ./model { Cost }
+import ./model { Cost, ZoneModel }
 import ./trace { Recording, UnreadLine }
 import ./zones { Scale, Zone }
 
@@ -12,10 +12,36 @@ const setting = "vm.watermark_scale_factor"
 pub fn recommendation(advice: Advice, recordings: [Recording]) -> Text {
   claim result.starts_with("Improvement") == (advice.best.cost < advice.current.cost)
 
+  // The table has a row for each zone, in order.
+  claim before unicode.format_table(rows, _) {
+    rows.size == recordings.size + 1
+      and every at, recording in recordings { is_row_of(rows[at + 1], recording.zone, advice) }
+  }
+
+  claim any unicode.format_table returned table_text { result.contains(table_text) }
+
   "{headline(advice)}\n\n{zone_table(advice, recordings)}\n{cautions(advice, recordings)}"
 }
 
+spec fn is_row_of(row: [Text], zone: Zone, advice: Advice) -> Bool {
+  marks = zone.watermarks(advice.best.scale)
+  row.size == 7
+    and row[0] == zone.name
+    and row[2] == "{marks.min}"
+    and row[3] == "{marks.low}"
+    and row[4] == "{marks.high}"
+    and row[5] == zone_cost(advice, zone, advice.best.scale)
+    and row[6] == zone_cost(advice, zone, advice.current.scale)
+}
+
 fn headline(advice: Advice) -> Text {
+  // An improvement names the factor that was priced, and that the watermarks are for.
+  claim if advice.best.cost < advice.current.cost {
+    result.starts_with(
+      "Improvement: change {setting} from {advice.current.scale} to {advice.best.scale}."
+    )
+  }
+
   (best, current) = (advice.best.scale, advice.current.scale)
   (cost, cost_now) = (milliseconds(advice.best.cost), milliseconds(advice.current.cost))
   match advice.verdict() {
@@ -63,6 +89,14 @@ fn zone_table(advice: Advice, recordings: [Recording]) -> Text {
 }
 
 fn zone_cost(advice: Advice, zone: Zone, scale: Scale) -> Text {
+  // A zone is never shown another's cost, however alike they are.
+  claim before ZoneModel.cost(priced, at) { priced.zone == zone and at == scale }
+  claim if advice.models.any(each => each.zone == zone) {
+    last ZoneModel.cost returned cost and result == milliseconds(cost)
+  } else {
+    result == "unknown"
+  }
+
   model = advice.models.first_where(each => each.zone == zone) else return "unknown"
   milliseconds(model.cost(scale))
 }
@@ -85,14 +119,20 @@ fn cautions(advice: Advice, recordings: [Recording]) -> Text {
 }
 
 pub fn unread_lines(lines: [UnreadLine]) -> Text {
-  var text = "{lines.size.with_noun("trace line", "trace lines")} could not be read:\n"
-  for line in lines {
-    // Tabs only separate fields, so they needn't show as damage.
-    entry = "{line.file}:{line.number}: {line.problem.message}: {line.text.replace("\t", " ")}"
-    text += "{printf.replace_control_chars(entry)}\n"
+  // However many there are, none is left out.
+  claim if every line in lines { unread_entry(line) returns _ } {
+    result.ends_with(lines.flat_map(line => unread_entry(line).bytes))
   }
 
+  var text = "{lines.size.with_noun("trace line", "trace lines")} could not be read:\n"
+  for line in lines { text += unread_entry(line) }
   text
+}
+
+fn unread_entry(line: UnreadLine) -> Text {
+  // Tabs only separate fields, so they needn't show as damage.
+  entry = "{line.file}:{line.number}: {line.problem.message}: {line.text.replace("\t", " ")}"
+  "{printf.replace_control_chars(entry)}\n"
 }
 
 // If the limits are the trouble, this shows which zones are behind it.

@@ -70,3 +70,21 @@ test "a refusal names the zones that the limits don't suit" {
   expect refusal(:no_allowed_scale, limits, [dma, Zone { name: "full", size: 100, min: 90 }])
     .ends_with("its bounds (DMA allows 21 to 502, full allows none)")
 }
+
+test "zones that differ only in their names each show their own costs" {
+  recordings = [("a", 1), ("b", 0), ("c", 3)].map(((name, refaults)) => Recording {
+    zone: Zone { ..dma, name },
+    samples: List.filled(refaults, Sample {
+      free: 100,
+      burst: 0,
+      refaults: 1,
+      stalls: 0,
+      scale: 10,
+    }),
+  })
+
+  given = advice.advise(recordings, Limits { ..open, min_scale: 10, max_scale: 10 }, prices, 10)
+  rows = zone_table(given, recordings).lines().map(line => line.words().list().join(" "))
+  expect rows[1..]
+    == ["a 1 8 11 14 0.100 0.100", "b 0 8 11 14 unknown unknown", "c 3 8 11 14 0.300 0.300"]
+}
