@@ -5,6 +5,9 @@ import ./workloads { Workload }
 // 100 refaults at 0.1 ms and 2 stalls at 5 ms cost 20 ms.
 const small_trace = "a 300 50 60 0\na 220 180 40 2\n"
 
+const readme: Str = embed "../README.md"
+const example_trace: Str = embed "../examples/trace.txt"
+
 fn with_tool(scene: fn()) {
   scenarios.run(main, autostart: false, files: [("small", small_trace)], scene)
 }
@@ -41,6 +44,35 @@ test "the whole report, for a factor that can't move" with scenarios {
     expect run_command("{options} small") == CommandResult { stdout: expected }
     expect run_command(options, input: small_trace) == CommandResult { stdout: expected }
     expect run_command("{options} -", input: small_trace) == CommandResult { stdout: expected }
+  })
+}
+
+test "the example in README.md prints what it says there" with scenarios {
+  arguments =
+    "--zone DMA32=480000:1960 --zone Normal=3600000:14700 --max-gap 0.02 examples/trace.txt"
+  scenarios.run(main, autostart: false, files: [("examples/trace.txt", example_trace)], () => {
+    outcome = run_command(arguments)
+    expect outcome.exit_code == 1 and outcome.stderr == ""
+    shown =
+      outcome.stdout.lines().map(line => if line == "" { "" } else { "    {line}" }).join("\n")
+    expect readme.contains("out/wmtune {arguments}\n\nThat prints:\n\n{shown}\n\n")
+  })
+}
+
+test "the defaults are those in README.md" with scenarios {
+  given = "--current 10 --min-scale 1 --max-scale 3000 --min-gap 0 --max-gap 0.1 "
+    + "--refault-cost 100us --stall-cost 5ms"
+  with_tool(() => {
+    // Each factor adds 1,000 pages to this zone's gaps, so the range shows either bound on them.
+    zone = "-z a=10000000:100"
+    expect run_command("{zone} small") == run_command("{zone} {given} small")
+    expect run_command("{zone} small").stdout.contains("factors from 1 to 1000.")
+
+    // The default --max-gap is met first, and hides the default --max-scale.
+    expect run_command("{zone} --max-gap 1 small").stdout.contains("factors from 1 to 3000.")
+
+    // In this zone the lowest factors give no gap at all, which only a --min-gap of 0 allows.
+    expect run_command("-z a=300:0 small").stdout.contains("factors from 1 to 1033.")
   })
 }
 
