@@ -1,5 +1,7 @@
 // These tests run the real main on a simulated machine.
+import random
 import server/scenarios { CommandResult, run_command, write_file }
+import ./machines { Machine, MachineZone }
 import ./workloads { Workload }
 
 // 100 refaults at 0.1 ms and 2 stalls at 5 ms cost 20 ms.
@@ -187,3 +189,81 @@ test "what's printed keeps to the options" with scenarios {
 fn numbers_in(line: Str) -> List<F64> {
   line.words().filter_map(word => word.trim_suffix(".").to_float())
 }
+
+test "on any machine, the output agrees with a plain account of the rules" with scenarios {
+  set_time_limit(120s)
+  var rng = random.new(each(0..150))
+  machine = machines.random_machine(edit rng)
+  var lines = machine.zones.flat_map(zone => zone.lines()) + ["", "# zone0 1 2 3 4"]
+  for _ in 0..max(rng.between(-30, 30), 0) { lines.push("stray 1 2 3 {rng.below(9)}") }
+  rng.shuffle(edit lines)
+
+  // The lines are dealt out among standard input and several files.
+  names = ["-", "b", "c", "d", "e"].first_items(rng.between(1, 5)).list()
+  var files = List.filled(names.size, List<Text>())
+  for line in lines { files[rng.below(files.size)].push(line) }
+  var unread = List<Text>()
+  for at, file in files {
+    for index, line in file {
+      if line.starts_with("stray") {
+        unread.push("{names[at]}:{index + 1}: no --zone has this name: {line}\n")
+      }
+    }
+  }
+
+  with_tool(() => {
+    for at in 1..files.size { write_file(names[at], files[at].join("\r\n")) }
+    outcome = run_command("{machine.arguments()} {names.join(" ")}", input: files[0].join("\n"))
+    heading = "{unread.size.with_noun("trace line", "trace lines")} could not be read:\n"
+    listing = if unread.is_empty() { "" } else { heading + unread.join("") }
+    if machine.allowed_scales().is_empty() or machine.zones.all(zone => zone.intervals.is_empty()) {
+      expect outcome.exit_code == 2 and outcome.stdout == listing and outcome.stderr != ""
+      return
+    }
+
+    expect outcome.exit_code == (if unread.is_empty() { 0 } else { 1 }) and outcome.stderr == ""
+    expect outcome.stdout.ends_with(if unread.is_empty() { "assumed.\n" } else { "\n\n{listing}" })
+    expect_report(machine, outcome.stdout.lines())
+  })
+}
+
+fn expect_report(machine: Machine, lines: [Str]) {
+  allowed = machine.allowed_scales()
+  scale = numbers_in(lines[0]).last()?.to_int() else panic("the headline names a factor")
+  expect allowed.has(scale)
+  expect lines[5 + machine.zones.size].ends_with(
+    "from {allowed[0]} to {allowed[allowed.size - 1]}."
+  )
+
+  var cost = 0, cost_now = 0
+  for at, zone in machine.zones {
+    row = lines[4 + at].words().list()
+    (low, high) = (zone.min + zone.gap(scale), zone.min + 2 * zone.gap(scale))
+    expect row[..5].join(" ") == "{zone.name} {zone.intervals.size} {zone.min} {low} {high}"
+    if zone.intervals.is_empty() {
+      expect row[5..].join(" ") == "unknown unknown"
+    } else {
+      expect row[5..].join(" ")
+        == "{cost_alone(machine, zone, scale)} {in_ms(machine.recorded_cost(zone))}"
+      cost += row[5].replace(".", "").to_int() else panic("a cost has three decimal places")
+      cost_now += machine.recorded_cost(zone)
+    }
+  }
+
+  expect lines[1].starts_with("The predicted cost is {in_ms(cost)} ms, ")
+  if cost >= cost_now and allowed.has(machine.current) {
+    expect lines[0].starts_with("No change") and scale == machine.current and cost == cost_now
+  } else {
+    expect lines[0].starts_with(if cost < cost_now { "Improvement" } else { "No saving" })
+    expect lines[1].contains("against {in_ms(cost_now)} ms now")
+  }
+}
+
+// Returns what the tool predicts for a zone at this factor, when it's told of no other zone.
+fn cost_alone(machine: Machine, zone: MachineZone, scale: Int) -> Text {
+  alone = Machine { ..machine, zones: [zone], min_scale: scale, max_scale: scale }
+  output = run_command(alone.arguments(), input: zone.lines().join("\n")).stdout
+  output.lines()[4].words().list()[5]
+}
+
+fn in_ms(microseconds: Int) -> Text { "{microseconds / 1000}.{(microseconds % 1000).zero_pad(3)}" }

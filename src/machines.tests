@@ -1,0 +1,95 @@
+// Random machines, options and traces for the whole command, with a plain account of what it has to
+// print. That's taken from SPEC.md and README.md, and shares no code with the program.
+import random
+
+pub data Interval { free: Int, burst: Int, refaults: Int, stalls: Int }
+pub data MachineZone { name: Text, size: Int, min: Int, intervals: List<Interval> }
+
+// Gaps are in millionths of a zone, and prices in microseconds. The defaults are README.md's.
+pub data Machine {
+  zones: List<MachineZone> = [],
+  current: Int = 10,
+  min_scale: Int = 1,
+  max_scale: Int = 3000,
+  min_gap: Int = 0,
+  max_gap: Int = 100_000,
+  refault_cost: Int = 100,
+  stall_cost: Int = 5000,
+}
+
+// Returns a number from 1 to `most`, which is as likely to have few digits as many.
+fn any_size(edit rng: random.Rng, most: Int) -> Int {
+  F64(most).pow(rng.float()).round().to_int_clamped(1, most)
+}
+
+pub fn random_machine(edit rng: random.Rng) -> Machine {
+  var machine = Machine {}, size = 1, reserve = 0
+  for at in 0..any_size(edit rng, 20) {
+    // A zone often has the last one's size and min, as on a server with several NUMA nodes.
+    if at == 0 or rng.chance(0.6) {
+      size = 300 + any_size(edit rng, 1 << 36)
+      reserve = size / rng.between(30, 3000)
+    }
+
+    count = if rng.chance(0.2) { 0 } else { any_size(edit rng, 12) }
+    intervals = List.filled_by(count, _ => Interval {
+      free: reserve / 2 + any_size(edit rng, size / 10),
+      burst: any_size(edit rng, size / 10),
+      refaults: rng.below(5000),
+      stalls: if rng.chance(0.5) { 0 } else { any_size(edit rng, 5000) },
+    })
+
+    machine.zones.push(MachineZone { name: "zone{at}", size, min: reserve, intervals })
+  }
+
+  if rng.chance(0.6) { machine.current = any_size(edit rng, 3000) }
+  if rng.chance(0.4) { machine.min_scale = any_size(edit rng, 3000) }
+  if rng.chance(0.4) { machine.max_scale = rng.between(machine.min_scale, 3000) }
+  if rng.chance(0.6) { machine.max_gap = rng.between(1, 500_000) }
+  if rng.chance(0.5) {
+    machine.min_gap = rng.below(machine.max_gap) / any_size(edit rng, 100)
+  }
+
+  if rng.chance(0.5) { machine.refault_cost = any_size(edit rng, 100_000) - 1 }
+  if rng.chance(0.5) { machine.stall_cost = any_size(edit rng, 2_000_000) - 1 }
+  machine
+}
+
+// An option is left out if it has its default.
+pub fn Machine.arguments(self) -> Text {
+  var words = @zones.map(zone => "--zone {zone.name}={zone.size}:{zone.min}")
+  usual = Machine {}
+  if @current != usual.current { words.push("--current {@current}") }
+  if @min_scale != usual.min_scale { words.push("--min-scale {@min_scale}") }
+  if @max_scale != usual.max_scale { words.push("--max-scale {@max_scale}") }
+  if @min_gap != usual.min_gap { words.push("--min-gap 0.{@min_gap.zero_pad(6)}") }
+  if @max_gap != usual.max_gap { words.push("--max-gap 0.{@max_gap.zero_pad(6)}") }
+  if @refault_cost != usual.refault_cost { words.push("--refault-cost {@refault_cost}us") }
+  if @stall_cost != usual.stall_cost { words.push("--stall-cost {@stall_cost}us") }
+  words.join(" ")
+}
+
+pub fn MachineZone.lines(self) -> List<Text> {
+  @intervals.map(each => "{@name} {each.free} {each.burst} {each.refaults} {each.stalls}")
+}
+
+pub fn MachineZone.gap(self, scale: Int) -> Int { max(@min / 4, @size * scale / 10_000) }
+
+pub fn Machine.allowed_scales(self) -> List<Int> {
+  var allowed = List<Int>()
+  for scale in @min_scale..=@max_scale {
+    fits = @zones.all(zone => {
+      gap = zone.gap(scale)
+      @min_gap * zone.size <= gap * 1_000_000 <= @max_gap * zone.size
+        and zone.min + 2 * gap <= zone.size
+    })
+
+    if fits { allowed.push(scale) }
+  }
+
+  allowed
+}
+
+pub fn Machine.recorded_cost(self, zone: MachineZone) -> Int {
+  zone.intervals.sum(each => each.refaults * @refault_cost + each.stalls * @stall_cost)
+}
