@@ -14,6 +14,18 @@ pub ZoneArgument is FromText {
   misfit = "must be NAME=PAGES or NAME=PAGES:MIN, with 1 to 2^40 PAGES and MIN at most PAGES"
 
   fn read(text: Str) -> ZoneArgument? {
+    // The bounds are fractions of this size, so a misread one would move them all.
+    claim if result is some(zone) {
+      text.cut('=') is (label, some(rest))
+        and zone.name == label
+        and zone.size == rest.cut(':').0.parse_digits(10)
+        and if rest.cut(':').1 is some(reserve) {
+          zone.min is not none and zone.min == reserve.parse_digits(10)
+        } else {
+          zone.min is none
+        }
+    }
+
     (name, some(numbers)) = text.cut('=') else return none
     if not can_begin_trace_line(name) { return none }
     (size_digits, min_digits) = numbers.cut(':')
