@@ -46,6 +46,13 @@ test "the descent gets off the stretch that the kernel's floor holds level" {
   expect neighbor_step(models, everything, price(models, 10))?.scale == 21
 }
 
+test "the nearest factor that changes a gap may be any zone's" {
+  level = model_of(Workload { zone: Zone { name: "level", size: 1_000_000, min: 40_000 } }, 20)
+  var models = List.filled(4, level)
+  models[each(0..4)] = model_of(Workload { zone: Zone { name: "a", size: 1_000_000, min: 8000 } })
+  expect neighbor_step(models, everything, price(models, 10))?.scale == 21
+}
+
 test "the start is kept when nothing is cheaper" {
   models = [model_of(Workload { mean_burst: 0.0, base_refaults: 0.0 })]
   expect descend_from(models, everything, 10) == Candidate { scale: 10, cost: 0.0 }

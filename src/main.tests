@@ -87,6 +87,13 @@ test "the prices, the current factor and the default min all reach the report" w
   })
 }
 
+test "the report says that a min was assumed, whichever zone lacks one" with scenarios {
+  zones = each("-z a=9000 -z b=9000:9", "-z a=9000:9 -z b=9000:9 -z c=9000")
+  with_tool(() => {
+    expect run_command("{zones} small").stdout.contains("Where --zone gave no MIN")
+  })
+}
+
 test "unread lines are listed by file and line, and don't change the advice" with scenarios {
   with_tool(() => {
     write_file("damaged", "# from the second run\r\n\r\nb 1 2 3 4\r\na 1 2")

@@ -63,6 +63,12 @@ test "a trace from two factors shows how fast refaults grow" {
   expect is_near(model.cost(200), recorded_cost(workload.record(200, 4000)), 0.05)
 }
 
+test "with one factor, widening the gap by 1% of the zone adds about 1.5% to the refaults" {
+  model = ZoneModel.fit(Workload {}.record(10, 300), Prices { ..prices, stall: 0s })
+    else panic("the recording has samples")
+  expect is_near(model.cost(110) / model.cost(10) - 1.0, 0.015, 0.05)
+}
+
 test "a trace with no stalls has none to save, but a narrower gap would bring some" {
   recording = Workload { base_refaults: 0.0 }.record(300, 1000)
   expect recorded_cost(recording) == 0.0

@@ -32,6 +32,7 @@ test "the headline sets the two costs side by side" {
     The predicted cost is 8.001 ms, against 8.000 ms now.
     """
   expect saving(advice_for(Candidate { scale: 50, cost: 7999.0 })) == "under 0.1%"
+  expect saving(advice_for(Candidate { scale: 50, cost: 7991.0 })) == "0.1%"
 }
 
 test "the table has every zone, and its costs add up to the headline's" {
@@ -54,6 +55,9 @@ test "the cautions say where the advice goes beyond the trace, or meets a limit"
   expect cautions(middle, recorded_at([49, 10]))
     == limits + "The trace is from factors 10 to 49, so the cost at 50 is extrapolated.\n"
 
+  expect cautions(middle, recorded_at([10]) + recorded_at([]) + recorded_at([20, 49]))
+    == limits + "The trace is from factors 10 to 49, so the cost at 50 is extrapolated.\n"
+
   end = each(5, 500)
   expect cautions(advice_for(Candidate { scale: end, cost: 0.0 }), recorded_at([1, 900]))
     == limits + "{end} is at the end of that range.\n"
@@ -69,6 +73,7 @@ test "a refusal names the zones that the limits don't suit" {
   limits = Limits { ..open, min_gap: 0.002, max_gap: 0.05 }
   expect refusal(:no_allowed_scale, limits, [dma, Zone { name: "full", size: 100, min: 90 }])
     .ends_with("its bounds (DMA allows 21 to 502, full allows none)")
+  expect refusal(:no_allowed_scale, limits, List.filled(20, dma)).count("DMA allows") == 20
 }
 
 test "zones that differ only in their names each show their own costs" {
