@@ -10,6 +10,9 @@
   that was chosen. A cost is time spent waiting, at a price per refault and per stall.
 - **Does a trace cover several scale factors?** It may. With only one, how refaults grow with the gap
   is assumed and not fitted, and the report says so. The model has never met a real kernel's trace.
+- **Should the report say which zones were traced at only one gap?** Today it speaks of the trace as
+  a whole. If that has several factors, a zone that saw just one gap still has the growth of its
+  refaults assumed, and the report doesn't say so.
 
 ## Rules that must always hold
 1. In every zone and at every scale factor, min is at most low, and low is at most high.
@@ -28,6 +31,7 @@
   an improvement, however slight.
 - A line is unread if its zone wasn't given, or FREE is above the zone's size. The order of lines
   doesn't matter, and a repeated line counts twice.
+- A line can be of any length, and ends with LF or CR LF. A CR alone counts as a space.
 - Unread lines go to standard output in full, with control characters replaced, even when there's no
   recommendation. A file that can't be read stops the run, with nothing on standard output.
 - The default MIN assumes 4 KiB pages, and that the zones given are all of the machine's memory.

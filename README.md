@@ -58,18 +58,33 @@ recorded, and leaves no margin for larger ones. `--min-gap` can add one.
 
 ## What's proved, and what's tested
 Proved, for every input on which the code returns:
-- At every factor, min ≤ low ≤ high, and each gap is the larger of a quarter of min and the factor's
-  share of the zone, which is the kernel's formula.
-- The recommended factor, and every factor that the descent tries, is in the allowed range, keeps
-  both gaps of every zone within the bounds, and keeps high within the zone.
-- The report begins with `Improvement` exactly when the recommended factor's predicted cost is below
-  the current one's. A current factor that's within the limits is either kept or improved on.
-- Once the options and files are read, advice is refused only if no factor fits the limits, or there
-  are no samples.
-- Each line that's given to the trace reader, unless it's blank or a comment, is kept either as a
-  sample or as an unread line.
+- **Watermarks.** At every factor, min ≤ low ≤ high, and each gap is the larger of a quarter of min
+  and the factor's share of the zone, which is the kernel's formula. The table has a row for each
+  zone, with its watermarks at the recommended factor.
+- **Your limits.** The recommended factor, and every factor that the descent tries, is in the range
+  that you gave, keeps both gaps of every zone within your bounds, and keeps high within the zone.
+  Each zone has the name, size and MIN that you gave. Reading the other options from the command
+  line is only tested, and so are the defaults and the assumed MIN.
+- **Improvements.** The output begins with `Improvement` exactly when the recommended factor's
+  predicted cost is below the current one's, and then names both factors. A current factor that's
+  within the limits is either kept or improved on.
+- **Costs.** Both come from one model for each zone that has samples, at your prices. A model is
+  fitted to as many points as its zone has samples, and their order makes no difference. Each row
+  shows its own zone's costs. What a model predicts, the adding up and how a cost is written are
+  only tested.
+- **Trace lines.** Each line that's read is blank, a comment, a sample or an unread line. It's a
+  sample exactly when it's in the format, and then the zone that it names gets its numbers. The
+  output ends with an entry for every unread line, even if there's no advice. A file that fails
+  stops the run. Opening the right files, splitting them into lines, gathering those into one trace
+  and the wording of an entry are only tested.
+- **Refusals.** Once the options and files are read, advice is refused only if no factor fits the
+  limits, or there are no samples.
 
-Only tested: reading the options and a line's fields, the numbers and lists in the printed report,
-the fit, its slope and curvature, and how near the descent comes to the cheapest factor (within 0.1%
-of a full search). The predictions are tested against a simulated zone, and not a real kernel. That a
-cost is never negative or NaN is checked at run time. A million lines take about 4 seconds and 115 MB.
+What's proved of the output holds if writing it succeeds. That a cost is never negative or NaN is
+checked at run time.
+
+Also only tested: the exit codes, the rest of the report's text, the fit, its slope and curvature,
+that the descent ends, and how near it comes to the cheapest factor (within 0.1% of a full search,
+on simulated zones). The predictions are tested against a simulated zone, and not a real kernel. The
+whole command is compared with a plain account of the rules on 150 random machines, and with the
+example above. A million lines take about 4 seconds and 115 MB.
