@@ -80,8 +80,8 @@ Proved, for every input on which the code returns:
 - **Refusals.** Once the options and files are read, advice is refused only if no factor fits the
   limits, or there are no samples.
 
-What's proved of the output holds if writing it succeeds. That a cost is never negative or NaN is
-checked at run time.
+What's proved of the output holds if writing it succeeds. Two things are checked at run time:
+that no two zones have the same name, and that a cost is never negative or NaN.
 
 Also only tested: the exit codes, the rest of the report's text, the fit, its slope and curvature,
 that the descent ends, and how near it comes to the cheapest factor (within 0.1% of a full search,
