@@ -78,3 +78,12 @@ test "a dear zone counts wherever it comes among quiet ones" {
   expect advice.current.cost == recordings.sum(recording => recorded_cost(recording))
   expect advice.verdict() == :improvement and advice.best.scale > 20
 }
+
+test "a zone whose gap just holds its bursts isn't told to narrow it until they stall" {
+  workload = Workload { mean_burst: 5000.0, bursts: :even, base_refaults: 50.0 }
+  recording = workload.record(100, 2000)
+  expect recording.samples.all(sample => sample.stalls == 0)
+
+  advice = advise([recording], open, prices, 100)
+  expect recorded_cost(workload.record(advice.best.scale, 2000)) <= recorded_cost(recording)
+}

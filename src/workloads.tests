@@ -7,9 +7,13 @@ import ./zones { Scale, Zone }
 
 pub const prices = Prices { refault: 100us, stall: 5ms }
 
+// Even bursts are anything up to twice the mean. Otherwise a few are many times the mean.
+pub type Bursts = long_tailed | even
+
 pub data Workload {
   zone: Zone = Zone { name: "Normal", size: 1_000_000, min: 2000 },
   mean_burst: F64 = 1500.0,
+  bursts: Bursts = :long_tailed,
   base_refaults: F64 = 400.0,
   refault_growth: F64 = 1.0,  // the percent more refaults for each percent of the zone that's free
   seed: Int = 1,
@@ -21,7 +25,12 @@ pub fn Workload.record(self, scale: Scale, intervals: Int) -> Recording {
   var rng = random.new(@seed), samples = List<Sample>()
   var free = (marks.low + marks.high) / 2, is_kswapd_awake = false
   for _ in 0..intervals {
-    burst = (-@mean_burst * (1.0 - rng.float()).ln()).to_int() else panic("a burst is finite")
+    multiple = match @bursts {
+      :long_tailed => -(1.0 - rng.float()).ln()
+      :even => 2.0 * rng.float()
+    }
+
+    burst = (@mean_burst * multiple).to_int() else panic("a burst is finite")
     pressure = (@refault_growth * F64(free) / F64(@zone.size)).exp()
     refaults = (@base_refaults * pressure * (0.5 + rng.float())).to_int() else panic("so is this")
     stalls = max(burst - (free - marks.min), 0).ceil_div(32)
