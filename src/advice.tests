@@ -87,3 +87,17 @@ test "a zone whose gap just holds its bursts isn't told to narrow it until they 
   advice = advise([recording], open, prices, 100)
   expect recorded_cost(workload.record(advice.best.scale, 2000)) <= recorded_cost(recording)
 }
+
+test "advice costs no more than the setting that it replaces, when even bursts are run again" {
+  scale = each(20, 100, 600)
+  gap = F64(Workload {}.zone.gap(scale))
+  workload = Workload {
+    mean_burst: gap * each(0.05, 0.3, 0.45, 0.5, 0.6, 2.0),
+    bursts: :even,
+    base_refaults: each(50.0, 3000.0),
+  }
+
+  recording = workload.record(scale, 600)
+  advice = advise([recording], open, prices, scale)
+  expect recorded_cost(workload.record(advice.best.scale, 600)) <= recorded_cost(recording)
+}

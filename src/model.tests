@@ -1,3 +1,4 @@
+import random
 import ./workloads { Workload, prices, recorded_cost }
 
 const normal = Workload {}.zone
@@ -75,6 +76,34 @@ test "a trace with no stalls has none to save, but a narrower gap would bring so
   model = fitted(recording)
   expect model.cost(300) == 0.0
   expect model.cost(10) > recorded_cost(Workload { base_refaults: 0.0 }.record(10, 1000)) / 4.0
+}
+
+// A zone that's at most at high has two gaps above min. A trace can show that bursts go some way
+// below min without a stall, but one with no stalls can't show that they'd go any further.
+test "a trace with no stalls doesn't excuse bursts that go deeper than any in it" (seed: u64) {
+  var rng = random.new(seed)
+  traced = rng.between(20, 1000)
+  gap = normal.gap(traced)
+  largest_burst = gap * rng.between(1, 30) / 10
+  samples = List.filled_by(rng.between(1, 300), _ => Sample {
+    free: normal.min + rng.between(gap, 2 * gap),
+    burst: rng.between(0, largest_burst),
+    refaults: 0,
+    stalls: 0,
+    scale: traced,
+  })
+
+  var excused = 0
+  for sample in samples {
+    excused = max(excused, sample.burst - (sample.free - normal.min))
+  }
+
+  scale = rng.between(1, traced)
+  pages = samples.sum(sample => max(sample.burst - 2 * normal.gap(scale) - excused, 0))
+
+  // Each stall frees 32 pages. One stall is allowed for the smoothing.
+  stalls = fitted(Recording { zone: normal, samples }).cost(scale) / 5000.0
+  expect stalls >= F64(pages) / 32.0 - 1.0
 }
 
 test "factors that give the same watermarks cost the same" {
