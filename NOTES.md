@@ -27,6 +27,8 @@
 - A zone with no samples gets watermarks and limits the factor, but its cost is `unknown`, and is left
   out of the totals.
 - The predicted cost at the factor that the whole trace was recorded under is the recorded cost.
+- A zone that recorded no stalls is assumed to stall once for every 32 pages by which a burst would
+  go below min, or below the deepest that any recorded burst went, if that's lower.
 - Each zone's cost is rounded to a microsecond, and a tie keeps the current factor. Any lower cost is
   an improvement, however slight.
 - A line is unread if its zone wasn't given, or FREE is above the zone's size. The order of lines

@@ -28,6 +28,11 @@ pub fn Curve.total<T: Elementary, Item>(self, items: [Item], position: fn(Item) 
   sum * @log_height.exp()
 }
 
+// Returns a curve that joins the same two straight lines by a bend that's half as wide.
+pub fn Curve.sharpened(self) -> Curve {
+  self + Curve { log_height: -F64(2).ln(), knee: 0.0, log_sharpness: F64(2).ln() }
+}
+
 // Returns ln(1 + e^z), without overflow.
 fn ramp<T: Elementary>(z: T) -> T {
   if z.real() > 0.0 { z + (-z).exp().log1p() } else { z.exp().log1p() }

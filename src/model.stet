@@ -53,6 +53,16 @@ fn Forecast.fit(points: [Point], prior: Prior) -> Forecast {
   Forecast { curve: fitted, excess: 0.0 }
 }
 
+// A trace with no stalls shows how far bursts can go without one, and nothing of what lies beyond.
+// A fit would explain it by moving the whole curve away, and so make a narrower gap look safe. This
+// keeps the usual slope, starts it where the evidence ends, and only sharpens the bend.
+fn Forecast.without_stalls(points: [Point], usual: Curve) -> Forecast {
+  var shape = usual
+  for point in points { shape.knee = max(shape.knee, point.x) }
+  while shape.total(points, point => point.x) > 1.0 { shape = shape.sharpened() }
+  Forecast { curve: shape, excess: shape.total(points, point => point.x) }
+}
+
 fn Forecast.total<T: Elementary>(self, intervals: [Interval], position: fn(Interval) -> T) -> T {
   (@curve.total(intervals, position) - @excess).max(T(0))
 }
@@ -151,7 +161,12 @@ fn fit_in_order(zone: Zone, samples: [Sample], prices: Prices) -> ZoneModel {
   }
 
   refaults = Forecast.fit(refault_points, refault_prior(refault_points))
-  stalls = Forecast.fit(stall_points, stall_prior(axes))
+  stalls = if samples.any(sample => sample.stalls > 0) {
+    Forecast.fit(stall_points, stall_prior(axes))
+  } else {
+    Forecast.without_stalls(stall_points, stall_prior(axes).center)
+  }
+
   ZoneModel { zone, prices, intervals, axes, refaults, stalls }
 }
 
