@@ -101,3 +101,13 @@ test "advice costs no more than the setting that it replaces, when even bursts a
   advice = advise([recording], open, prices, scale)
   expect recorded_cost(workload.record(advice.best.scale, 600)) <= recorded_cost(recording)
 }
+
+test "a trace from two factors with no refaults or stalls has nothing to save" {
+  quiet = Workload { mean_burst: 100.0, bursts: :even, base_refaults: 0.0 }
+  samples = quiet.record(10, 300).samples + quiet.record(400, 300).samples
+  recording = Recording { zone: quiet.zone, samples }
+  expect recorded_cost(recording) == 0.0
+
+  advice = advise([recording], open, prices, 400)
+  expect advice.current.cost == 0.0 and advice.verdict() == :keep
+}
