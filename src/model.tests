@@ -106,6 +106,39 @@ test "a trace with no stalls doesn't excuse bursts that go deeper than any in it
   expect stalls >= F64(pages) / 32.0 - 1.0
 }
 
+// Each sample is at or above low, and its burst fits in the narrowest gap. So none of them would
+// reach min under any factor that was traced.
+test "events that never happened cost nothing at any factor that was traced" (seed: u64) {
+  var rng = random.new(seed)
+  scales = List.filled_by(rng.between(1, 4), _ => rng.between(1, 1 << rng.between(1, 11)))
+  narrowest = normal.gap(scales.min() else panic("there's a factor"))
+  has_refaults = each(false, true)
+  var samples = List<Sample>()
+  for scale in scales {
+    for _ in 0..rng.between(1, 50) {
+      samples.push(Sample {
+        free: normal.min + rng.between(normal.gap(scale), 3 * normal.gap(scale)),
+        burst: rng.between(0, narrowest),
+        refaults: if has_refaults { rng.below(100) } else { 0 },
+        stalls: 0,
+        scale,
+      })
+    }
+  }
+
+  charged = Prices { refault: if has_refaults { 0s } else { 1s }, stall: 1s }
+  model = ZoneModel.fit(Recording { zone: normal, samples }, charged) else panic("it has samples")
+  for scale in scales { expect model.cost(scale) == 0.0 }
+}
+
+test "a zone that stalls but never refaults has no refaults to save" {
+  quiet = Workload { base_refaults: 0.0 }
+  samples = quiet.record(10, 100).samples + quiet.record(each(11, 900), 100).samples
+  model = ZoneModel.fit(Recording { zone: normal, samples }, Prices { refault: 1s, stall: 0s })
+    else panic("it has samples")
+  expect model.cost(each(1, 11, 900, 3000)) == 0.0
+}
+
 test "factors that give the same watermarks cost the same" {
   model = fitted(Workload {}.record(10, 200))
   expect model.cost(1) == model.cost(5) > model.cost(6)
