@@ -28,7 +28,9 @@
   out of the totals.
 - The predicted cost at the factor that the whole trace was recorded under is the recorded cost.
 - A zone that recorded no stalls is assumed to stall once for every 32 pages by which a burst would
-  go below min, or below the deepest that any recorded burst went, if that's lower.
+  go below min, or below the deepest that any recorded burst went, if that's lower. With several
+  factors, a burst that was traced under a wide gap may be predicted to stall under a narrow one.
+- A zone that recorded no refaults is predicted to have none at any factor.
 - Each zone's cost is rounded to a microsecond, and a tie keeps the current factor. Any lower cost is
   an improvement, however slight.
 - A line is unread if its zone wasn't given, or FREE is above the zone's size. The order of lines

@@ -38,29 +38,36 @@ fn Interval.headroom_under<T: Elementary>(self, gap: T) -> T {
   ((gap + filled).powi(2) + (@headroom - 2.0 * @gap) * (@headroom + 2.0 * @gap)).sqrt()
 }
 
-// A curve that's been adjusted to give the recorded total under the recorded gaps. No curve gives a
-// total of zero, so `excess` is then what it gives instead. Otherwise a quiet trace would seem to
-// have events to save.
-data Forecast { curve: Curve, excess: F64 }
+// A curve that's been adjusted to give the recorded total. No curve gives a total of zero, so
+// `excess` is then what it gives instead. Otherwise a quiet trace would seem to have events to
+// save.
+data Forecast { curve: Curve, excess: F64 = 0.0 }
 
-fn Forecast.fit(points: [Point], prior: Prior) -> Forecast {
+// Returns none if there are no events to fit.
+fn Forecast.fit(points: [Point], prior: Prior) -> Forecast? {
+  recorded = points.sum(point => point.count)
+  if recorded == 0.0 { return none }
+
   var fitted = curve.fit(points, prior)
   predicted = fitted.total(points, point => point.x)
-  recorded = points.sum(point => point.count)
-  if recorded == 0.0 { return Forecast { curve: fitted, excess: predicted } }
-
   fitted.log_height += (recorded / predicted).ln()
-  Forecast { curve: fitted, excess: 0.0 }
+  Forecast { curve: fitted }
 }
 
 // A trace with no stalls shows how far bursts can go without one, and nothing of what lies beyond.
 // A fit would explain it by moving the whole curve away, and so make a narrower gap look safe. This
 // keeps the usual slope, starts it where the evidence ends, and only sharpens the bend.
-fn Forecast.without_stalls(points: [Point], usual: Curve) -> Forecast {
-  var shape = usual
-  for point in points { shape.knee = max(shape.knee, point.x) }
-  while shape.total(points, point => point.x) > 1.0 { shape = shape.sharpened() }
-  Forecast { curve: shape, excess: shape.total(points, point => point.x) }
+fn Forecast.without_stalls(intervals: [Interval], axes: Axes) -> Forecast {
+  var shape = stall_prior(axes).center, narrowest = F64.infinity()
+  for interval in intervals {
+    shape.knee = max(shape.knee, axes.shortfall(interval, interval.gap))
+    narrowest = min(narrowest, interval.gap)
+  }
+
+  // Under any gap that was traced, only what goes past the knee counts as a stall.
+  harmless = intervals.map(interval => min(axes.shortfall(interval, narrowest), shape.knee))
+  while shape.total(harmless, x => x) > 1.0 { shape = shape.sharpened() }
+  Forecast { curve: shape, excess: shape.total(harmless, x => x) }
 }
 
 fn Forecast.total<T: Elementary>(self, intervals: [Interval], position: fn(Interval) -> T) -> T {
@@ -115,7 +122,7 @@ pub type ZoneModel {
   prices: Prices,
   intervals: List<Interval>,
   axes: Axes,
-  refaults: Forecast,
+  refaults: Forecast?,  // They grow in proportion, so a zone that had none gets none.
   stalls: Forecast,
 }
 
@@ -161,17 +168,13 @@ fn fit_in_order(zone: Zone, samples: [Sample], prices: Prices) -> ZoneModel {
   }
 
   refaults = Forecast.fit(refault_points, refault_prior(refault_points))
-  stalls = if samples.any(sample => sample.stalls > 0) {
-    Forecast.fit(stall_points, stall_prior(axes))
-  } else {
-    Forecast.without_stalls(stall_points, stall_prior(axes).center)
-  }
-
+  stalls =
+    Forecast.fit(stall_points, stall_prior(axes)) else Forecast.without_stalls(intervals, axes)
   ZoneModel { zone, prices, intervals, axes, refaults, stalls }
 }
 
 fn ZoneModel.cost_of_gap<T: Elementary>(self, gap: T) -> T {
-  refaults = @refaults.total(@intervals, _ => @axes.extra_reserve(gap))
+  refaults = @refaults?.total(@intervals, _ => @axes.extra_reserve(gap)) else T(0)
   stalls = @stalls.total(@intervals, interval => @axes.shortfall(interval, gap))
   refaults * F64(@prices.refault.micros()) + stalls * F64(@prices.stall.micros())
 }
