@@ -94,6 +94,20 @@ test "the report says that a min was assumed, whichever zone lacks one" with sce
   })
 }
 
+// In the first, a quarter of min is above either factor's share, so both give the same gap.
+table Guess    | trace: Str                          | word: Str {
+  same_gap     | "a 9000 0 5 0 10\na 9000 0 5 0 20"  | "assumed"
+  one_zone     | "a 9000 0 5 0 10\na 9000 0 5 0 900\nb 9000 0 5 0 10" | "assumed"
+  untraced_now | "a 9000 0 5 0 50\na 9000 0 5 0 900" | "extrapolated"
+}
+
+test "a trace from several factors still says what it can't show" (guess: Guess) with scenarios {
+  with_tool(() => {
+    options = "-z a=1000000:8000 -z b=1000000:8000 --min-scale 60 --max-scale 60"
+    expect run_command(options, input: guess.trace).stdout.contains(guess.word)
+  })
+}
+
 test "unread lines are listed by file and line, and don't change the advice" with scenarios {
   with_tool(() => {
     write_file("damaged", "# from the second run\r\n\r\nb 1 2 3 4\r\na 1 2")
