@@ -1,3 +1,4 @@
+import random
 import ./descent { Candidate }
 import ./limits { ScaleRange }
 import ./trace { Sample }
@@ -61,6 +62,37 @@ test "the cautions say where the advice goes beyond the trace, or meets a limit"
   end = each(5, 500)
   expect cautions(advice_for(Candidate { scale: end, cost: 0.0 }), recorded_at([1, 900]))
     == limits + "{end} is at the end of that range.\n"
+}
+
+test "the cautions name just the zones and costs that the trace doesn't cover" (seed: u64) {
+  var rng = random.new(seed)
+  factors: List<Scale> = [6, 10, 20, 50, 400]
+  (best, current) = (factors[rng.below(5)], factors[rng.below(5)])
+
+  // The floor holds a zone's gap level up to a factor of 0, 10, 20 or 50.
+  recordings = List.filled_by(rng.between(1, 4), at => Recording {
+    zone: Zone { name: "z{at}", size: 1_000_000, min: [0, 4000, 8000, 20_000][rng.below(4)] },
+    samples: recorded_at(List.filled_by(rng.below(4), _ => factors[rng.below(5)]))[0].samples,
+  })
+
+  // The last zone makes it a trace from several factors, and needs no caution itself.
+  advice = advice_for(Candidate { scale: best, cost: 0.0 }, Candidate { scale: current, cost: 0.0 })
+  text = cautions(advice, recordings + recorded_at([1, 900]))
+  expect not text.contains("DMA")
+  for recording in recordings {
+    zone = recording.zone
+    remarks = text.lines().filter(line => line.contains(" {zone.name} "))
+    gaps = Set.of(recording.samples.map(sample => max(zone.min / 4, 100 * sample.scale)))
+    expect remarks.count(line => line.ends_with("is assumed."))
+      == if gaps.size == 1 { 1 } else { 0 }
+    for scale in factors {
+      gap = max(zone.min / 4, 100 * scale)
+      is_covered = gaps.any(each => each <= gap) and gaps.any(each => each >= gap)
+      is_guess = gaps.size > 1 and (scale == best or scale == current) and not is_covered
+      expect remarks.count(line => line.ends_with(" at {scale} is extrapolated."))
+        == if is_guess { 1 } else { 0 }
+    }
+  }
 }
 
 test "an unread line can't control the terminal" {
