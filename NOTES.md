@@ -10,9 +10,6 @@
   that was chosen. A cost is time spent waiting, at a price per refault and per stall.
 - **Does a trace cover several scale factors?** It may. With only one, how refaults grow with the gap
   is assumed and not fitted, and the report says so. The model has never met a real kernel's trace.
-- **Should the report say which zones were traced at only one gap?** Today it speaks of the trace as
-  a whole. If that has several factors, a zone that saw just one gap still has the growth of its
-  refaults assumed, and the report doesn't say so.
 
 ## Rules that must always hold
 1. In every zone and at every scale factor, min is at most low, and low is at most high.
@@ -31,6 +28,8 @@
   go below min, or below the deepest that any recorded burst went, if that's lower. With several
   factors, a burst that was traced under a wide gap may be predicted to stall under a narrow one.
 - A zone that recorded no refaults is predicted to have none at any factor.
+- If a trace has several factors, the report names each zone that saw only one gap, and each zone
+  whose recommended or current gap is outside those that it saw.
 - Each zone's cost is rounded to a microsecond, and a tie keeps the current factor. Any lower cost is
   an improvement, however slight.
 - A line is unread if its zone wasn't given, or FREE is above the zone's size. The order of lines

@@ -53,7 +53,7 @@ force, if it wasn't `--current`.
 Stalls are fitted to how far each burst would take its zone below min, and refaults to how much of
 the zone the gap keeps from the cache. A trace from one factor can't show the second, so it's assumed
 that widening the gap by 1% of the zone adds about 1.5% to the refaults. To have that fitted, record
-a similar load under two or more factors, and give SCALE. The advice suits the bursts that were
+a similar load under two or more factors that give different gaps, and give SCALE. The advice suits the bursts that were
 recorded, and leaves no margin for larger ones. `--min-gap` can add one.
 
 ## What's proved, and what's tested

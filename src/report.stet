@@ -111,8 +111,29 @@ fn cautions(advice: Advice, recordings: [Recording]) -> Text {
   (some(lowest), some(highest)) = (scales.min(), scales.max()) else panic("advice needs samples")
   if lowest == highest {
     text += "The trace is from factor {lowest} alone, so how refaults grow with the gap is assumed.\n"
-  } else if not (lowest <= best <= highest) {
-    text += "The trace is from factors {lowest} to {highest}, so the cost at {best} is extrapolated.\n"
+  } else {
+    for recording in recordings { text += zone_cautions(advice, recording) }
+  }
+
+  text
+}
+
+// Each zone is fitted to its own samples, and learns nothing from factors that give it the same
+// gap.
+fn zone_cautions(advice: Advice, recording: Recording) -> Text {
+  zone = recording.zone
+  scales = recording.samples.map(sample => sample.scale)
+  (some(lowest), some(highest)) = (scales.min(), scales.max()) else return ""
+  if zone.gap(lowest) == zone.gap(highest) {
+    return "Zone {zone.name} was traced at one gap alone, so how its refaults grow is assumed.\n"
+  }
+
+  traced = "Zone {zone.name} was traced at factors {lowest} to {highest}"
+  var text = ""
+  for scale in Set.of([advice.best.scale, advice.current.scale]) {
+    if not (zone.gap(lowest) <= zone.gap(scale) <= zone.gap(highest)) {
+      text += "{traced}, so its cost at {scale} is extrapolated.\n"
+    }
   }
 
   text

@@ -54,10 +54,13 @@ test "the cautions say where the advice goes beyond the trace, or meets a limit"
   expect cautions(middle, recorded_at([10, 10]))
     == limits + "The trace is from factor 10 alone, so how refaults grow with the gap is assumed.\n"
   expect cautions(middle, recorded_at([49, 10]))
-    == limits + "The trace is from factors 10 to 49, so the cost at 50 is extrapolated.\n"
+    == limits + "Zone DMA was traced at factors 10 to 49, so its cost at 50 is extrapolated.\n"
 
   expect cautions(middle, recorded_at([10]) + recorded_at([]) + recorded_at([20, 49]))
-    == limits + "The trace is from factors 10 to 49, so the cost at 50 is extrapolated.\n"
+    == limits
+      + "Zone DMA was traced at one gap alone, so how its refaults grow is assumed.\n"
+      + "Zone DMA was traced at factors 20 to 49, so its cost at 50 is extrapolated.\n"
+      + "Zone DMA was traced at factors 20 to 49, so its cost at 10 is extrapolated.\n"
 
   end = each(5, 500)
   expect cautions(advice_for(Candidate { scale: end, cost: 0.0 }), recorded_at([1, 900]))
