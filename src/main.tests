@@ -125,6 +125,14 @@ test "unread lines are listed by file and line, and don't change the advice" wit
   })
 }
 
+test "a file whose lines end in CR alone isn't passed over as one comment" with scenarios {
+  with_tool(() => {
+    write_file("old", "# ZONE FREE BURST REFAULTS STALLS\ra 100 9000 60 900\ra 100 8000 40 700\r")
+    outcome = run_command("-z a=100000:100 small old")
+    expect outcome.exit_code == 1 and outcome.stdout.contains("a 100 9000 60 900")
+  })
+}
+
 // The longest is more than the reader takes from a file at once.
 test "a line of any length is used, or listed in full" with scenarios {
   size = each(1, 200, 4096, 200_000)
