@@ -133,6 +133,38 @@ test "a file whose lines end in CR alone isn't passed over as one comment" with 
   })
 }
 
+table Ending | text: Str {
+  lf         | "\n"
+  cr_lf      | "\r\n"
+  cr         | "\r"
+  lf_cr      | "\n\r"
+}
+
+type Content = sample | comment | indented_comment | blank
+
+test "however its lines end, each sample is counted or shown" (lines: List<(Content, Ending)>)
+    with scenarios {
+  var trace = "", samples = List<Text>()
+  for at, (content, ending) in lines.first_items(20) {
+    sample = "a 300 50 {100 + at} 0"
+    if content is :sample { samples.push(sample) }
+    trace += match content {
+      :sample => sample
+      :comment => "# a note"
+      :indented_comment => " \t#"
+      :blank => ""
+    }
+
+    trace += ending.text
+  }
+
+  with_tool(() => {
+    output = run_command("-z a=100000:100 small -", input: trace).stdout
+    used = samples.count(sample => not output.contains(sample))
+    expect output.lines()[4].words().get(1) == "{2 + used}"
+  })
+}
+
 // The longest is more than the reader takes from a file at once.
 test "a line of any length is used, or listed in full" with scenarios {
   size = each(1, 200, 4096, 200_000)
