@@ -34,7 +34,8 @@
   an improvement, however slight.
 - A line is unread if its zone wasn't given, or FREE is above the zone's size. The order of lines
   doesn't matter, and a repeated line counts twice.
-- A line can be of any length, and ends with LF or CR LF. A CR alone counts as a space.
+- A line can be of any length, and ends with LF or CR LF. A CR alone counts as a space, but a
+  comment that goes on after one is listed as unread, since it may hold samples.
 - Unread lines go to standard output in full, with control characters replaced, even when there's no
   recommendation. A file that can't be read stops the run, with nothing on standard output.
 - The default MIN assumes 4 KiB pages, and that the zones given are all of the machine's memory.

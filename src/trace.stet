@@ -85,9 +85,12 @@ spec fn UnreadLine.shows(self, line: Line) -> Bool {
 
 fn is_blank_or_comment(line: [u8]) -> Bool {
   // The claims on `add` excuse these lines, so they wouldn't notice if this took in others.
-  claim result == (line.first_where(byte => not byte.is_space()) is none | some('#'))
+  claim result
+    == (line.first_where(byte => not byte.is_space()) is none | some('#')
+      and not line.trim().has('\r'))
 
-  line.trim_start().first() is none | some('#')
+  // What follows a CR looks like another line, and may be samples.
+  line.trim_start().first() is none | some('#') and not line.trim().has('\r')
 }
 
 // The format, as README.md gives it.
