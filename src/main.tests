@@ -108,6 +108,15 @@ test "a trace from several factors still says what it can't show" (guess: Guess)
   })
 }
 
+test "an idle DMA zone doesn't hide another zone's saving" with scenarios {
+  trace = "a 13250 2800 40000 5\na 14000 1000 40000 0\na 15000 2000 40000 0\na 13400 2000 40000 0\n"
+  with_tool(() => {
+    idle = each("", "DMA 3800 0 0 0\n")
+    output = run_command("-z a=1000000:10600 -z DMA=3840:8", input: trace + idle).stdout
+    expect output.starts_with("Improvement: change vm.watermark_scale_factor from 10 to 31.")
+  })
+}
+
 test "unread lines are listed by file and line, and don't change the advice" with scenarios {
   with_tool(() => {
     write_file("damaged", "# from the second run\r\n\r\nb 1 2 3 4\r\na 1 2")
