@@ -102,3 +102,26 @@ test "when the workload is run again, the factor that's found costs close to the
   later = Workload { ..workload, seed: 2 }
   expect recorded_cost(later.record(found.scale, 5000)) < recorded_cost(later.record(10, 5000))
 }
+
+// The zone's floor holds its cost level up to some factor, and its bursts only just pass that
+// floor. So the cost dips there, for a stretch that's short or long according to the refaults.
+test "zones that cost nothing don't keep the descent from the cheapest factor" {
+  reserve = each(5600, 10_600, 16_400, 25_000)
+  busy = Workload {
+    zone: Zone { name: "a", size: 1_000_000, min: reserve },
+    mean_burst: F64(reserve) / 4.0 * 0.6,
+    bursts: :even,
+    base_refaults: each(1000.0, 4000.0, 16_000.0, 64_000.0),
+  }
+
+  var models = [3840, 500, 4_000_000].first_items(each(1, 3)).map(
+    size => model_of(
+      Workload { zone: Zone { name: "idle", size, min: 8 }, mean_burst: 0.0, base_refaults: 0.0 },
+      intervals: 1,
+    )
+  )
+
+  models.insert(each(0, 1), model_of(busy, intervals: 100))
+  range = ScaleRange { first: 10, last: 200 }
+  expect descend_from(models, range, 10).cost == lowest_cost(models, range)
+}
