@@ -69,18 +69,23 @@ fn newton_step(models: [ZoneModel], range: ScaleRange, here: Candidate) -> Candi
   none
 }
 
-// Tries the nearest factor on each side that changes a gap. That gets off the stretches where the
-// kernel's floor or its rounding holds the cost level.
+// Tries the nearest factor on each side that changes a zone's gap. That gets off the stretches
+// where the kernel's floor or its rounding holds the cost level. Every zone has its turn, since the
+// gap that changes first may be one that makes no difference.
 fn neighbor_step(models: [ZoneModel], range: ScaleRange, here: Candidate) -> Candidate? {
-  var below = range.first - 1, above = range.last + 1
+  var neighbors = Set<Int>()
   for model in models {
     gap = model.zone.gap(here.scale)
-    below = max(below, model.zone.first_scale_reaching(gap) - 1)
-    above = min(above, model.zone.first_scale_reaching(gap + 1))
+    neighbors.add(model.zone.first_scale_reaching(gap) - 1)
+    neighbors.add(model.zone.first_scale_reaching(gap + 1))
   }
 
-  if range.has(below) and cheaper(models, below, here) is some(found) { return found }
-  if range.has(above) { cheaper(models, above, here) } else { none }
+  // They're sorted so that the order of the zones doesn't decide which is taken.
+  for scale in neighbors.keys().sorted() {
+    if range.has(scale) and cheaper(models, scale, here) is some(found) { return found }
+  }
+
+  none
 }
 
 fn cheaper(models: [ZoneModel], scale: Scale, best: Candidate) -> Candidate? {
