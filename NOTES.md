@@ -1,6 +1,10 @@
 # Notes
 
 ## Open questions
+- **Should the advice keep a margin for rare, large bursts?** It doesn't. Each burst is taken to come
+  at the same point in kswapd's cycle under any factor. So a zone that escaped stalls by luck can be
+  told to narrow its gap for a slight saving, and then stall and cost many times as much. The
+  alternative is never to advise a gap below the largest burst, unless the current one already is.
 - **Should the gap bounds limit the scale factor, or clip the gaps?** They limit the factor. The
   kernel has one factor for all zones and knows nothing of the bounds, so clipped watermarks would
   be ones that no setting gives. If no factor fits every zone, nothing is recommended.
@@ -10,6 +14,12 @@
   that was chosen. A cost is time spent waiting, at a price per refault and per stall.
 - **Does a trace cover several scale factors?** It may. With only one, how refaults grow with the gap
   is assumed and not fitted, and the report says so. The model has never met a real kernel's trace.
+- **Must the factor be the cheapest of all?** The spec says to descend, so it's the bottom of a dip,
+  which now and then isn't the lowest. Pricing every factor would be exact, but slow on a long trace.
+- **Should a last line with no line ending be used?** It is, so a file that was cut off inside a
+  number gives one wrong sample, with no warning. Listing it would refuse some hand-written files.
+- **Do Movable and HighMem zones need a formula of their own?** Every zone's gap is taken to be at
+  least a quarter of its min. A kernel that caps those zones' min may give them a higher floor.
 
 ## Rules that must always hold
 1. In every zone and at every scale factor, min is at most low, and low is at most high.

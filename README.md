@@ -53,8 +53,12 @@ force, if it wasn't `--current`.
 Stalls are fitted to how far each burst would take its zone below min, and refaults to how much of
 the zone the gap keeps from the cache. A trace from one factor can't show the second, so it's assumed
 that widening the gap by 1% of the zone adds about 1.5% to the refaults. To have that fitted, record
-a similar load under two or more factors that give different gaps, and give SCALE. The advice suits the bursts that were
-recorded, and leaves no margin for larger ones. `--min-gap` can add one.
+a similar load under two or more factors that give different gaps, and give SCALE.
+
+The advice leaves no margin for bursts that are larger than those recorded, or that come at a worse
+moment. A rare, large burst may have missed a stall only because kswapd had just run, and the advice
+counts on the same luck again. So before you narrow the gap for a slight saving, set `--min-gap` to
+cover your largest burst.
 
 ## What's proved, and what's tested
 Proved, for every input on which the code returns:
@@ -84,7 +88,8 @@ What's proved of the output holds if writing it succeeds. Two things are checked
 that no two zones have the same name, and that a cost is never negative or NaN.
 
 Also only tested: the exit codes, the rest of the report's text, the fit, its slope and curvature,
-that the descent ends, and how near it comes to the cheapest factor (within 0.1% of a full search,
-on simulated zones). The predictions are tested against a simulated zone, and not a real kernel. The
-whole command is compared with a plain account of the rules on 150 random machines, and with the
-example above. A million lines take about 4 seconds and 115 MB.
+that the descent ends, and how near it comes to the cheapest factor. In the tests that's within 0.1%
+of a full search, but it can stop in a dip that isn't the lowest, and a miss of 1.4% has been seen.
+The predictions are tested against a simulated zone, and not a real kernel. The whole command is
+compared with a plain account of the rules on 150 random machines, and with the example above. A
+million lines take about 4 seconds and 115 MB.
