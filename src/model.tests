@@ -106,6 +106,12 @@ test "a trace with no stalls doesn't excuse bursts that go deeper than any in it
   expect stalls >= F64(pages) / 32.0 - 1.0
 }
 
+test "a trace with no stalls predicts next to none for a narrower gap that holds every burst" {
+  workload = Workload { mean_burst: 4000.0, bursts: :even, base_refaults: 0.0 }
+  expect recorded_cost(workload.record(90, 2000)) == 0.0
+  expect fitted(workload.record(100, 2000)).cost(90) < 5000.0  // That is one stall.
+}
+
 // Each sample is at or above low, and its burst fits in the narrowest gap. So none of them would
 // reach min under any factor that was traced.
 test "events that never happened cost nothing at any factor that was traced" (seed: u64) {
