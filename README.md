@@ -73,7 +73,7 @@ Proved, for every input on which the code returns:
   predicted cost is below the current one's, and then names both factors. A current factor that's
   within the limits is either kept or improved on.
 - **Costs.** Both come from one model for each zone that has samples, at your prices. A model is
-  fitted to as many points as its zone has samples, and their order makes no difference. Each row
+  made of as many points as its zone has samples, and their order makes no difference. Each row
   shows its own zone's costs. What a model predicts, the adding up and how a cost is written are
   only tested.
 - **Trace lines.** Each line that's read is blank, a comment, a sample or an unread line. It's a
