@@ -7,6 +7,10 @@ import ./workloads { Workload }
 // 100 refaults at 0.1 ms and 2 stalls at 5 ms cost 20 ms.
 const small_trace = "a 300 50 60 0\na 220 180 40 2\n"
 
+// At factor 400, the large burst came just after kswapd had run, and so didn't stall.
+const lucky_trace =
+  "Normal 330000 2000 50000 0\nNormal 335000 90000 50000 0\nNormal 180000 2000 50000 0\n"
+
 const readme: Str = embed "../README.md"
 const example_trace: Str = embed "../examples/trace.txt"
 
@@ -114,6 +118,13 @@ test "an idle DMA zone doesn't hide another zone's saving" with scenarios {
     idle = each("", "DMA 3800 0 0 0\n")
     output = run_command("-z a=1000000:10600 -z DMA=3840:8", input: trace + idle).stdout
     expect output.starts_with("Improvement: change vm.watermark_scale_factor from 10 to 31.")
+  })
+}
+
+test "a zone isn't told to narrow its gap below a burst that it holds now" with scenarios {
+  with_tool(() => {
+    output = run_command("-z Normal=4000000:16000 --current 400", input: lucky_trace).stdout
+    expect output.lines()[0] == "Improvement: change vm.watermark_scale_factor from 400 to 225."
   })
 }
 
