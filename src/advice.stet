@@ -36,6 +36,20 @@ pub fn zones_of(recordings: [Recording]) -> List<Zone> {
   recordings.map(recording => recording.zone)
 }
 
+// A gap is safe to advise if it holds every burst that was recorded, or is no narrower than one
+// that the zone has already run with.
+spec fn is_safe_gap(recording: Recording, current_scale: Scale, gap: Int) -> Bool {
+  (every sample in recording.samples { sample.burst <= gap })
+    or recording.zone.gap(current_scale) <= gap
+    or any sample in recording.samples { recording.zone.gap(sample.scale) <= gap }
+}
+
+spec fn is_safe_scale(recordings: [Recording], current_scale: Scale, scale: Scale) -> Bool {
+  every recording in recordings {
+    is_safe_gap(recording, current_scale, recording.zone.gap(scale))
+  }
+}
+
 // A zone that has no samples adds nothing to the cost, but its gaps are still kept within bounds.
 pub fn advise(
   recordings: [Recording],
@@ -64,6 +78,12 @@ pub fn advise(
   // The range that's reported is exactly what the limits allow.
   claim if succeeds {
     every scale: Scale { result.allowed.has(scale) == limits.allows(zones, scale) }
+  }
+
+  // A zone is left short of room only at the highest factor that the limits allow.
+  claim if succeeds {
+    is_safe_scale(recordings, current_scale, result.best.scale)
+      or result.best.scale == result.allowed.last
   }
 
   // The descent is only ever given factors that the limits allow.

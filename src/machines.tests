@@ -2,7 +2,7 @@
 // print. That's taken from SPEC.md and README.md, and shares no code with the program.
 import random
 
-pub data Interval { free: Int, burst: Int, refaults: Int, stalls: Int }
+pub data Interval { free: Int, burst: Int, refaults: Int, stalls: Int, scale: Int? = none }
 pub data MachineZone { name: Text, size: Int, min: Int, intervals: List<Interval> }
 
 // Gaps are in millionths of a zone, and prices in microseconds. The defaults are README.md's.
@@ -55,6 +55,24 @@ pub fn random_machine(edit rng: random.Rng) -> Machine {
   machine
 }
 
+// Returns a machine whose zones never stalled, so that narrowing their gaps looks like a saving.
+// The bursts are about as large as a gap, and some were traced under other factors.
+pub fn quiet_machine(edit rng: random.Rng) -> Machine {
+  var machine = random_machine(edit rng)
+  machine.current = rng.between(1, 600)
+  for edit zone in machine.zones {
+    gap = zone.gap(machine.current)
+    for edit interval in zone.intervals {
+      interval.free = zone.min + 2 * gap
+      interval.burst = rng.between(0, gap + gap / 4) / any_size(edit rng, 4)
+      interval.stalls = 0
+      if rng.chance(0.2) { interval.scale = rng.between(1, 600) }
+    }
+  }
+
+  machine
+}
+
 // An option is left out if it has its default.
 pub fn Machine.arguments(self) -> Text {
   var words = @zones.map(zone => "--zone {zone.name}={zone.size}:{zone.min}")
@@ -70,7 +88,10 @@ pub fn Machine.arguments(self) -> Text {
 }
 
 pub fn MachineZone.lines(self) -> List<Text> {
-  @intervals.map(each => "{@name} {each.free} {each.burst} {each.refaults} {each.stalls}")
+  @intervals.map(each => {
+    ending = if each.scale is some(scale) { " {scale}" } else { "" }
+    "{@name} {each.free} {each.burst} {each.refaults} {each.stalls}{ending}"
+  })
 }
 
 pub fn MachineZone.gap(self, scale: Int) -> Int { max(@min / 4, @size * scale / 10_000) }
@@ -88,6 +109,20 @@ pub fn Machine.allowed_scales(self) -> List<Int> {
   }
 
   allowed
+}
+
+pub fn Machine.margin(self, zone: MachineZone) -> Int? {
+  largest_burst = try zone.intervals.map(each => each.burst).max()
+  traced_gaps = zone.intervals.map(each => zone.gap(each.scale else @current))
+  ([largest_burst, zone.gap(@current)] + traced_gaps).min()
+}
+
+// Returns the factors that may be recommended.
+pub fn Machine.considered_scales(self) -> List<Int> {
+  allowed = @allowed_scales()
+  margins = @zones.filter_map(zone => @margin(zone).map(margin => (zone, margin)))
+  roomy = allowed.filter(scale => margins.all(((zone, margin)) => zone.gap(scale) >= margin))
+  if roomy.is_empty() { allowed.last_items(1) } else { roomy }
 }
 
 pub fn Machine.recorded_cost(self, zone: MachineZone) -> Int {

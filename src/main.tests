@@ -308,10 +308,27 @@ test "on any machine, the output agrees with a plain account of the rules" with 
   })
 }
 
+test "on any quiet machine, each zone keeps its margin if the limits allow it" with scenarios {
+  set_time_limit(120s)
+  var rng = random.new(each(0..150))
+  machine = machines.quiet_machine(edit rng)
+  trace = machine.zones.flat_map(zone => zone.lines()).map(line => "{line}\n").join("")
+  with_tool(() => {
+    outcome = run_command(machine.arguments(), input: trace)
+    is_refused = machine.allowed_scales().is_empty() or trace == ""
+    expect outcome.exit_code == if is_refused { 2 } else { 0 }
+    if is_refused { return }
+
+    lines = outcome.stdout.lines()
+    scale = numbers_in(lines[0]).last()?.to_int() else panic("the headline names a factor")
+    expect machine.considered_scales().has(scale)
+  })
+}
+
 fn expect_report(machine: Machine, lines: [Str]) {
   allowed = machine.allowed_scales()
   scale = numbers_in(lines[0]).last()?.to_int() else panic("the headline names a factor")
-  expect allowed.has(scale)
+  expect machine.considered_scales().has(scale)
   expect lines[5 + machine.zones.size].ends_with(
     "from {allowed[0]} to {allowed[allowed.size - 1]}."
   )
