@@ -1,10 +1,6 @@
 # Notes
 
 ## Open questions
-- **Should the advice keep a margin for rare, large bursts?** It doesn't. Each burst is taken to come
-  at the same point in kswapd's cycle under any factor. So a zone that escaped stalls by luck can be
-  told to narrow its gap for a slight saving, and then stall and cost many times as much. The
-  alternative is never to advise a gap below the largest burst, unless the current one already is.
 - **Should the gap bounds limit the scale factor, or clip the gaps?** They limit the factor. The
   kernel has one factor for all zones and knows nothing of the bounds, so clipped watermarks would
   be ones that no setting gives. If no factor fits every zone, nothing is recommended.
@@ -29,6 +25,8 @@
 4. I'm never told that a setting is an improvement unless it's predicted to cost less than mine.
 5. The watermarks that I'm shown are the ones that the kernel's formula gives for that factor.
 6. No trace line is dropped in silence: it's used, or it's listed, or it's blank or a comment.
+7. No zone is advised a gap below its margin, unless my limits allow nothing else.
+8. My limits outrank any margin.
 
 ## Other rules
 - A zone with no samples gets watermarks and limits the factor, but its cost is `unknown`, and is left

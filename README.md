@@ -55,10 +55,15 @@ the zone the gap keeps from the cache. A trace from one factor can't show the se
 that widening the gap by 1% of the zone adds about 1.5% to the refaults. To have that fitted, record
 a similar load under two or more factors that give different gaps, and give SCALE.
 
-The advice leaves no margin for bursts that are larger than those recorded, or that come at a worse
-moment. A rare, large burst may have missed a stall only because kswapd had just run, and the advice
-counts on the same luck again. So before you narrow the gap for a slight saving, set `--min-gap` to
-cover your largest burst.
+## The margin for bursts
+A rare, large burst may have missed a stall only because kswapd had just run. So each zone that has
+samples keeps a *margin*, which is the smallest of its largest BURST, its gap at `--current`, and the
+narrowest gap at which it has a sample. Of the factors that your limits allow, only those that give
+every zone a gap of at least its margin are considered. If there's none, the highest allowed is
+recommended.
+
+To go lower than a margin allows, record a trace under a lower factor. A margin doesn't cover bursts
+that are larger than those recorded, so if you expect any, set `--min-gap` to hold them.
 
 ## What's proved, and what's tested
 Proved, for every input on which the code returns:

@@ -3,7 +3,7 @@ import ./descent { Candidate }
 import ./limits { Limits, ScaleRange }
 import ./model { Prices, ZoneModel }
 import ./trace { Recording }
-import ./zones { Scale, Zone }
+import ./zones { Pages, Scale, Zone }
 
 pub table Refusal  | message: Str {
   no_allowed_scale | "no scale factor in the allowed range keeps every gap within its bounds"
@@ -50,6 +50,39 @@ spec fn is_safe_scale(recordings: [Recording], current_scale: Scale, scale: Scal
   }
 }
 
+// Returns the narrowest gap that's safe to advise, or none if the zone has no samples. The model
+// can't be trusted below it, since it takes each burst to come at the same point in kswapd's cycle
+// under any factor.
+pub fn margin(recording: Recording, current_scale: Scale) -> Pages? {
+  claim (result is none) == recording.samples.is_empty()
+  claim if result is some(pages) {
+    every gap: Int { is_safe_gap(recording, current_scale, gap) == (gap >= pages) }
+  }
+
+  Recording { zone, samples } = recording
+  largest_burst = try samples.map(sample => sample.burst).max()
+  narrowest_traced = try samples.map(sample => zone.gap(sample.scale)).min()
+  min(largest_burst, min(zone.gap(current_scale), narrowest_traced))
+}
+
+// Returns the allowed factors that give every zone its margin, or else just the highest.
+fn scales_to_try(recordings: [Recording], current_scale: Scale, allowed: ScaleRange) -> ScaleRange {
+  // No more is ruled out than the margins call for.
+  claim every scale: Scale {
+    result.has(scale)
+      == (scale == allowed.last
+        or (allowed.has(scale) and is_safe_scale(recordings, current_scale, scale)))
+  }
+
+  var first: Int = allowed.first
+  for recording in recordings {
+    pages = margin(recording, current_scale) else continue
+    first = max(first, recording.zone.first_scale_reaching(pages))
+  }
+
+  ScaleRange { first: min(first, allowed.last), last: allowed.last }
+}
+
 // A zone that has no samples adds nothing to the cost, but its gaps are still kept within bounds.
 pub fn advise(
   recordings: [Recording],
@@ -93,6 +126,16 @@ pub fn advise(
     }
   }
 
+  // It's given all of those that are safe.
+  claim before descent.descend(_, range, _) {
+    every scale: Scale {
+      if limits.allows(zones_of(recordings), scale)
+          and is_safe_scale(recordings, current_scale, scale) {
+        range.has(scale)
+      }
+    }
+  }
+
   // Apart from the current factor, which is there to compare with, no other is even priced.
   claim before ZoneModel.cost(_, scale) {
     scale == current_scale or limits.allows(zones_of(recordings), scale)
@@ -113,6 +156,7 @@ pub fn advise(
   models = recordings.filter_map(recording => ZoneModel.fit(recording, prices))
 
   current = descent.price(models, current_scale)
-  start = descent.price(models, current_scale.clamp(allowed.first, allowed.last))
-  Advice { best: descent.descend(models, allowed, start), models, allowed, current }
+  range = scales_to_try(recordings, current_scale, allowed)
+  start = descent.price(models, current_scale.clamp(range.first, range.last))
+  Advice { best: descent.descend(models, range, start), models, allowed, current }
 }

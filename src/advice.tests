@@ -19,8 +19,10 @@ test "a zone that keeps too much free gets a narrower gap" {
   expect advice.verdict() == :improvement and advice.best.scale < 1000
 }
 
-test "free stalls make the narrowest gap the best, and free refaults a wide one" {
-  expect advise([busy()], open, Prices { ..prices, stall: 0s }, 10).best.scale == 1
+test "free stalls make the narrowest gap that was traced the best, and free refaults a wide one" {
+  traced = each(1, 8, 10)
+  recording = Workload {}.record(traced, 300)
+  expect advise([recording], open, Prices { ..prices, stall: 0s }, 10).best.scale == traced
   expect advise([busy()], open, Prices { ..prices, refault: 0s }, 10).best.cost == 0.0
 }
 
@@ -110,4 +112,40 @@ test "a trace from two factors with no refaults or stalls has nothing to save" {
 
   advice = advise([recording], open, prices, 400)
   expect advice.current.cost == 0.0 and advice.verdict() == :keep
+}
+
+// Each factor gives this zone a gap of 100 pages, but never less than 500 in all.
+fn traced(bursts: [(Int, Scale)]) -> Recording {
+  samples = bursts.map(((burst, scale)) => Sample {
+    free: 900_000,
+    burst,
+    refaults: 1000,
+    stalls: 0,
+    scale,
+  })
+
+  Recording { zone: Workload {}.zone, samples }
+}
+
+test "a margin is the least of the largest burst, the current gap and the narrowest traced" {
+  expect margin(traced([(700, 50), (3000, 50), (0, 90)]), 40) == 3000
+  expect margin(traced([(700, 50), (Int.max_value(), 50)]), 40) == 4000
+  expect margin(traced([(0, 90), (0, 20), (3000, 50)]), 40) == 2000
+  expect margin(traced([(3000, 1)]), 40) == 500
+  expect margin(traced([(0, 50)]), 40) == 0
+  expect margin(unsampled, 40) is none
+}
+
+test "a gap that's just as large as the burst is enough" {
+  (burst, first) = each((0, 1), (500, 1), (501, 6), (3000, 30), (3001, 31))
+  expect scales_to_try([unsampled, traced([(burst, 50)])], 50, ScaleRange { first: 1, last: 90 })
+    == ScaleRange { first, last: 90 }
+}
+
+test "the limits outrank a margin, which never causes a refusal" {
+  recordings = [traced([(3000, 50)])]
+  expect advise(recordings, open, prices, 50).best.scale == 30
+  expect advise(recordings, Limits { ..open, min_scale: 60 }, prices, 50).best.scale == 60
+  expect advise(recordings, Limits { ..open, max_scale: 20 }, prices, 50).best.scale == 20
+  expect advise(recordings, Limits { ..open, max_gap: 0.0029 }, prices, 50).best.scale == 29
 }
