@@ -25,7 +25,7 @@
 4. I'm never told that a setting is an improvement unless it's predicted to cost less than mine.
 5. The watermarks that I'm shown are the ones that the kernel's formula gives for that factor.
 6. No trace line is dropped in silence: it's used, or it's listed, or it's blank or a comment.
-7. No zone is advised a gap below its margin, unless my limits allow nothing else.
+7. No zone is advised a gap below its margin, unless my limits allow nothing else, and then I'm told.
 8. My limits outrank any margin.
 
 ## Other rules

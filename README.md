@@ -60,7 +60,7 @@ A rare, large burst may have missed a stall only because kswapd had just run. So
 samples keeps a *margin*, which is the smallest of its largest BURST, its gap at `--current`, and the
 narrowest gap at which it has a sample. Of the factors that your limits allow, only those that give
 every zone a gap of at least its margin are considered. If there's none, the highest allowed is
-recommended.
+recommended. The report names each zone whose margin isn't met, or rules out the next factor down.
 
 To go lower than a margin allows, record a trace under a lower factor. A margin doesn't cover bursts
 that are larger than those recorded, so if you expect any, set `--min-gap` to hold them.

@@ -125,6 +125,28 @@ pub fn Machine.considered_scales(self) -> List<Int> {
   if roomy.is_empty() { allowed.last_items(1) } else { roomy }
 }
 
+// Returns the lines that follow the allowed range, if this factor is recommended.
+pub fn Machine.range_remarks(self, scale: Int) -> List<Text> {
+  allowed = @allowed_scales()
+  var lines = List<Text>()
+  if allowed.first() == scale or allowed.last() == scale {
+    lines.push("{scale} is at the end of that range.")
+  }
+
+  for zone in @zones {
+    margin = @margin(zone) else continue
+    if zone.gap(scale) < margin {
+      lines.push(
+        "Zone {zone.name} needs a margin of {margin} pages, and the limits don't allow it."
+      )
+    } else if allowed.has(scale - 1) and zone.gap(scale - 1) < margin {
+      lines.push("Zone {zone.name} keeps a margin of {margin} pages, so no lower factor was tried.")
+    }
+  }
+
+  lines
+}
+
 pub fn Machine.recorded_cost(self, zone: MachineZone) -> Int {
   zone.intervals.sum(each => each.refaults * @refault_cost + each.stalls * @stall_cost)
 }

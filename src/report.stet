@@ -1,7 +1,7 @@
 // Puts the advice into words.
 import printf
 import unicode
-import ./advice { Advice, Refusal }
+import ./advice { Advice, Refusal, margin }
 import ./limits { Limits }
 import ./model { Cost, ZoneModel }
 import ./trace { Recording, UnreadLine }
@@ -19,6 +19,14 @@ pub fn recommendation(advice: Advice, recordings: [Recording]) -> Text {
   }
 
   claim any unicode.format_table returned table_text { result.contains(table_text) }
+
+  // A zone that's left short of its margin is always named.
+  claim every recording in recordings {
+    if margin(recording, advice.current.scale) is some(pages)
+        and recording.zone.gap(advice.best.scale) < pages {
+      result.contains(unmet_margin(recording.zone, pages))
+    }
+  }
 
   "{headline(advice)}\n\n{zone_table(advice, recordings)}\n{cautions(advice, recordings)}"
 }
@@ -103,9 +111,12 @@ fn zone_cost(advice: Advice, zone: Zone, scale: Scale) -> Text {
 
 // Says what the advice rests on.
 fn cautions(advice: Advice, recordings: [Recording]) -> Text {
+  claim every recording in recordings { result.contains(margin_remark(advice, recording)) }
+
   (first, last, best) = (advice.allowed.first, advice.allowed.last, advice.best.scale)
   var text = "Watermarks are in pages. The limits allow factors from {first} to {last}.\n"
   if best == first or best == last { text += "{best} is at the end of that range.\n" }
+  for recording in recordings { text += margin_remark(advice, recording) }
 
   scales = recordings.flat_map(recording => recording.samples.map(sample => sample.scale))
   (some(lowest), some(highest)) = (scales.min(), scales.max()) else panic("advice needs samples")
@@ -116,6 +127,22 @@ fn cautions(advice: Advice, recordings: [Recording]) -> Text {
   }
 
   text
+}
+
+// Says if the zone's margin isn't met, or is what rules out the next factor down.
+fn margin_remark(advice: Advice, recording: Recording) -> Text {
+  (zone, best) = (recording.zone, advice.best.scale)
+  pages = margin(recording, advice.current.scale) else return ""
+  if zone.gap(best) < pages { return unmet_margin(zone, pages) }
+  if advice.allowed.has(best - 1) and zone.gap(best - 1) < pages {
+    return "Zone {zone.name} keeps a margin of {pages} pages, so no lower factor was tried.\n"
+  }
+
+  ""
+}
+
+fn unmet_margin(zone: Zone, pages: Int) -> Text {
+  "Zone {zone.name} needs a margin of {pages} pages, and the limits don't allow it.\n"
 }
 
 // Each zone is fitted to its own samples, and learns nothing from factors that give it the same

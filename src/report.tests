@@ -67,6 +67,33 @@ test "the cautions say where the advice goes beyond the trace, or meets a limit"
     == limits + "{end} is at the end of that range.\n"
 }
 
+test "each zone gets at most one line on its margin, between the range and the trace's cautions" {
+  // At factors 499, 500 and 900, the gaps are 49,900, 50,000 and 90,000 pages.
+  recordings = [("a", 50_000), ("b", 49_900), ("c", 95_000), ("d", 49_901), ("e", 50_001)].map(
+    ((name, burst)) => Recording {
+      zone: Zone { name, size: 1_000_000, min: 0 },
+      samples: [Sample { free: 0, burst, refaults: 0, stalls: 0, scale: 900 }],
+    }
+  )
+
+  advice = advice_for(Candidate { scale: 500, cost: 0.0 }, Candidate { scale: 900, cost: 0.0 })
+  expect cautions(advice, recordings + recorded_at([])) == """
+    Watermarks are in pages. The limits allow factors from 5 to 500.
+    500 is at the end of that range.
+    Zone a keeps a margin of 50000 pages, so no lower factor was tried.
+    Zone c needs a margin of 90000 pages, and the limits don't allow it.
+    Zone d keeps a margin of 49901 pages, so no lower factor was tried.
+    Zone e needs a margin of 50001 pages, and the limits don't allow it.
+    The trace is from factor 900 alone, so how refaults grow with the gap is assumed.
+
+    """
+
+  // If the limits rule out the next factor down, no margin is what stopped the descent.
+  only_one = Advice { ..advice, allowed: ScaleRange { first: 500, last: 500 } }
+  expect not cautions(only_one, recordings).contains("keeps")
+  expect cautions(only_one, recordings).count("needs") == 2
+}
+
 test "the cautions name just the zones and costs that the trace doesn't cover" (seed: u64) {
   var rng = random.new(seed)
   factors: List<Scale> = [6, 10, 20, 50, 400]
