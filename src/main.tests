@@ -252,6 +252,34 @@ test "a file whose lines end in CR alone isn't passed over as one comment" with 
   })
 }
 
+test "a line that was cut off inside its SCALE isn't a sample from another factor" with scenarios {
+  trace = """
+    Normal 170000 2000 500 0 200
+    Normal 150000 3000 500 0 200
+    Normal 120000 6000 500 0 200
+    Normal 140000 2500 500 0 2
+    """
+  expected = """
+    Improvement: change vm.watermark_scale_factor from 200 to 30.
+    The predicted cost is 146.394 ms, against 150.000 ms now, which saves 2.4%.
+
+    zone    samples    min    low   high  cost (ms)  cost now (ms)
+    Normal        3  16000  28000  40000    146.394        150.000
+
+    Watermarks are in pages. The limits allow factors from 1 to 1000.
+    The trace is from factor 200 alone, so how refaults grow with the gap is assumed.
+
+    1 trace line could not be read:
+    -:4: the line has no ending, so it may be cut short: Normal 140000 2500 500 0 2
+
+    """
+
+  with_tool(() => {
+    expect run_command("-z Normal=4000000:16000 --current 200", input: trace)
+      == CommandResult { exit_code: 1, stdout: expected }
+  })
+}
+
 table Ending | text: Str {
   lf         | "\n"
   cr_lf      | "\r\n"
