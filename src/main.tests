@@ -312,6 +312,53 @@ test "however its lines end, each sample is counted or shown" (lines: List<(Cont
   })
 }
 
+test "wherever a trace is cut off, only its whole lines are used, and the rest isn't lost"
+    with scenarios {
+  set_time_limit(120s)
+  lines = ["a 310 55 61 12", "# a 1 2 3 4", "", " a\t250 170 44 10 200 "]
+  whole = lines.join(each("\n", "\r\n")) + "\r\n"
+  trace = whole.first_bytes(each(0..=whole.size))
+  rest = trace.cut_last('\n').1 else trace
+  ended = trace.trim_suffix(rest)
+  number = ended.count("\n") + 1
+
+  // The next file mustn't be taken to finish the line.
+  (operands, name) = each(("small -", "-"), ("cut small", "cut"))
+  with_tool(() => {
+    write_file("cut", ended)
+    clean = run_command("-z a=100000:100 {operands}", input: ended)
+    write_file("cut", trace)
+    outcome = run_command("-z a=100000:100 {operands}", input: trace)
+    if rest.is_blank() or rest.starts_with("#") {
+      expect outcome == clean
+      return
+    }
+
+    reason = if rest.words().count() >= 5 {
+      "the line has no ending, so it may be cut short"
+    } else {
+      "expected ZONE FREE BURST REFAULTS STALLS [SCALE]"
+    }
+
+    shown = rest.replace("\t", " ").replace("\r", "\u{fffd}")
+    expect outcome == CommandResult {
+      exit_code: 1,
+      stdout: clean.stdout
+        + "\n1 trace line could not be read:\n{name}:{number}: {reason}: {shown}\n",
+    }
+  })
+}
+
+test "a byte-order mark is passed over at the start of each file, and nowhere else" with scenarios {
+  with_tool(() => {
+    write_file("marked", "\u{feff}{small_trace}")
+    expect run_command("-z a=100000:100 marked -", input: "\u{feff}{small_trace}")
+      == run_command("-z a=100000:100 small small")
+    expect run_command("-z a=100000:100 small -", input: "\n\u{feff}a 1 2 3 4\n").stdout
+      .contains("-:2: no --zone has this name")
+  })
+}
+
 // The longest is more than the reader takes from a file at once.
 test "a line of any length is used, or listed in full" with scenarios {
   size = each(1, 200, 4096, 200_000)
