@@ -12,8 +12,6 @@
   is assumed and not fitted, and the report says so. The model has never met a real kernel's trace.
 - **Must the factor be the cheapest of all?** The spec says to descend, so it's the bottom of a dip,
   which now and then isn't the lowest. Pricing every factor would be exact, but slow on a long trace.
-- **Should a last line with no line ending be used?** It is, so a file that was cut off inside a
-  number gives one wrong sample, with no warning. Listing it would refuse some hand-written files.
 - **Do Movable and HighMem zones need a formula of their own?** Every zone's gap is taken to be at
   least a quarter of its min. A kernel that caps those zones' min may give them a higher floor.
 
@@ -27,6 +25,7 @@
 6. No trace line is dropped in silence: it's used, or it's listed, or it's blank or a comment.
 7. No zone is advised a gap below its margin, unless my limits allow nothing else, and then I'm told.
 8. My limits outrank any margin.
+9. A line with no ending is never used as a sample.
 
 ## Other rules
 - A zone with no samples gets watermarks and limits the factor, but its cost is `unknown`, and is left
@@ -44,6 +43,8 @@
   doesn't matter, and a repeated line counts twice.
 - A line can be of any length, and ends with LF or CR LF. A CR alone counts as a space, but a
   comment that goes on after one is listed as unread, since it may hold samples.
+- A last line with no LF is listed as having no ending only if it would otherwise be a sample. If it
+  has another fault, it's listed for that, and if it's blank or a comment, it's passed over.
 - Unread lines go to standard output in full, with control characters replaced, even when there's no
   recommendation. A file that can't be read stops the run, with nothing on standard output.
 - The default MIN assumes 4 KiB pages, and that the zones given are all of the machine's memory.

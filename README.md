@@ -49,6 +49,9 @@ FREE is the pages that were free as the interval began. BURST is the pages alloc
 REFAULTS and STALLS count its refaults and direct-reclaim stalls. SCALE is the factor that was in
 force, if it wasn't `--current`.
 
+A sample needs an LF after it, or it's listed as unread, since the recording may have stopped inside
+a number. So a hand-written trace needs its final line ending.
+
 ## How far to trust it
 Stalls are fitted to how far each burst would take its zone below min, and refaults to how much of
 the zone the gap keeps from the cache. A trace from one factor can't show the second, so it's assumed
@@ -82,10 +85,10 @@ Proved, for every input on which the code returns:
   shows its own zone's costs. What a model predicts, the adding up and how a cost is written are
   only tested.
 - **Trace lines.** Each line that's read is blank, a comment, a sample or an unread line. It's a
-  sample exactly when it's in the format, and then the zone that it names gets its numbers. The
-  output ends with an entry for every unread line, even if there's no advice. A file that fails
-  stops the run. Opening the right files, splitting them into lines, gathering those into one trace
-  and the wording of an entry are only tested.
+  sample exactly when it's in the format and has an ending, and then the zone that it names gets its
+  numbers. The output ends with an entry for every unread line, even if there's no advice. A file
+  that fails stops the run. Opening the right files, splitting them into lines, seeing whether a
+  line has an ending, gathering the lines into one trace and the wording of an entry are only tested.
 - **Refusals.** Once the options and files are read, advice is refused only if no factor fits the
   limits, or there are no samples.
 

@@ -1,6 +1,7 @@
 // The command: reads the options and the traces, and prints the report.
 import cli
 import io
+import streams
 import system
 import ./advice
 import ./limits { Fraction, Limits }
@@ -9,6 +10,8 @@ import ./report
 import ./trace { Line, Trace }
 import ./zone_argument { ZoneArgument }
 import ./zones { Scale }
+
+const byte_order_mark = "\u{feff}"
 
 type Price = Duration where it >= 0s, "can't be negative"
 
@@ -39,20 +42,35 @@ table Outcome         | exit_code: u8 {
   output_lost         | 3
 }
 
+// This is like io.Reader.each_line, but also tells `handle` whether the line ended in an LF.
+fn each_line(take reader: io.Reader, handle: fn([u8], Bool)) {
+  claim if succeeds { io.Reader.next never failed }
+
+  var lines = streams.LineReader.new(system.no_limit)
+  while lines.next(() => reader.next()) {
+    var bytes = lines.line()
+    if lines.number == 1 { bytes = bytes.strip_prefix(byte_order_mark) else bytes }
+    handle(bytes, lines.line_with_ending().ends_with("\n"))
+  }
+}
+
 fn read_into(edit trace: Trace, take reader: io.Reader, file: Str) {
   claim trace.zones() == (old trace).zones()
-  claim if succeeds { io.Reader.each_line returned _ }
+  claim if succeeds { each_line returned _ }
 
   var number = 0
-  reader.each_line(bytes => {
+  each_line(reader, (bytes, has_ending) => {
     // Every line reaches the trace once, whole, and under its own number.
     claim Trace.add.calls.size == 1 and number == old number + 1
     claim any Trace.add(_, line) returned _ {
-      line.bytes == bytes and line.file == file and line.number == number
+      line.bytes == bytes
+        and line.file == file
+        and line.number == number
+        and line.has_ending == has_ending
     }
 
     number += 1
-    trace.add(Line { file, number, bytes })
+    trace.add(Line { file, number, bytes, has_ending })
   })
 }
 

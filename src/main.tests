@@ -26,6 +26,10 @@ fn trace_text(workload: Workload, scale: Scale) -> Text {
   lines.join("")
 }
 
+fn file_text(lines: [Text], ending: Str = "\n") -> Text {
+  lines.map(line => line + ending).join("")
+}
+
 fn refused(message: Str) -> CommandResult {
   CommandResult { exit_code: 2, stderr: "wmtune: {message}\n" }
 }
@@ -108,7 +112,7 @@ table Guess    | trace: Str                          | word: Str {
 test "a trace from several factors still says what it can't show" (guess: Guess) with scenarios {
   with_tool(() => {
     options = "-z a=1000000:8000 -z b=1000000:8000 --min-scale 60 --max-scale 60"
-    expect run_command(options, input: guess.trace).stdout.contains(guess.word)
+    expect run_command(options, input: "{guess.trace}\n").stdout.contains(guess.word)
   })
 }
 
@@ -280,6 +284,44 @@ test "a line that was cut off inside its SCALE isn't a sample from another facto
   })
 }
 
+test "each file's last line is judged by itself" with scenarios {
+  expected = """
+    Improvement: change vm.watermark_scale_factor from 400 to 225.
+    The predicted cost is 14630.021 ms, against 15000.000 ms now, which saves 2.5%.
+
+    zone    samples    min     low    high  cost (ms)  cost now (ms)
+    Normal        3  16000  106000  196000  14630.021      15000.000
+
+    Watermarks are in pages. The limits allow factors from 1 to 1000.
+    Zone Normal keeps a margin of 90000 pages, so no lower factor was tried.
+    The trace is from factor 400 alone, so how refaults grow with the gap is assumed.
+
+    2 trace lines could not be read:
+    a.txt:4: the line has no ending, so it may be cut short: Normal 200000 150000 50000 1
+    c.txt:1: expected ZONE FREE BURST REFAULTS STALLS [SCALE]: Normal 2000
+
+    """
+
+  with_tool(() => {
+    write_file("a.txt", lucky_trace + "Normal 200000 150000 50000 1")
+    write_file("b.txt", "# stopped")
+    write_file("c.txt", "Normal 2000")
+    expect run_command("-z Normal=4000000:16000 --current 400 a.txt b.txt c.txt")
+      == CommandResult { exit_code: 1, stdout: expected }
+  })
+}
+
+test "there's no advice if the only sample has no ending, however long its line is" with scenarios {
+  line = " ".repeat(each(0, 200_000)) + "Normal 22000 9000 500 12"
+  with_tool(() => {
+    expect run_command("-z Normal=4000000:16000 --current 10", input: line) == CommandResult {
+      ..refused("the trace has no samples to fit"),
+      stdout: "1 trace line could not be read:\n"
+        + "-:1: the line has no ending, so it may be cut short: {line}\n",
+    }
+  })
+}
+
 table Ending | text: Str {
   lf         | "\n"
   cr_lf      | "\r\n"
@@ -363,7 +405,7 @@ test "a byte-order mark is passed over at the start of each file, and nowhere el
 test "a line of any length is used, or listed in full" with scenarios {
   size = each(1, 200, 4096, 200_000)
   (padding, damage) = (" ".repeat(size), "x".repeat(size))
-  trace = "a 300 50 60{padding}0\n{damage}\n#{damage}\n{padding}a 220 180 40 2"
+  trace = "a 300 50 60{padding}0\n{damage}\n#{damage}\n{padding}a 220 180 40 2\n"
   (operand, name) = each(("long", "long"), ("", "-"))
   with_tool(() => {
     write_file("long", trace)
@@ -467,8 +509,8 @@ test "on any machine, the output agrees with a plain account of the rules" with 
   }
 
   with_tool(() => {
-    for at in 1..files.size { write_file(names[at], files[at].join("\r\n")) }
-    outcome = run_command("{machine.arguments()} {names.join(" ")}", input: files[0].join("\n"))
+    for at in 1..files.size { write_file(names[at], file_text(files[at], "\r\n")) }
+    outcome = run_command("{machine.arguments()} {names.join(" ")}", input: file_text(files[0]))
     heading = "{unread.size.with_noun("trace line", "trace lines")} could not be read:\n"
     listing = if unread.is_empty() { "" } else { heading + unread.join("") }
     if machine.allowed_scales().is_empty() or machine.zones.all(zone => zone.intervals.is_empty()) {
@@ -487,7 +529,7 @@ test "on any quiet machine, each zone keeps its margin, or the report says that 
   set_time_limit(120s)
   var rng = random.new(each(0..150))
   machine = machines.quiet_machine(edit rng)
-  trace = machine.zones.flat_map(zone => zone.lines()).map(line => "{line}\n").join("")
+  trace = file_text(machine.zones.flat_map(zone => zone.lines()))
   with_tool(() => {
     outcome = run_command(machine.arguments(), input: trace)
     is_refused = machine.allowed_scales().is_empty() or trace == ""
@@ -541,7 +583,7 @@ fn expect_report(machine: Machine, lines: [Str]) {
 // Returns what the tool predicts for a zone at this factor, when it's told of no other zone.
 fn cost_alone(machine: Machine, zone: MachineZone, scale: Int) -> Text {
   alone = Machine { ..machine, zones: [zone], min_scale: scale, max_scale: scale }
-  output = run_command(alone.arguments(), input: zone.lines().join("\n")).stdout
+  output = run_command(alone.arguments(), input: file_text(zone.lines())).stdout
   output.lines()[4].words().list()[5]
 }
 

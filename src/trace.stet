@@ -18,9 +18,12 @@ pub table Problem | message: Str {
   bad_refaults    | "REFAULTS isn't a count"
   bad_stalls      | "STALLS isn't a count"
   bad_scale       | "SCALE isn't a whole number from 1 to 3000"
+  no_ending       | "the line has no ending, so it may be cut short"
 }
 
-pub data Line { file: Str, number: Int, bytes: [u8] }
+// `bytes` leaves out the LF or CR LF, which only the last line of a file can lack.
+pub data Line { file: Str, number: Int, bytes: [u8], has_ending: Bool }
+
 pub data UnreadLine { file: Text, number: Int, text: Text, problem: Problem }
 
 pub type Trace {
@@ -48,7 +51,7 @@ pub fn Trace.add(edit self, line: Line) {
   claim @zones() == (old self).zones() and @default_scale == old @default_scale
   claim if is_blank_or_comment(line.bytes) {
     identical(self, old self)
-  } else if (old self).parse(line.bytes) returns (place, sample) {
+  } else if (old self).parse(line) returns (place, sample) {
     @unread == old @unread and every at, earlier in old @recordings {
       @recordings[at].samples
         == if at == place { earlier.samples + [sample] } else { earlier.samples }
@@ -60,8 +63,11 @@ pub fn Trace.add(edit self, line: Line) {
       and entry.shows(line)
   }
 
+  // A line that may have been cut short is never used, however whole it looks.
+  claim line.has_ending or @recordings == old @recordings
+
   if is_blank_or_comment(line.bytes) { return }
-  (at, sample) = @parse(line.bytes) catch problem {
+  (at, sample) = @parse(line) catch problem {
     @unread.push(UnreadLine {
       file: line.file,
       number: line.number,
@@ -103,8 +109,8 @@ spec fn is_line_of(zone: Zone, words: [List<u8>]) -> Bool {
 }
 
 // Returns the position of the line's zone, and its sample.
-fn Trace.parse(self, line: [u8]) -> (Int, Sample) {
-  spec words = line.word_list()
+fn Trace.parse(self, line: Line) -> (Int, Sample) {
+  spec words = line.bytes.word_list()
   claim if succeeds {
     (at, sample) = result
     0 <= at < @recordings.size
@@ -118,11 +124,11 @@ fn Trace.parse(self, line: [u8]) -> (Int, Sample) {
   }
 
   // A good line is never refused.
-  claim if fails and @zones().all_distinct(zone => zone.name) {
+  claim if fails and line.has_ending and @zones().all_distinct(zone => zone.name) {
     every zone in @zones() { not is_line_of(zone, words) }
   }
 
-  fields = line.words().list()
+  fields = line.bytes.words().list()
   if fields.size is not 5 | 6 { fail Problem.field_count }
   at = @recordings.find_where(recording => recording.zone.name.bytes == fields[0])
     else fail Problem.unknown_zone
@@ -139,6 +145,8 @@ fn Trace.parse(self, line: [u8]) -> (Int, Sample) {
     },
   }
 
+  // This comes last, so that a line with any other fault is listed for that.
+  if not line.has_ending { fail Problem.no_ending }
   (at, sample)
 }
 

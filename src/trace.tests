@@ -5,7 +5,10 @@ const two_zones: List<Zone> = [
 
 fn read_lines(lines: [List<u8>]) -> Trace {
   var trace = Trace.new(two_zones, default_scale: 10)
-  for at, bytes in lines { trace.add(Line { file: "t", number: at + 1, bytes }) }
+  for at, bytes in lines {
+    trace.add(Line { file: "t", number: at + 1, bytes, has_ending: true })
+  }
+
   trace
 }
 
@@ -37,6 +40,22 @@ test "a line that can't be read says why" {
   expect problem_in("DMA 1 2 -3 4") == :bad_refaults
   expect problem_in("DMA 1 2 3 9223372036854775808") == :bad_stalls
   expect problem_in(each("DMA 1 2 3 4 0", "DMA 1 2 3 4 3001", "DMA 1 2 3 4 #")) == :bad_scale
+}
+
+test "a line with no ending is listed for that only if it would have been a sample" {
+  (text, problem) = each(
+    ("DMA 1 2 3 4", some(Problem.no_ending)),
+    ("DMA 1 2 3 4 5 \r", some(Problem.no_ending)),
+    ("DMA 1 2 3", some(Problem.field_count)),
+    ("dma 1 2 3 4", some(Problem.unknown_zone)),
+    ("DMA 1 2 3 4 0", some(Problem.bad_scale)),
+    ("# DMA 1 2 3 4", none),
+    (" ", none),
+  )
+
+  var trace = Trace.new(two_zones, default_scale: 10)
+  trace.add(Line { file: "t", number: 1, bytes: text, has_ending: false })
+  expect trace.unread.first()?.problem == problem and trace.recordings[0].samples.is_empty()
 }
 
 test "reading goes on after a line that can't be read" {

@@ -30,6 +30,9 @@ printf 'a 1 2 three 4\n' > damaged
 expect_exit 1 --zone a=100000:100 trace damaged
 expect_text out "damaged:1: REFAULTS isn't a count: a 1 2 three 4"
 
+printf 'a 300 50 60 1' | expect_exit 1 --zone a=100000:100 trace -
+expect_text out '-:1: the line has no ending, so it may be cut short: a 300 50 60 1'
+
 expect_exit 2 --zone a=100000:100 missing
 expect_text err 'no such file or folder'
 
