@@ -1,19 +1,7 @@
 # Notes
 
 ## Open questions
-- **Should the gap bounds limit the scale factor, or clip the gaps?** They limit the factor. The
-  kernel has one factor for all zones and knows nothing of the bounds, so clipped watermarks would
-  be ones that no setting gives. If no factor fits every zone, nothing is recommended.
-- **Is a current setting that breaks the bounds "considered"?** No. Its cost is predicted, for the
-  comparison, but it's never recommended, and its watermarks aren't printed.
-- **What is a trace's format, and what is a cost?** The spec gives neither. README.md has the format
-  that was chosen. A cost is time spent waiting, at a price per refault and per stall.
-- **Does a trace cover several scale factors?** It may. With only one, how refaults grow with the gap
-  is assumed and not fitted, and the report says so. The model has never met a real kernel's trace.
-- **Must the factor be the cheapest of all?** The spec says to descend, so it's the bottom of a dip,
-  which now and then isn't the lowest. Pricing every factor would be exact, but slow on a long trace.
-- **Do Movable and HighMem zones need a formula of their own?** Every zone's gap is taken to be at
-  least a quarter of its min. A kernel that caps those zones' min may give them a higher floor.
+None.
 
 ## Rules that must always hold
 1. In every zone and at every scale factor, min is at most low, and low is at most high.
@@ -28,6 +16,19 @@
 9. A line with no ending is never used as a sample.
 
 ## Other rules
+- The gap bounds limit the factor, and never clip a gap, since no setting of the kernel would give
+  clipped watermarks. If no factor fits every zone, nothing is recommended.
+- A current factor that's outside the limits is priced, for the comparison, but it's never
+  recommended, and its watermarks aren't printed.
+- A trace has the format in README.md, and may cover several factors. A cost is time spent waiting,
+  at a price per refault and per stall.
+- The recommended factor is the bottom of a dip in the cost, which needn't be the lowest dip.
+- Every zone's gap comes from the one formula, even in a Movable or HighMem zone.
+- The range that the report gives, and "is at the end of that range", speak of the limits alone. A
+  margin never causes a refusal, and doesn't change what a factor is predicted to cost.
+- Each zone gets at most one line on its margin, in the order of `--zone`, between the range and the
+  cautions about the trace. It "needs" its margin if the recommended gap is below it. Otherwise it
+  "keeps" it, if the limits allow the next factor down and that would put its gap below the margin.
 - A zone with no samples gets watermarks and limits the factor, but its cost is `unknown`, and is left
   out of the totals.
 - The predicted cost at the factor that the whole trace was recorded under is the recorded cost.

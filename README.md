@@ -58,6 +58,9 @@ the zone the gap keeps from the cache. A trace from one factor can't show the se
 that widening the gap by 1% of the zone adds about 1.5% to the refaults. To have that fitted, record
 a similar load under two or more factors that give different gaps, and give SCALE.
 
+Every zone's gap is taken to be at least a quarter of its min. A kernel may give Movable and HighMem
+zones a higher floor, so their real gaps may be wider than those that are printed.
+
 ## The margin for bursts
 A rare, large burst may have missed a stall only because kswapd had just run. So each zone that has
 samples keeps a *margin*, which is the smallest of its largest BURST, its gap at `--current`, and the
@@ -77,6 +80,10 @@ Proved, for every input on which the code returns:
   that you gave, keeps both gaps of every zone within your bounds, and keeps high within the zone.
   Each zone has the name, size and MIN that you gave. Reading the other options from the command
   line is only tested, and so are the defaults and the assumed MIN.
+- **Margins.** The recommended factor gives every zone its margin, or else is the highest that your
+  limits allow, and then the report has a line for each zone that's short. The descent is given
+  every allowed factor that keeps the margins. The wording and order of those lines, and the line
+  for a zone that keeps its margin, are only tested.
 - **Improvements.** The output begins with `Improvement` exactly when the recommended factor's
   predicted cost is below the current one's, and then names both factors. A current factor that's
   within the limits is either kept or improved on.
@@ -99,5 +106,5 @@ Also only tested: the exit codes, the rest of the report's text, the fit, its sl
 that the descent ends, and how near it comes to the cheapest factor. In the tests that's within 0.1%
 of a full search, but it can stop in a dip that isn't the lowest, and a miss of 1.4% has been seen.
 The predictions are tested against a simulated zone, and not a real kernel. The whole command is
-compared with a plain account of the rules on 150 random machines, and with the example above. A
-million lines take about 4 seconds and 115 MB.
+compared with a plain account of the rules on 150 random machines, and with the example above. Its
+margins are compared on 150 more that never stalled. A million lines take about 4 seconds and 115 MB.
