@@ -1,7 +1,12 @@
 # Notes
 
 ## Open questions
-None.
+- With no interval, should `--print-trace` still print its first line? It doesn't: as with the
+  report, there's only the list of unread lines, and the exit code is 2.
+- What should happen to a zone of no known kind, such as a Device zone that has managed pages? It's
+  kept, and shares its node's refaults, but has no BURST or STALLS.
+- Where should growth go if the rules give it no zone, as for a node that has no memory? It's shared
+  among all of the zones, so that the totals still add up.
 
 ## Rules that must always hold
 1. In every zone and at every scale factor, min is at most low, and low is at most high.
@@ -10,10 +15,16 @@ None.
 3. The factor never leaves my allowed range, however far a descent step would carry it.
 4. I'm never told that a setting is an improvement unless it's predicted to cost less than mine.
 5. The watermarks that I'm shown are the ones that the kernel's formula gives for that factor.
-6. No trace line is dropped in silence: it's used, or it's listed, or it's blank or a comment.
+6. No trace line is dropped in silence: it's used, or it's listed, or it's blank or a comment. With
+   `--snapshots`, that goes for each snapshot, and for each line that's outside them.
 7. No zone is advised a gap below its margin, unless my limits allow nothing else, and then I'm told.
 8. My limits outrank any margin.
-9. A line with no ending is never used as a sample.
+9. A line with no ending is never used as a sample, and never completes a snapshot.
+10. In every interval, the zones' allocations, refaults and stalls add up to exactly what the kernel
+    counted.
+11. No interval is lost in silence: two neighbouring snapshots in a file give samples, or one of them
+    is listed.
+12. The advice from snapshots is exactly the advice from their printed trace and its options.
 
 ## Other rules
 - The gap bounds limit the factor, and never clip a gap, since no setting of the kernel would give
@@ -26,7 +37,7 @@ None.
 - Every zone's gap comes from the one formula, even in a Movable or HighMem zone.
 - The range that the report gives, and "is at the end of that range", speak of the limits alone. A
   margin never causes a refusal, and doesn't change what a factor is predicted to cost.
-- Each zone gets at most one line on its margin, in the order of `--zone`, between the range and the
+- Each zone gets at most one line on its margin, in the zones' order, between the range and the
   cautions about the trace. It "needs" its margin if the recommended gap is below it. Otherwise it
   "keeps" it, if the limits allow the next factor down and that would put its gap below the margin.
 - A zone with no samples gets watermarks and limits the factor, but its cost is `unknown`, and is left
@@ -51,3 +62,14 @@ None.
 - The default MIN assumes 4 KiB pages, and that the zones given are all of the machine's memory.
 - A zone has 1 to 2^40 pages, and a name with no spaces or `=` that doesn't begin with `#`. A fraction
   has at most six decimal places.
+- Any line whose first word is `snapshot` begins one. A line that's outside any snapshot doesn't keep
+  the two around it from making an interval.
+- In a snapshot, a number is impossible if it isn't a whole number below 2^64, or is given twice. So
+  is a factor outside 1 to 3000, a size above 2^40, a `boost` above `min`, a FREE or MIN above the
+  size, and growth that would put a sample's count at 2^63 or more. An empty zone needs only `managed`.
+- A snapshot is also incomplete if it has no zones, has one twice, or has one whose name isn't
+  printable ASCII or has an `=`.
+- A counter that isn't needed counts only if both snapshots have it, and then it mustn't fall. Each
+  counter is judged by itself, even if its sum with another grew.
+- A fall is listed only where there would otherwise have been an interval.
+- `--print-trace` still refuses options that contradict each other, such as crossed limits.
