@@ -1,5 +1,5 @@
 // Reads a trace, whose lines are ZONE FREE BURST REFAULTS STALLS, and optionally SCALE.
-import ./zones { Pages, Scale, Zone }
+import ./zones { Pages, Scale, Zone, parse_scale }
 
 pub type Count = Int where it >= 0
 
@@ -154,5 +154,3 @@ fn parse_free(field: [u8], zone: Zone) -> Pages? {
   pages = try field.parse_digits(10)
   if pages <= zone.size { pages } else { none }
 }
-
-fn parse_scale(field: [u8]) -> Scale? { Scale.of(try field.parse_digits(10)) }

@@ -3,6 +3,8 @@
 // A value of vm.watermark_scale_factor, in the range that the kernel accepts.
 pub type Scale = Int where 1 <= it <= 3000
 
+pub fn parse_scale(digits: [u8]) -> Scale? { Scale.of(try digits.parse_digits(10)) }
+
 // The scale factor counts ten-thousandths of a zone.
 pub const scale_unit = 10_000
 
