@@ -66,7 +66,8 @@
   the two around it from making an interval.
 - In a snapshot, a number is impossible if it isn't a whole number below 2^64, or is given twice. So
   is a factor outside 1 to 3000, a size above 2^40, a `boost` above `min`, a FREE or MIN above the
-  size, and growth that would put a sample's count at 2^63 or more. An empty zone needs only `managed`.
+  size, and 2^63 or more allocations, refaults or stalls in one interval. An empty zone needs only
+  `managed`.
 - A snapshot is also incomplete if it has no zones, has one twice, or has one whose name isn't
   printable ASCII or has an `=`.
 - A counter that isn't needed counts only if both snapshots have it, and then it mustn't fall. Each
