@@ -10,21 +10,29 @@ pub Sample is Ordered
 
 pub data Recording { zone: Zone, samples: List<Sample> = [] }
 
-pub table Problem | message: Str {
-  field_count     | "expected ZONE FREE BURST REFAULTS STALLS [SCALE]"
-  unknown_zone    | "no --zone has this name"
-  bad_free        | "FREE isn't a whole number from 0 to the zone's size"
-  bad_burst       | "BURST isn't a count"
-  bad_refaults    | "REFAULTS isn't a count"
-  bad_stalls      | "STALLS isn't a count"
-  bad_scale       | "SCALE isn't a whole number from 1 to 3000"
-  no_ending       | "the line has no ending, so it may be cut short"
+pub table Problem  | message: Str {
+  field_count      | "expected ZONE FREE BURST REFAULTS STALLS [SCALE]"
+  unknown_zone     | "no --zone has this name"
+  bad_free         | "FREE isn't a whole number from 0 to the zone's size"
+  bad_burst        | "BURST isn't a count"
+  bad_refaults     | "REFAULTS isn't a count"
+  bad_stalls       | "STALLS isn't a count"
+  bad_scale        | "SCALE isn't a whole number from 1 to 3000"
+  no_ending        | "the line has no ending, so it may be cut short"
+  outside_snapshot | "the line is outside any snapshot"
+  incomplete       | "the snapshot is incomplete"
+  other_zones      | "the zones differ from the last snapshot's"
+  counter_fell     | "a counter fell, so no interval ends here"
 }
 
 // `bytes` leaves out the LF or CR LF, which only the last line of a file can lack.
 pub data Line { file: Str, number: Int, bytes: [u8], has_ending: Bool }
 
 pub data UnreadLine { file: Text, number: Int, text: Text, problem: Problem }
+
+pub fn Line.unread(self, problem: Problem) -> UnreadLine {
+  UnreadLine { file: @file, number: @number, text: @bytes.utf8_lossy(), problem }
+}
 
 pub type Trace {
   pub readonly recordings: List<Recording>,
@@ -68,18 +76,21 @@ pub fn Trace.add(edit self, line: Line) {
 
   if is_blank_or_comment(line.bytes) { return }
   (at, sample) = @parse(line) catch problem {
-    @unread.push(UnreadLine {
-      file: line.file,
-      number: line.number,
-      text: line.bytes.utf8_lossy(),
-      problem,
-    })
-
+    @unread.push(line.unread(problem))
     return
   }
 
   @recordings[at].samples.push(sample)
 }
+
+// Takes a sample for each zone, in the zones' order.
+pub fn Trace.add_interval(edit self, samples: [Sample]) {
+  require samples.size == @recordings.size
+
+  for at, sample in samples { @recordings[at].samples.push(sample) }
+}
+
+pub fn Trace.add_unread(edit self, take line: UnreadLine) { @unread.push(line) }
 
 spec fn Trace.sample_count(self) -> Int { @recordings.sum(recording => recording.samples.size) }
 
@@ -89,7 +100,7 @@ spec fn UnreadLine.shows(self, line: Line) -> Bool {
   @file == line.file and @number == line.number and @text == line.bytes.utf8_lossy()
 }
 
-fn is_blank_or_comment(line: [u8]) -> Bool {
+pub fn is_blank_or_comment(line: [u8]) -> Bool {
   // The claims on `add` excuse these lines, so they wouldn't notice if this took in others.
   claim result
     == (line.first_where(byte => not byte.is_space()) is none | some('#')
