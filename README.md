@@ -30,8 +30,9 @@ factor breaks your limits, and the best one found within them is no cheaper.
 ## Options
 | Option | Default | |
 |-|-|-|
-| `--zone NAME=PAGES[:MIN]` | required | One for each zone: its `managed` and `min` in /proc/zoneinfo. Without MIN, the kernel's default at boot is assumed, which many servers raise. |
-| `--current` | 10 | The factor in use now. |
+| `--zone NAME=PAGES[:MIN]` | required for a trace | One for each zone: its `managed` and `min` in /proc/zoneinfo. Without MIN, the kernel's default at boot is assumed, which many servers raise. |
+| `--snapshots` | | The input is the kernel's own snapshots, which also give the zones. `--zone` is refused. |
+| `--current` | 10, or the last complete snapshot's | The factor in use now. |
 | `--min-scale`, `--max-scale` | 1, 3000 | The factor's allowed range. |
 | `--min-gap`, `--max-gap` | 0, 0.1 | The bounds on each gap, as fractions of its zone. |
 | `--refault-cost`, `--stall-cost` | 100us, 5ms | How long each event makes a task wait. A cost is the total wait over the trace. |
@@ -51,6 +52,37 @@ force, if it wasn't `--current`.
 
 A sample needs an LF after it, or it's listed as unread, since the recording may have stopped inside
 a number. So a hand-written trace needs its final line ending.
+
+## The kernel's own snapshots
+To have the zones and the trace worked out for you, record like this:
+
+    while sleep 1; do
+      echo snapshot $(cat /proc/sys/vm/watermark_scale_factor)
+      cat /proc/zoneinfo /proc/vmstat
+      echo end
+    done > recording
+
+Then run `out/wmtune --snapshots recording`. Name any number of files, or use standard input. Each
+run of the recorder needs its own file, or the time between two runs would count as one interval.
+
+The last complete snapshot gives the machine's zones, with names such as `0/Normal`. A zone's size is
+its `managed`, and its MIN is its `min` less any `boost`. Zones of size 0 are left out. Two
+neighbouring snapshots in one file make an interval, if both are complete and have those zones. Each
+zone then gets a sample, with FREE and SCALE from the earlier one, and a share of the counters' growth:
+
+- BURST and STALLS come from `pgalloc_KIND` and `allocstall_KIND`, and are shared among the zones of
+  that kind. From lowest, the kinds are `dma`, `dma32`, `normal`, `high` and `movable`. The growth of
+  a kind with no zone is first added to the nearest lower kind that has one, or else the nearest higher.
+- REFAULTS come from a node's `workingset_refault_anon` and `workingset_refault_file`, or on older
+  kernels its `workingset_refault`, and are shared among that node's zones.
+
+Shares go by size, rounded down, and what's left goes to the largest zone, or the first on a tie. The
+kernel doesn't say which node had the allocations and stalls, so this is a guess where nodes are
+loaded unevenly.
+
+A snapshot is listed among the unread lines, by its first line, if it's incomplete, if its zones
+aren't the machine's, or if a counter fell, as after a reboot. In that last case it can still begin
+the next interval. A line outside any snapshot is listed too, unless it's blank or a comment.
 
 ## How far to trust it
 Stalls are fitted to how far each burst would take its zone below min, and refaults to how much of

@@ -4,6 +4,7 @@ import io
 import streams
 import system
 import ./advice
+import ./history { History }
 import ./limits { Fraction, Limits }
 import ./model { Prices }
 import ./report
@@ -13,22 +14,26 @@ import ./zones { Scale }
 
 const byte_order_mark = "\u{feff}"
 
+const kernel_default_scale: Scale = 10
+
 type Price = Duration where it >= 0s, "can't be negative"
 
 // Recommends vm.watermark_scale_factor, and each zone's watermarks, from a recorded trace.
 data Options {
   // lines of ZONE FREE BURST REFAULTS STALLS [SCALE]; standard input if there's none
   traces: List<cli.FileOrDash>,
-  zones: List<ZoneArgument>,    // a zone's size and its min watermark, in pages
-  current: Scale = 10,          // the scale factor in use now
-  min_scale: Scale = 1,         // the lowest factor to consider
-  max_scale: Scale = 3000,      // the highest factor to consider
-  min_gap: Fraction = 0,        // the narrowest gap, as a fraction of its zone
-  max_gap: Fraction = 0.1,      // the widest gap, as a fraction of its zone
+  zones: List<ZoneArgument>,  // a zone's size and its min watermark, in pages
+  snapshots: Bool,  // each TRACE is a recording of /proc/zoneinfo and /proc/vmstat
+  current: Scale?,  // the scale factor in use now: 10 by default, or the last snapshot's
+  min_scale: Scale = 1,  // the lowest factor to consider
+  max_scale: Scale = 3000,  // the highest factor to consider
+  min_gap: Fraction = 0,  // the narrowest gap, as a fraction of its zone
+  max_gap: Fraction = 0.1,  // the widest gap, as a fraction of its zone
   refault_cost: Price = 100us,  // how long a refault makes a task wait
-  stall_cost: Price = 5ms,      // how long a direct-reclaim stall does
+  stall_cost: Price = 5ms,  // how long a direct-reclaim stall does
 }
-  where not zones.is_empty(), "at least one --zone is needed",
+  where snapshots or not zones.is_empty(), "at least one --zone is needed",
+    not snapshots or zones.is_empty(), "--zone can't be used with --snapshots",
     Set.of(zones.map(zone => zone.name)).size == zones.size, "two zones have the same name",
     min_scale <= max_scale, "--min-scale is above --max-scale",
     min_gap <= max_gap, "--min-gap is above --max-gap"
@@ -86,15 +91,40 @@ fn read_traces(options: Options) -> Trace {
     every file in options.traces { read_into(file: file.text()) returned _ }
   }
 
-  claim before Trace.new(_, scale) { scale == options.current }
+  claim before Trace.new(_, scale) { scale == (options.current else 10) }
 
-  var trace = Trace(zone_argument.to_zones(options.zones), default_scale: options.current)
+  var trace =
+    Trace(zone_argument.to_zones(options.zones), options.current else kernel_default_scale)
   if options.traces.is_empty() { read_into(edit trace, io.stdin(), "-") }
   for file in options.traces {
     read_into(edit trace, io.reader_or_stdin(file.path()), file.text())
   }
 
   trace
+}
+
+fn read_recording(edit history: History, take reader: io.Reader, file: Str) {
+  var number = 0
+  each_line(reader, (bytes, has_ending) => {
+    number += 1
+    history.add(Line { file, number, bytes, has_ending })
+  })
+
+  history.end_file()
+}
+
+fn read_snapshots(options: Options) -> Trace {
+  var history = History()
+  if options.traces.is_empty() { read_recording(edit history, io.stdin(), "-") }
+  for file in options.traces {
+    read_recording(edit history, io.reader_or_stdin(file.path()), file.text())
+  }
+
+  history.to_trace(options.current else history.last_scale() else kernel_default_scale)
+}
+
+fn read_input(options: Options) -> Trace {
+  if options.snapshots { read_snapshots(options) } else { read_traces(options) }
 }
 
 fn complain(outcome: Outcome, message: Str) -> Outcome {
@@ -154,12 +184,12 @@ fn run(options: Options) -> Outcome {
     }
   }
 
-  recorded = read_traces(options) catch e { return complain(:not_advised, "{e}") }
+  recorded = read_input(options) catch e { return complain(:not_advised, "{e}") }
   Options { min_scale, max_scale, min_gap, max_gap, .. } = options
   bounds = Limits { min_scale, max_scale, min_gap, max_gap }
   prices = Prices { refault: options.refault_cost, stall: options.stall_cost }
 
-  given = advice.advise(recorded.recordings, bounds, prices, options.current) catch reason {
+  given = advice.advise(recorded.recordings, bounds, prices, recorded.current_scale) catch reason {
     // The unread lines may be why there are no samples.
     if not recorded.unread.is_empty() { io.write_stdout(report.unread_lines(recorded.unread)) }
     return complain(

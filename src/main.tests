@@ -2,6 +2,7 @@
 import random
 import server/scenarios { CommandResult, run_command, write_file }
 import ./machines { Machine, MachineZone }
+import ./kernel_text { one_zone }
 import ./workloads { Workload }
 
 // 100 refaults at 0.1 ms and 2 stalls at 5 ms cost 20 ms.
@@ -435,6 +436,7 @@ test "there's no advice without a trace, samples or an allowed factor" with scen
 
 table Mistake    | arguments: Str                         | complaint: Str {
   no_zone        | ""                                     | "at least one --zone is needed"
+  with_snapshots | "--snapshots --zone 0/Normal=900:9"    | "--zone can't be used with --snapshots"
   same_name      | "-z a=900 -z a=800"                    | "two zones have the same name"
   bad_zone       | "-z a=5:6"                             | "MIN at most PAGES"
   bad_current    | "-z a=900 --current 0"                 | "--current"
@@ -588,3 +590,77 @@ fn cost_alone(machine: Machine, zone: MachineZone, scale: Int) -> Text {
 }
 
 fn in_ms(microseconds: Int) -> Text { "{microseconds / 1000}.{(microseconds % 1000).zero_pad(3)}" }
+
+test "the advice from snapshots is for the zones and the factor that they give" with scenarios {
+  expected = """
+    Improvement: change vm.watermark_scale_factor from 50 to 157.
+    The predicted cost is 457.943 ms, against 1855.100 ms now, which saves 75.3%.
+
+    zone      samples    min    low    high  cost (ms)  cost now (ms)
+    0/DMA           2     16     78     140      0.406          0.400
+    0/DMA32         2   1984   9771   17558     56.666         55.800
+    0/Normal        2  14000  68950  123900    400.871       1798.900
+
+    Watermarks are in pages. The limits allow factors from 1 to 1000.
+    The trace is from factor 50 alone, so how refaults grow with the gap is assumed.
+
+    """
+
+  with_tool(() => {
+    write_file("rec", kernel_text.server_recording())
+    expect run_command("--snapshots rec") == CommandResult { stdout: expected }
+    expect run_command("--snapshots --current 60 rec").stdout.contains("from 60 to ")
+  })
+}
+
+test "snapshots that have other zones or lack a counter are listed after the advice"
+    with scenarios {
+  recording = [
+    one_zone(400, 200_000, 0, 0, 0, reserve: 8000),
+    one_zone(400, 330_000, 1000, 50_000, 0),
+    one_zone(400, 335_000, 3000, 100_000, 0),
+    one_zone(400, 180_000, 93_000, 150_000, 0),
+    one_zone(400, 190_000, 95_000, 200_000, 0),
+    one_zone(400, 200_000, 97_000, 250_000, 0).replace("allocstall_normal 0\n", ""),
+    one_zone(400, 210_000, 900_000, 300_000, 0),
+  ]
+
+  expected = """
+    Improvement: change vm.watermark_scale_factor from 400 to 225.
+    The predicted cost is 14630.021 ms, against 15000.000 ms now, which saves 2.5%.
+
+    zone      samples    min     low    high  cost (ms)  cost now (ms)
+    0/Normal        3  16000  106000  196000  14630.021      15000.000
+
+    Watermarks are in pages. The limits allow factors from 1 to 1000.
+    Zone 0/Normal keeps a margin of 90000 pages, so no lower factor was tried.
+    The trace is from factor 400 alone, so how refaults grow with the gap is assumed.
+
+    2 trace lines could not be read:
+    rec:1: the zones differ from the last snapshot's: snapshot 400
+    rec:71: the snapshot is incomplete: snapshot 400
+
+    """
+
+  with_tool(() => {
+    write_file("rec", recording.join(""))
+    expect run_command("--snapshots rec") == CommandResult { exit_code: 1, stdout: expected }
+  })
+}
+
+test "there's no advice from snapshots without an interval, or if a file is missing"
+    with scenarios {
+  recording = one_zone(10, 23_000, 1000, 100, 0)
+    + one_zone(10, 21_000, 4000, 600, 0).trim_suffix("end\n")
+    + one_zone(10, 22_000, 6000, 900, 0)
+  with_tool(() => {
+    expect run_command("--snapshots", input: recording) == CommandResult {
+      ..refused("the trace has no samples to fit"),
+      stdout: "1 trace line could not be read:\n-:15: the snapshot is incomplete: snapshot 10\n",
+    }
+
+    expect run_command("--snapshots", input: "") == refused("the trace has no samples to fit")
+    expect run_command("--snapshots - x", input: recording)
+      == refused("\"x\": no such file or folder")
+  })
+}

@@ -37,15 +37,15 @@ pub fn Line.unread(self, problem: Problem) -> UnreadLine {
 pub type Trace {
   pub readonly recordings: List<Recording>,
   pub readonly unread: List<UnreadLine> = [],
-  default_scale: Scale,
+  pub readonly current_scale: Scale,
 }
 
-// A line that has no SCALE is taken to have been recorded at `default_scale`.
-pub fn Trace.new(zones: [Zone], default_scale: Scale) -> Trace {
-  claim result.zones() == zones and result.default_scale == default_scale
+// A line that has no SCALE is taken to have been recorded at `current_scale`.
+pub fn Trace.new(zones: [Zone], current_scale: Scale) -> Trace {
+  claim result.zones() == zones and result.current_scale == current_scale
   claim result.sample_count() == 0 and result.unread.is_empty()
 
-  Trace { recordings: zones.map(zone => Recording { zone }), default_scale }
+  Trace { recordings: zones.map(zone => Recording { zone }), current_scale }
 }
 
 pub fn Trace.add(edit self, line: Line) {
@@ -56,7 +56,7 @@ pub fn Trace.add(edit self, line: Line) {
       + if is_blank_or_comment(line.bytes) { 0 } else { 1 }
 
   // A sample goes to its own zone and no other, and nothing that was read earlier is lost.
-  claim @zones() == (old self).zones() and @default_scale == old @default_scale
+  claim @zones() == (old self).zones() and @current_scale == old @current_scale
   claim if is_blank_or_comment(line.bytes) {
     identical(self, old self)
   } else if (old self).parse(line) returns (place, sample) {
@@ -131,7 +131,7 @@ fn Trace.parse(self, line: Line) -> (Int, Sample) {
       and sample.refaults == words[3].parse_digits(10)
       and sample.stalls == words[4].parse_digits(10)
       and sample.scale
-        == if words.size == 6 { words[5].parse_digits(10) } else { some(@default_scale) }
+        == if words.size == 6 { words[5].parse_digits(10) } else { some(@current_scale) }
   }
 
   // A good line is never refused.
@@ -152,7 +152,7 @@ fn Trace.parse(self, line: Line) -> (Int, Sample) {
     scale: if fields.get(5) is some(field) {
       parse_scale(field) else fail Problem.bad_scale
     } else {
-      @default_scale
+      @current_scale
     },
   }
 

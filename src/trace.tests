@@ -4,7 +4,7 @@ const two_zones: List<Zone> = [
 ]
 
 fn read_lines(lines: [List<u8>]) -> Trace {
-  var trace = Trace.new(two_zones, default_scale: 10)
+  var trace = Trace.new(two_zones, current_scale: 10)
   for at, bytes in lines {
     trace.add(Line { file: "t", number: at + 1, bytes, has_ending: true })
   }
@@ -53,7 +53,7 @@ test "a line with no ending is listed for that only if it would have been a samp
     (" ", none),
   )
 
-  var trace = Trace.new(two_zones, default_scale: 10)
+  var trace = Trace.new(two_zones, current_scale: 10)
   trace.add(Line { file: "t", number: 1, bytes: text, has_ending: false })
   expect trace.unread.first()?.problem == problem and trace.recordings[0].samples.is_empty()
 }

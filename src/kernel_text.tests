@@ -1,0 +1,109 @@
+// Snapshots in the kernel's own layout, for the tests of the whole command.
+
+// Returns the 14 lines of a snapshot of a machine with one zone. The counts are running totals.
+pub fn one_zone(
+  scale: Int,
+  free: Int,
+  allocations: Int,
+  refaults: Int,
+  stalls: Int,
+  reserve: Int = 16_000,
+  boost: Int = 0,
+) -> Text {
+  """
+    snapshot {scale}
+    Node 0, zone   Normal
+      per-node stats
+          workingset_refault_anon 0
+          workingset_refault_file {refaults}
+      pages free     {free}
+            boost    {boost}
+            min      {reserve + boost}
+            managed  4000000
+    workingset_refault_anon 0
+    workingset_refault_file {refaults}
+    pgalloc_normal {allocations}
+    allocstall_normal {stalls}
+    end
+
+    """
+}
+
+// Returns three snapshots of a server whose Movable zone is empty, with all of a zone's lines.
+pub fn server_recording() -> Text {
+  server(
+    free: (6500, 45_000),
+    refaults: (100, 90_000),
+    allocations: (700_000, 52_000_000),
+    stalls: (40, 900),
+  )
+    + server((5000, 33_000), (300, 91_800), (701_000, 52_009_000), (40, 900))
+    + server((6000, 47_000), (300, 94_301), (703_500, 52_037_000), (43, 1178))
+}
+
+fn server(
+  free: (Int, Int),
+  refaults: (Int, Int),
+  allocations: (Int, Int),
+  stalls: (Int, Int),
+) -> Text {
+  """
+    snapshot 50
+    Node 0, zone      DMA
+      per-node stats
+          workingset_nodes 17
+          workingset_refault_anon {refaults.0}
+          workingset_refault_file {refaults.1}
+    {zone_body(3900, 16, 4000)}
+    Node 0, zone    DMA32
+    {zone_body(free.0, 1984, 496_000)}
+    Node 0, zone   Normal
+    {zone_body(free.1, 14_000, 3_500_000)}
+    Node 0, zone  Movable
+    {zone_body(0, 32, 0)}
+    nr_free_pages {3900 + free.0 + free.1}
+    workingset_refault_anon {refaults.0}
+    workingset_refault_file {refaults.1}
+    pgalloc_dma 512
+    pgalloc_dma32 {allocations.0}
+    pgalloc_normal {allocations.1}
+    pgalloc_movable 0
+    allocstall_dma 0
+    allocstall_dma32 0
+    allocstall_normal {stalls.0}
+    allocstall_movable {stalls.1}
+    pgalloc_device 0
+    allocstall_device 0
+    compact_stall 9
+    end
+
+    """
+}
+
+fn zone_body(free: Int, reserve: Int, size: Int) -> Text {
+  gap = max(reserve / 4, size / 200)
+  watermarks = """
+      pages free     {free}
+            boost    0
+            min      {reserve}
+            low      {reserve + gap}
+            high     {reserve + 2 * gap}
+            spanned  {size + size / 50}
+            present  {size + size / 50}
+            managed  {size}
+            protection: (0, 0, 0, 0, 0)
+    """
+
+  if size == 0 { return watermarks }
+  """
+    {watermarks}
+          nr_free_pages {free}
+      pagesets
+        cpu: 0
+                  count:    305
+                  high:     3586
+                  high_min: 3586
+      vm stats threshold: 36
+      start_pfn:           4096
+    """
+}
