@@ -32,13 +32,14 @@ factor breaks your limits, and the best one found within them is no cheaper.
 |-|-|-|
 | `--zone NAME=PAGES[:MIN]` | required for a trace | One for each zone: its `managed` and `min` in /proc/zoneinfo. Without MIN, the kernel's default at boot is assumed, which many servers raise. |
 | `--snapshots` | | The input is the kernel's own snapshots, which also give the zones. `--zone` is refused. |
+| `--print-trace` | | With `--snapshots`, prints the samples in place of the report, whatever the limits allow. |
 | `--current` | 10, or the last complete snapshot's | The factor in use now. |
 | `--min-scale`, `--max-scale` | 1, 3000 | The factor's allowed range. |
 | `--min-gap`, `--max-gap` | 0, 0.1 | The bounds on each gap, as fractions of its zone. |
 | `--refault-cost`, `--stall-cost` | 100us, 5ms | How long each event makes a task wait. A cost is the total wait over the trace. |
 
-It exits with 0 after a recommendation, or 1 if there were also lines that it couldn't read. 2 means
-that there's no recommendation, and 3 that the output couldn't be written.
+It exits with 0 after a recommendation or a printed trace, or 1 if there were also lines that it
+couldn't read. 2 means that there's neither, and 3 that the output couldn't be written.
 
 ## The trace
 Name any number of files, or use standard input. Each line is one interval, such as a second, in one
@@ -83,6 +84,11 @@ loaded unevenly.
 A snapshot is listed among the unread lines, by its first line, if it's incomplete, if its zones
 aren't the machine's, or if a counter fell, as after a reboot. In that last case it can still begin
 the next interval. A line outside any snapshot is listed too, unless it's blank or a comment.
+
+`--print-trace` prints the samples as a trace, followed by any unread lines as comments. Its first
+line has the options under which that trace gives the same advice:
+
+    # --zone 0/DMA32=496000:1984 --zone 0/Normal=3500000:14000 --current 50
 
 ## How far to trust it
 Stalls are fitted to how far each burst would take its zone below min, and refaults to how much of

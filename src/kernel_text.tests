@@ -107,3 +107,50 @@ fn zone_body(free: Int, reserve: Int, size: Int) -> Text {
       start_pfn:           4096
     """
 }
+
+// Returns three snapshots of two nodes, from a kernel that has one counter of refaults.
+pub fn two_node_recording() -> Text {
+  two_nodes(
+    free: [2900, 11_000, 11_500],
+    refaults: [1000, 5000],
+    allocations: [100, 9000],
+    stalls: [0, 10, 20],
+  )
+    + two_nodes([2800, 10_500, 10_200], [1104, 5030], [400, 16_001], [2, 13, 25])
+    + two_nodes([2700, 10_000, 9000], [1104, 5031], [400, 16_004], [2, 13, 26])
+}
+
+fn two_nodes(free: [Int; 3], refaults: [Int; 2], allocations: [Int; 2], stalls: [Int; 3]) -> Text {
+  """
+    snapshot 10
+    Node 0, zone      DMA
+      per-node stats
+          workingset_refault {refaults[0]}
+    {short_body(0, 0, 0)}
+    Node 0, zone    DMA32
+    {short_body(free[0], 2000, 500_000)}
+    Node 0, zone   Normal
+    {short_body(free[1], 8000, 2_000_000)}
+    Node 1, zone   Normal
+      per-node stats
+          workingset_refault {refaults[1]}
+    {short_body(free[2], 8000, 2_000_000)}
+    Node 1, zone  Movable
+    {short_body(0, 0, 0)}
+    workingset_refault {refaults.sum()}
+    pgalloc_dma 0
+    pgalloc_dma32 {allocations[0]}
+    pgalloc_normal {allocations[1]}
+    pgalloc_movable 0
+    allocstall_dma {stalls[0]}
+    allocstall_dma32 0
+    allocstall_normal {stalls[1]}
+    allocstall_movable {stalls[2]}
+    end
+
+    """
+}
+
+fn short_body(free: Int, reserve: Int, size: Int) -> Text {
+  "  pages free     {free}\n        min      {reserve}\n        managed  {size}"
+}

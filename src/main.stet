@@ -3,10 +3,11 @@ import cli
 import io
 import streams
 import system
-import ./advice
+import ./advice { Refusal }
 import ./history { History }
 import ./limits { Fraction, Limits }
 import ./model { Prices }
+import ./printed_trace
 import ./report
 import ./trace { Line, Trace }
 import ./zone_argument { ZoneArgument }
@@ -22,17 +23,19 @@ type Price = Duration where it >= 0s, "can't be negative"
 data Options {
   // lines of ZONE FREE BURST REFAULTS STALLS [SCALE]; standard input if there's none
   traces: List<cli.FileOrDash>,
-  zones: List<ZoneArgument>,  // a zone's size and its min watermark, in pages
-  snapshots: Bool,  // each TRACE is a recording of /proc/zoneinfo and /proc/vmstat
-  current: Scale?,  // the scale factor in use now: 10 by default, or the last snapshot's
-  min_scale: Scale = 1,  // the lowest factor to consider
-  max_scale: Scale = 3000,  // the highest factor to consider
-  min_gap: Fraction = 0,  // the narrowest gap, as a fraction of its zone
-  max_gap: Fraction = 0.1,  // the widest gap, as a fraction of its zone
+  zones: List<ZoneArgument>,    // a zone's size and its min watermark, in pages
+  snapshots: Bool,              // each TRACE is a recording of /proc/zoneinfo and /proc/vmstat
+  print_trace: Bool,            // print the samples from --snapshots in place of the report
+  current: Scale?,              // the scale factor in use now (10, or the last snapshot's)
+  min_scale: Scale = 1,         // the lowest factor to consider
+  max_scale: Scale = 3000,      // the highest factor to consider
+  min_gap: Fraction = 0,        // the narrowest gap, as a fraction of its zone
+  max_gap: Fraction = 0.1,      // the widest gap, as a fraction of its zone
   refault_cost: Price = 100us,  // how long a refault makes a task wait
-  stall_cost: Price = 5ms,  // how long a direct-reclaim stall does
+  stall_cost: Price = 5ms,      // how long a direct-reclaim stall does
 }
-  where snapshots or not zones.is_empty(), "at least one --zone is needed",
+  where snapshots or not print_trace, "--print-trace needs --snapshots",
+    snapshots or not zones.is_empty(), "at least one --zone is needed",
     not snapshots or zones.is_empty(), "--zone can't be used with --snapshots",
     Set.of(zones.map(zone => zone.name)).size == zones.size, "two zones have the same name",
     min_scale <= max_scale, "--min-scale is above --max-scale",
@@ -208,14 +211,27 @@ fn run(options: Options) -> Outcome {
   :advised_with_unread
 }
 
+fn print_trace(options: Options) -> Outcome {
+  recorded = read_input(options) catch e { return complain(:not_advised, "{e}") }
+  has_samples = recorded.recordings.any(recording => not recording.samples.is_empty())
+  if has_samples { io.write_stdout(printed_trace.options_and_samples(recorded)) }
+  if not recorded.unread.is_empty() { io.write_stdout(printed_trace.unread_lines(recorded.unread)) }
+
+  if not has_samples { return complain(:not_advised, Refusal.no_samples.message) }
+  if recorded.unread.is_empty() { :advised } else { :advised_with_unread }
+}
+
 fn main() -> u8 {
   claim before run(options) {
     last cli.read<Options> returned asked and identical(options, asked)
   }
 
-  claim never uses Stdout except [cli.read, cli.report, run]
+  claim never uses Stdout except [cli.read, cli.report, run, print_trace]
 
   options = cli.read<Options>("wmtune") catch e { return cli.report(e) }
-  outcome = run(options) catch e { complain(:output_lost, "the output is incomplete: {e}") }
+  outcome = (if options.print_trace { print_trace(options) } else { run(options) }) catch e {
+    complain(:output_lost, "the output is incomplete: {e}")
+  }
+
   outcome.exit_code
 }

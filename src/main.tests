@@ -437,6 +437,7 @@ test "there's no advice without a trace, samples or an allowed factor" with scen
 table Mistake    | arguments: Str                         | complaint: Str {
   no_zone        | ""                                     | "at least one --zone is needed"
   with_snapshots | "--snapshots --zone 0/Normal=900:9"    | "--zone can't be used with --snapshots"
+  no_snapshots   | "-z a=900 --print-trace"               | "--print-trace needs --snapshots"
   same_name      | "-z a=900 -z a=800"                    | "two zones have the same name"
   bad_zone       | "-z a=5:6"                             | "MIN at most PAGES"
   bad_current    | "-z a=900 --current 0"                 | "--current"
@@ -662,5 +663,100 @@ test "there's no advice from snapshots without an interval, or if a file is miss
     expect run_command("--snapshots", input: "") == refused("the trace has no samples to fit")
     expect run_command("--snapshots - x", input: recording)
       == refused("\"x\": no such file or folder")
+  })
+}
+
+test "the printed trace has the options, and then each interval's samples" with scenarios {
+  expected = """
+    # --zone 0/DMA=4000:16 --zone 0/DMA32=496000:1984 --zone 0/Normal=3500000:14000 --current 50
+    0/DMA 3900 0 2 0 50
+    0/DMA32 6500 1000 248 0 50
+    0/Normal 45000 9000 1750 0 50
+    0/DMA 3900 0 2 0 50
+    0/DMA32 5000 2500 310 0 50
+    0/Normal 33000 28000 2189 281 50
+
+    """
+
+  with_tool(() => {
+    write_file("rec", kernel_text.server_recording())
+    expect run_command("--snapshots --print-trace rec") == CommandResult { stdout: expected }
+  })
+}
+
+test "an older kernel's counters are shared among the zones of two nodes" with scenarios {
+  expected = """
+    # --zone 0/DMA32=500000:2000 --zone 0/Normal=2000000:8000 --zone 1/Normal=2000000:8000 --current 10
+    0/DMA32 2900 300 20 2 10
+    0/Normal 11000 3501 84 4 10
+    1/Normal 11500 3500 30 4 10
+    0/DMA32 2800 0 0 0 10
+    0/Normal 10500 2 0 1 10
+    1/Normal 10200 1 1 0 10
+
+    """
+
+  with_tool(() => {
+    expect run_command("--snapshots --print-trace", input: kernel_text.two_node_recording())
+      == CommandResult { stdout: expected }
+  })
+}
+
+test "the trace of several files is printed whatever the limits allow" with scenarios {
+  monday = one_zone(10, 23_000, 1000, 100, 0)
+    + one_zone(10, 21_000, 4000, 600, 0, boost: 5000)
+    + one_zone(100, 90_000, 13_000, 1300, 120)
+  tuesday = one_zone(100, 80_000, 500_000, 9000, 400) + one_zone(100, 70_000, 507_000, 9900, 400)
+  expected = """
+    # --zone 0/Normal=4000000:16000 --current 60
+    0/Normal 23000 3000 500 0 10
+    0/Normal 21000 9000 700 120 10
+    0/Normal 80000 7000 900 0 100
+
+    """
+
+  with_tool(() => {
+    write_file("mon", monday)
+    write_file("tue", tuesday)
+    expect run_command("--snapshots --print-trace --max-gap 0.0001 --current 60 mon tue")
+      == CommandResult { stdout: expected }
+  })
+}
+
+test "the printed trace ends with the unread lines, as comments" with scenarios {
+  recording = "# web tier\nnohup: ignoring input\n"
+    + one_zone(10, 23_000, 1000, 100, 5)
+    + one_zone(10, 21_000, 4000, 600, 7)
+    + one_zone(10, 3_000_000, 90_000, 0, 0)
+    + one_zone(10, 2_900_000, 190_000, 20, 0)
+    + one_zone(200, 2_800_000, 290_000, 50, 0).trim_suffix("\n")
+  expected = """
+    # --zone 0/Normal=4000000:16000 --current 10
+    0/Normal 23000 3000 500 2 10
+    0/Normal 3000000 100000 20 0 10
+    # 3 trace lines could not be read:
+    # rec:2: the line is outside any snapshot: nohup: ignoring input
+    # rec:31: a counter fell, so no interval ends here: snapshot 10
+    # rec:59: the snapshot is incomplete: snapshot 200
+
+    """
+
+  with_tool(() => {
+    write_file("rec", recording)
+    expect run_command("--snapshots --print-trace rec")
+      == CommandResult { exit_code: 1, stdout: expected }
+  })
+}
+
+test "with no interval, only the unread lines are printed" with scenarios {
+  with_tool(() => {
+    expect run_command("--snapshots --print-trace", input: one_zone(10, 1, 1, 1, 1) + "a\rb\n")
+      == CommandResult {
+        ..refused("the trace has no samples to fit"),
+        stdout: "# 1 trace line could not be read:\n"
+          + "# -:15: the line is outside any snapshot: a\u{fffd}b\n",
+      }
+
+    expect run_command("--snapshots --print-trace x") == refused("\"x\": no such file or folder")
   })
 }
