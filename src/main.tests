@@ -3,6 +3,7 @@ import random
 import server/scenarios { CommandResult, run_command, write_file }
 import ./machines { Machine, MachineZone }
 import ./kernel_text { one_zone }
+import ./recordings
 import ./workloads { Workload }
 
 // 100 refaults at 0.1 ms and 2 stalls at 5 ms cost 20 ms.
@@ -758,5 +759,43 @@ test "with no interval, only the unread lines are printed" with scenarios {
       }
 
     expect run_command("--snapshots --print-trace x") == refused("\"x\": no such file or folder")
+  })
+}
+
+test "any recordings give the trace of a plain account, and that trace's advice" with scenarios {
+  set_time_limit(120s)
+  var rng = random.new(each(0..200))
+  files = recordings.random_files(edit rng)
+  account = recordings.account_of(files)
+  heading = "{account.unread.size.with_noun("trace line", "trace lines")} could not be read:"
+  listing = if account.unread.is_empty() { [] } else { [heading] + account.unread }
+  trace = if account.samples.is_empty() { [] } else { ["# {account.options}"] + account.samples }
+  exit_code: u8 = if trace.is_empty() { 2 } else if listing.is_empty() { 0 } else { 1 }
+
+  operands = files.map(file => file.name).join(" ")
+  input = file_text(files[0].lines())
+  limits = ["", "--max-scale 40 --stall-cost 1s", "--max-gap 0.0001"][rng.below(3)]
+  with_tool(() => {
+    for file in files[1..] { write_file(file.name, file_text(file.lines(), "\r\n")) }
+    printed = run_command("--snapshots --print-trace {limits} {operands}", input: input)
+    expect printed.stdout == file_text(trace + listing.map(line => "# {line}"))
+    expect printed.exit_code == exit_code
+
+    direct = run_command("--snapshots {limits} {operands}", input: input)
+    if trace.is_empty() {
+      expect direct.exit_code == 2 and direct.stdout == file_text(listing)
+      return
+    }
+
+    // The two differ only in the unread lines, which the trace has as comments.
+    replayed = run_command("{account.options} {limits}", input: printed.stdout)
+    is_refused = replayed.exit_code == 2
+    expect direct == CommandResult {
+      exit_code: if is_refused { 2 } else { exit_code },
+      stdout: replayed.stdout
+        + (if is_refused or listing.is_empty() { "" } else { "\n" })
+        + file_text(listing),
+      stderr: replayed.stderr,
+    }
   })
 }

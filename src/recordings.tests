@@ -1,0 +1,217 @@
+// Random recordings of snapshots, with a plain account of the trace that they have to give. That's
+// taken from README.md, and shares no code with the program.
+import random
+
+const zone_names: List<Text> = ["DMA", "DMA32", "Normal", "HighMem", "Movable"]
+const kind_names: List<Text> = ["dma", "dma32", "normal", "high", "movable"]
+
+data KernelZone { node: Int, kind: Int, size: Int, min: Int, free: Int = 0, boost: Int = 0 }
+
+// What the kernel would show at one time. Counters are listed by kind, or by node.
+data Kernel {
+  scale: Int,
+  zones: List<KernelZone>,
+  allocations: List<Int>,
+  stalls: List<Int>,
+  anon: List<Int>,
+  file: List<Int>,
+  is_older: Bool,
+}
+
+type Damage = nothing | no_end | no_free | no_factor
+
+data Shot { kernel: Kernel, damage: Damage, has_stray_line: Bool }
+
+pub data RecordingFile { name: Text, shots: List<Shot> }
+
+fn random_kernel(edit rng: random.Rng) -> Kernel {
+  nodes = rng.between(1, 3)
+  var zones = List<KernelZone>()
+  for node in 0..nodes {
+    always_there = rng.below(5)
+    for kind in 0..5 {
+      // Sizes are often alike, so that there are ties.
+      size = if rng.chance(0.5) { 100_000 } else { rng.between(3000, 1 << 30) }
+      if kind == always_there or rng.chance(0.3) {
+        zones.push(KernelZone { node, kind, size, min: size / 250 })
+      } else if rng.chance(0.5) {
+        zones.push(KernelZone { node, kind, size: 0, min: 32 })
+      }
+    }
+  }
+
+  Kernel {
+    scale: rng.between(1, 300),
+    zones,
+    allocations: List.filled(5, 1 << 50),
+    stalls: List.filled(5, 7),
+    anon: List.filled(nodes, 0),
+    file: List.filled(nodes, 900),
+    is_older: rng.chance(0.3),
+  }
+}
+
+fn grow(edit counters: List<Int>, most: Int, edit rng: random.Rng) {
+  for edit counter in counters {
+    if rng.chance(0.6) {
+      counter += rng.below(if rng.chance(0.5) { 5 } else { most })
+    }
+
+    if rng.chance(0.01) { counter = max(counter - 1, 0) }
+  }
+}
+
+fn Kernel.run_a_second(edit self, edit rng: random.Rng) {
+  grow(edit @allocations, 50_000, edit rng)
+  grow(edit @stalls, 100, edit rng)
+  grow(edit @file, 5000, edit rng)
+  if not @is_older { grow(edit @anon, 5000, edit rng) }
+  if rng.chance(0.1) { @scale = rng.between(1, 300) }
+  for edit zone in @zones {
+    zone.free = rng.between(0, zone.size / 20)
+    zone.boost = if @is_older or rng.chance(0.7) { 0 } else { rng.below(9000) }
+  }
+}
+
+pub fn random_files(edit rng: random.Rng) -> List<RecordingFile> {
+  var kernel = random_kernel(edit rng), files = List<RecordingFile>()
+  for name in ["-", "b", "c"].first_items(rng.between(1, 3)) {
+    var shots = List<Shot>()
+    for _ in 0..rng.below(9) {
+      kernel.run_a_second(edit rng)
+      if rng.chance(0.03) { kernel = random_kernel(edit rng) }
+
+      // A zone's reserve sometimes changes, and then changes back.
+      var shown = copy kernel
+      if rng.chance(0.05) { shown.zones[rng.below(shown.zones.size)].min += 1 }
+      damage = if rng.chance(0.85) { Damage.nothing } else { Damage.all[rng.between(1, 3)] }
+      shots.push(Shot {
+        kernel: shown,
+        damage,
+        has_stray_line: damage != :no_end and rng.chance(0.05),
+      })
+    }
+
+    files.push(RecordingFile { name, shots })
+  }
+
+  files
+}
+
+fn Shot.lines(self) -> List<Text> {
+  kernel = @kernel
+  var lines: List<Text> = [
+    if @damage is :no_factor { "snapshot" } else { "snapshot {kernel.scale}" },
+  ]
+  for at, zone in kernel.zones {
+    lines.push("Node {zone.node}, zone {zone_names[zone.kind].pad_start(8)}")
+    if at == 0 or kernel.zones[at - 1].node != zone.node {
+      lines += kernel.refault_lines("      ", kernel.anon[zone.node], kernel.file[zone.node])
+    }
+
+    if @damage is not :no_free { lines.push("  pages free     {zone.free}") }
+    if not kernel.is_older { lines.push("        boost    {zone.boost}") }
+    lines += ["        min      {zone.min + zone.boost}", "        managed  {zone.size}"]
+  }
+
+  lines += kernel.refault_lines("", kernel.anon.sum(), kernel.file.sum())
+  for kind, name in kind_names {
+    lines += [
+      "pgalloc_{name} {kernel.allocations[kind]}",
+      "allocstall_{name} {kernel.stalls[kind]}",
+    ]
+  }
+
+  if @damage is not :no_end { lines.push("end") }
+  if @has_stray_line { lines.push("Terminated") }
+  lines
+}
+
+fn Kernel.refault_lines(self, indent: Str, anon: Int, file: Int) -> List<Text> {
+  if @is_older { return ["{indent}workingset_refault {file}"] }
+  ["{indent}workingset_refault_anon {anon}", "{indent}workingset_refault_file {file}"]
+}
+
+pub fn RecordingFile.lines(self) -> List<Text> { @shots.flat_map(shot => shot.lines()) }
+
+fn KernelZone.name(self) -> Text { "{@node}/{zone_names[@kind]}" }
+
+fn Kernel.real_zones(self) -> List<KernelZone> { @zones.filter(zone => zone.size > 0) }
+
+fn Kernel.zone_options(self) -> Text {
+  @real_zones().map(zone => "--zone {zone.name()}={zone.size}:{zone.min}").join(" ")
+}
+
+fn Kernel.counters(self) -> List<Int> { @allocations + @stalls + @anon + @file }
+
+fn share(amount: Int, zone: KernelZone, group: [KernelZone]) -> Int {
+  whole = group.sum(each => each.size)
+  first_largest = group.first_where(each => group.all(other => other.size <= each.size))
+  left = amount - group.sum(each => amount * each.size / whole)
+  amount * zone.size / whole + if first_largest?.name() == zone.name() { left } else { 0 }
+}
+
+fn share_by_kind(before: [Int], after: [Int], zone: KernelZone, zones: [KernelZone]) -> Int {
+  kinds = zones.map(each => each.kind)
+  var amount = 0
+  for kind in 0..5 {
+    receiver = kinds.filter(each => each <= kind).max() else kinds.min()
+    if receiver == zone.kind { amount += after[kind] - before[kind] }
+  }
+
+  share(amount, zone, zones.filter(each => each.kind == zone.kind))
+}
+
+fn sample_lines(a: Kernel, b: Kernel) -> List<Text> {
+  zones = a.real_zones()
+  zones.map(zone => {
+    node = zone.node
+    grown = b.anon[node] + b.file[node] - a.anon[node] - a.file[node]
+    refaults = share(grown, zone, zones.filter(each => each.node == node))
+    burst = share_by_kind(a.allocations, b.allocations, zone, zones)
+    stalls = share_by_kind(a.stalls, b.stalls, zone, zones)
+    "{zone.name()} {zone.free} {burst} {refaults} {stalls} {a.scale}"
+  })
+}
+
+pub data Account { options: Text = "", samples: List<Text> = [], unread: List<Text> = [] }
+
+pub fn account_of(files: [RecordingFile]) -> Account {
+  complete = files.flat_map(file => file.shots.filter(shot => shot.damage is :nothing))
+  machine = complete.last()?.kernel.zone_options() else ""
+  var account = Account { options: "{machine} --current {complete.last()?.kernel.scale else 10}" }
+  for file in files {
+    var number = 1
+    for at, shot in file.shots {
+      lines = shot.lines()
+      var reason = ""
+      if shot.damage is not :nothing {
+        reason = "the snapshot is incomplete"
+      } else if shot.kernel.zone_options() != machine {
+        reason = "the zones differ from the last snapshot's"
+      } else if file.shots.get(at - 1) is some(earlier)
+          and earlier.damage is :nothing
+          and earlier.kernel.zone_options() == machine {
+        (before, after) = (earlier.kernel.counters(), shot.kernel.counters())
+        for index, counter in before {
+          if after[index] < counter { reason = "a counter fell, so no interval ends here" }
+        }
+
+        if reason == "" { account.samples += sample_lines(earlier.kernel, shot.kernel) }
+      }
+
+      if reason != "" {
+        account.unread.push("{file.name}:{number}: {reason}: {lines[0]}")
+      }
+
+      number += lines.size
+      if shot.has_stray_line {
+        account.unread.push(
+          "{file.name}:{number - 1}: the line is outside any snapshot: Terminated"
+        )
+      }
+    }
+  }
+
+  account
+}
