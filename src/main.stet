@@ -63,7 +63,7 @@ fn each_line(take reader: io.Reader, handle: fn([u8], Bool)) {
 }
 
 fn read_into(edit trace: Trace, take reader: io.Reader, file: Str) {
-  claim trace.zones() == (old trace).zones()
+  claim trace.zones() == (old trace).zones() and trace.current_scale == old trace.current_scale
   claim if succeeds { each_line returned _ }
 
   var number = 0
@@ -95,6 +95,7 @@ fn read_traces(options: Options) -> Trace {
   }
 
   claim before Trace.new(_, scale) { scale == (options.current else 10) }
+  claim if succeeds { result.current_scale == (options.current else 10) }
 
   var trace =
     Trace(zone_argument.to_zones(options.zones), options.current else kernel_default_scale)
@@ -107,8 +108,19 @@ fn read_traces(options: Options) -> Trace {
 }
 
 fn read_recording(edit history: History, take reader: io.Reader, file: Str) {
+  claim if succeeds { each_line returned _ and History.end_file returned _ }
+
   var number = 0
   each_line(reader, (bytes, has_ending) => {
+    // Every line reaches the history once, whole, and under its own number.
+    claim History.add.calls.size == 1 and number == old number + 1
+    claim any History.add(_, line) returned _ {
+      line.bytes == bytes
+        and line.file == file
+        and line.number == number
+        and line.has_ending == has_ending
+    }
+
     number += 1
     history.add(Line { file, number, bytes, has_ending })
   })
@@ -117,6 +129,17 @@ fn read_recording(edit history: History, take reader: io.Reader, file: Str) {
 }
 
 fn read_snapshots(options: Options) -> Trace {
+  // Every file is read to its end, or else the run stops.
+  claim if succeeds {
+    read_recording never failed and read_recording.calls.size == max(options.traces.size, 1)
+  }
+
+  claim if succeeds {
+    every file in options.traces { read_recording(file: file.text()) returned _ }
+  }
+
+  claim if succeeds { last History.to_trace returned made and identical(result, made) }
+
   var history = History()
   if options.traces.is_empty() { read_recording(edit history, io.stdin(), "-") }
   for file in options.traces {
@@ -127,6 +150,22 @@ fn read_snapshots(options: Options) -> Trace {
 }
 
 fn read_input(options: Options) -> Trace {
+  claim before read_traces(asked) { identical(asked, options) and not options.snapshots }
+  claim before read_snapshots(asked) { identical(asked, options) and options.snapshots }
+  claim fails == (read_traces failed _ or read_snapshots failed _)
+  claim if succeeds and options.snapshots {
+    last read_snapshots returned made and identical(result, made)
+  }
+
+  claim if succeeds and not options.snapshots {
+    last read_traces returned made
+      and identical(result, made)
+      and result.zones() == zone_argument.to_zones(options.zones)
+      and result.current_scale == (options.current else 10)
+  }
+
+  claim if succeeds and options.current is some(given) { result.current_scale == given }
+
   if options.snapshots { read_snapshots(options) } else { read_traces(options) }
 }
 
@@ -142,20 +181,22 @@ spec fn Options.limits(self) -> Limits {
 
 fn run(options: Options) -> Outcome {
   // The advice is for just what the operator gave.
-  claim before read_traces(asked) { identical(asked, options) }
+  claim before read_input(asked) { identical(asked, options) }
   claim before advice.advise(recordings, bounds, prices, current) {
     bounds == options.limits()
       and prices.refault == options.refault_cost
       and prices.stall == options.stall_cost
-      and current == options.current
-      and last read_traces returned recorded
+      and (options.snapshots or current == (options.current else 10))
+      and (options.current is none or options.current == current)
+      and last read_input returned recorded
+      and current == recorded.current_scale
       and recordings == recorded.recordings
   }
 
   // Whatever comes between, no report is made for a factor that breaks the operator's limits.
   claim before report.recommendation(given, recordings) {
     zones = advice.zones_of(recordings)
-    zones == zone_argument.to_zones(options.zones)
+    (options.snapshots or zones == zone_argument.to_zones(options.zones))
       and options.limits().allows(zones, given.best.scale)
   }
 
@@ -167,7 +208,7 @@ fn run(options: Options) -> Outcome {
 
   // The output begins with that report, unless a file couldn't be read or the advice was refused.
   claim if succeeds {
-    (result == :not_advised) == (read_traces failed _ or advice.advise failed _)
+    (result == :not_advised) == (read_input failed _ or advice.advise failed _)
   }
 
   claim if succeeds and result != :not_advised {
@@ -177,7 +218,7 @@ fn run(options: Options) -> Outcome {
   }
 
   // The output ends with the unread lines, even if there's no advice.
-  claim if succeeds and last read_traces returned recorded {
+  claim if succeeds and last read_input returned recorded {
     if recorded.unread.is_empty() {
       result is :advised | :not_advised
     } else {
@@ -212,6 +253,23 @@ fn run(options: Options) -> Outcome {
 }
 
 fn print_trace(options: Options) -> Outcome {
+  // What's printed is the trace that the advice would be given.
+  claim before read_input(asked) { identical(asked, options) }
+  claim before printed_trace.options_and_samples(shown) {
+    last read_input returned recorded and identical(shown, recorded)
+  }
+
+  // The output ends with the unread lines, even if there are no samples.
+  claim if succeeds and last read_input returned recorded {
+    if recorded.unread.is_empty() {
+      result is :advised | :not_advised
+    } else {
+      result is :advised_with_unread | :not_advised
+        and io.printed() is some(output)
+        and output.ends_with(printed_trace.unread_lines(recorded.unread))
+    }
+  }
+
   recorded = read_input(options) catch e { return complain(:not_advised, "{e}") }
   has_samples = recorded.recordings.any(recording => not recording.samples.is_empty())
   if has_samples { io.write_stdout(printed_trace.options_and_samples(recorded)) }
@@ -224,6 +282,10 @@ fn print_trace(options: Options) -> Outcome {
 fn main() -> u8 {
   claim before run(options) {
     last cli.read<Options> returned asked and identical(options, asked)
+  }
+
+  claim before print_trace(options) {
+    last cli.read<Options> returned asked and identical(options, asked) and asked.print_trace
   }
 
   claim never uses Stdout except [cli.read, cli.report, run, print_trace]
