@@ -16,16 +16,54 @@ table measure_of(counter: Counter) -> Measure {
 
 data Growth { counter: Counter, amount: u64 }
 
+// What the kernel counted between two snapshots, over all of the counters of one measure.
+spec fn counted(earlier: Snapshot, later: Snapshot, measure: Measure) -> Int {
+  earlier.counters.entry_list().sum(entry => {
+    is_wanted = match measure {
+      :allocations => entry.key is :allocations(_)
+      :refaults => entry.key is :anon_refaults(_) | :file_refaults(_)
+      :stalls => entry.key is :stalls(_)
+    }
+
+    if is_wanted and later.counters.get(entry.key) is some(now) {
+      Int(now) - entry.value
+    } else {
+      0
+    }
+  })
+}
+
+spec fn has_fallen(earlier: Snapshot, later: Snapshot) -> Bool {
+  any counter, before in earlier.counters {
+    later.counters.get(counter) is some(now) and now < before
+  }
+}
+
+spec fn total_of(growths: [Growth], measure: Measure) -> Int {
+  growths.sum(growth => if measure_of(growth.counter) == measure { Int(growth.amount) } else { 0 })
+}
+
 // Returns the samples in the order of the zones, which have to be the same in both snapshots.
 pub fn samples_between(earlier: Snapshot, later: Snapshot) -> List<Sample> {
-  var growths = List<Growth>()
-  for counter, before in earlier.counters {
-    // Only a counter that no zone needs can be missing.
-    now = later.counters.get(counter) else continue
-    if now < before { fail Break.counter_fell }
-    growths.push(Growth { counter, amount: now - before })
+  // Nothing that the kernel counted is lost, and nothing is made up.
+  claim if succeeds {
+    result.sum(sample => sample.burst) == counted(earlier, later, :allocations)
+      and result.sum(sample => sample.refaults) == counted(earlier, later, :refaults)
+      and result.sum(sample => sample.stalls) == counted(earlier, later, :stalls)
   }
 
+  claim if succeeds {
+    result.size == earlier.states.size and every at, state in earlier.states {
+      result[at].free == state.free and result[at].scale == earlier.scale
+    }
+  }
+
+  claim (fails Break.counter_fell) == has_fallen(earlier, later)
+  claim if fails Break.too_much_growth {
+    any measure: Measure { counted(earlier, later, measure) > Int.max_value() }
+  }
+
+  growths = growths_between(earlier, later)
   states = earlier.states
   bursts = share_out(growths, :allocations, states)
   refaults = share_out(growths, :refaults, states)
@@ -39,8 +77,33 @@ pub fn samples_between(earlier: Snapshot, later: Snapshot) -> List<Sample> {
   })
 }
 
+fn growths_between(earlier: Snapshot, later: Snapshot) -> List<Growth> {
+  claim fails == has_fallen(earlier, later)
+  claim if succeeds {
+    every measure: Measure {
+      total_of(result, measure) == counted(earlier, later, measure)
+    }
+  }
+
+  var growths = List<Growth>()
+  for counter, before in earlier.counters {
+    // Only a counter that no zone needs can be missing.
+    now = later.counters.get(counter) else continue
+    if now < before { fail Break.counter_fell }
+    growths.push(Growth { counter, amount: now - before })
+  }
+
+  growths
+}
+
 // Returns each zone's count of one measure.
 fn share_out(growths: [Growth], measure: Measure, states: [ZoneState]) -> List<Count> {
+  claim if succeeds {
+    result.size == states.size and result.sum() == total_of(growths, measure)
+  }
+
+  claim fails == (total_of(growths, measure) > Int.max_value())
+
   // Counters that go to the same zones are added up first, so that they're rounded just once.
   var pools = Map<List<Pages>, Count>(), total: Count = 0
   for growth in growths {
@@ -50,11 +113,25 @@ fn share_out(growths: [Growth], measure: Measure, states: [ZoneState]) -> List<C
   }
 
   var counts = List.filled(states.size, Count(0))
-  for weights, amount in pools {
-    for at, share in split(amount, weights) { counts[at] += share }
+  entries = pools.entry_list()
+  for at, pool in entries {
+    invariant counts.sum() == entries[..at].sum(each => each.value)
+
+    add_to_each(edit counts, split(pool.value, pool.key))
   }
 
   counts
+}
+
+fn add_to_each(edit counts: List<Count>, shares: [Count]) {
+  require shares.size == counts.size
+  claim counts.size == shares.size and counts.sum() == (old counts).sum() + shares.sum()
+
+  for at, share in shares {
+    invariant counts.sum() == (old counts).sum() + shares[..at].sum()
+
+    counts[at] += share
+  }
 }
 
 // Returns the size of each zone that shares in the counter, and 0 for each that doesn't.
@@ -86,6 +163,14 @@ fn nearest_kind(kind: Kind, states: [ZoneState]) -> Kind? {
 // Shares go by weight, rounded down. What's left goes to the largest, or the first on a tie.
 fn split(amount: Count, weights: [Pages]) -> List<Count> {
   require weights.any(weight => weight > 0)
+  claim result.size == weights.size and result.sum() == amount
+
+  // Only the first of the largest gets other than its share.
+  claim every at, weight in weights {
+    result[at] == amount * weight / weights.sum()
+      or ((every other in weights { other <= weight })
+        and every other in weights[..at] { other < weight })
+  }
 
   whole = weights.sum(weight => Int(weight))
   var shares = weights.map(weight => Count(i128(amount) * weight / whole))

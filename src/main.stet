@@ -138,7 +138,9 @@ fn read_snapshots(options: Options) -> Trace {
     every file in options.traces { read_recording(file: file.text()) returned _ }
   }
 
-  claim if succeeds { last History.to_trace returned made and identical(result, made) }
+  claim if succeeds {
+    last History.to_trace returned made and identical(result, made)
+  }
 
   var history = History()
   if options.traces.is_empty() { read_recording(edit history, io.stdin(), "-") }
