@@ -28,7 +28,33 @@ pub type History {
 
 pub fn History.new() -> History { History {} }
 
+// The snapshots that have begun, and the lines that were listed as outside any.
+spec fn History.item_count(self) -> Int {
+  @entries.size + if @open is none { 0 } else { 1 }
+}
+
+spec fn History.has_just_listed(self, open: Open?) -> Bool {
+  open is some(snapshot) and @entries.last() == :unread(snapshot.first_line)
+}
+
 pub fn History.add(edit self, line: Line) {
+  // Each snapshot gets one entry, and so does each line outside them that has anything on it.
+  claim (old @entries).is_prefix_of(@entries)
+  claim @item_count()
+    == (old self).item_count()
+      + if cut_word(line.bytes).0 == "snapshot"
+          or (old @open is none and not is_blank_or_comment(line.bytes)) {
+            1
+          } else {
+            0
+          }
+
+  // A snapshot is forgotten only for the next one, or where that is listed.
+  claim @previous is not none or old @previous is none or @has_just_listed(old @open)
+
+  // A line that may have been cut short never completes a snapshot.
+  claim line.has_ending or History.close never called
+
   (word, rest) = cut_word(line.bytes)
   if word == "snapshot" {
     @abandon_open()
@@ -47,6 +73,10 @@ pub fn History.add(edit self, line: Line) {
 
 // No snapshot or interval goes on into the next file.
 pub fn History.end_file(edit self) {
+  claim @open is none and @previous is none
+  claim @entries
+    == old @entries + if old @open is some(open) { [Entry.unread(open.first_line)] } else { [] }
+
   @abandon_open()
   @previous = none
 }
@@ -61,6 +91,21 @@ fn History.list_incomplete(edit self, open: Open) {
 }
 
 fn History.close(edit self, open: Open) {
+  claim (old @entries).is_prefix_of(@entries) and @entries.size == old @entries.size + 1
+  claim identical(@open, old @open)
+  claim if @previous is some(later) {
+    identical(open.draft.finish(), some(later))
+      and @entries.last() is some(:complete(line, zones, step))
+      and line == UnreadLine { ..open.first_line, problem: :other_zones }
+      and zones.value == later.zones()
+      and step_between(old @previous, later) == step
+      and @machine is some(machine)
+      and machine.zones.value == later.zones()
+      and machine.scale == later.scale
+  } else {
+    @has_just_listed(open) and @machine == old @machine
+  }
+
   later = open.draft.finish() else return @list_incomplete(open)
   step = step_between(@previous, later) else return @list_incomplete(open)
 
@@ -78,6 +123,14 @@ fn History.close(edit self, open: Open) {
 
 // Returns none if `later` has an impossible number, which only shows beside the earlier one.
 fn step_between(previous: Snapshot?, later: Snapshot) -> Step? {
+  // Neighbours that have the same zones give their samples, or else the later is listed.
+  claim (result == :first) == (previous?.zones() != later.zones())
+  claim if result is some(:interval(samples)) {
+    previous is some(earlier)
+      and interval.samples_between(earlier, later) returns given
+      and given == samples
+  }
+
   earlier = previous else return :first
   if earlier.zones() != later.zones() { return :first }
   samples = interval.samples_between(earlier, later) catch reason {
@@ -93,7 +146,34 @@ fn step_between(previous: Snapshot?, later: Snapshot) -> Step? {
 // Returns the factor of the last complete snapshot.
 pub fn History.last_scale(self) -> Scale? { @machine?.scale }
 
+spec fn Entry.samples_for(self, machine_zones: [Zone]) -> List<Sample>? {
+  if self is :complete(_, zones, :interval(samples)) and zones.value == machine_zones {
+    samples
+  } else {
+    none
+  }
+}
+
+spec fn Entry.listing_for(self, machine_zones: [Zone]) -> UnreadLine? {
+  match self {
+    :unread(line) => line
+    :complete(line, zones, _) if zones.value != machine_zones => line
+    :complete(line, _, :counter_fell) => UnreadLine { ..line, problem: :counter_fell }
+    :complete(_, _, _) => none
+  }
+}
+
 pub fn History.to_trace(self, current: Scale) -> Trace {
+  claim result.current_scale == current
+  claim if @machine is some(machine) { result.zones() == machine.zones.value }
+
+  // Each zone has its own sample from every interval, in order, and no others.
+  claim every at, recording in result.recordings {
+    recording.samples == @entries.filter_map(entry => entry.samples_for(result.zones())?.get(at))
+  }
+
+  claim result.unread == @entries.filter_map(entry => entry.listing_for(result.zones()))
+
   machine_zones: List<Zone> = if @machine is some(machine) { machine.zones } else { [] }
   var trace = Trace(machine_zones, current)
   for entry in @entries {

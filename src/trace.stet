@@ -86,6 +86,10 @@ pub fn Trace.add(edit self, line: Line) {
 // Takes a sample for each zone, in the zones' order.
 pub fn Trace.add_interval(edit self, samples: [Sample]) {
   require samples.size == @recordings.size
+  claim @zones() == (old self).zones() and @current_scale == old @current_scale
+  claim @unread == old @unread and every at, earlier in old @recordings {
+    @recordings[at].samples == earlier.samples + [samples[at]]
+  }
 
   for at, sample in samples { @recordings[at].samples.push(sample) }
 }
