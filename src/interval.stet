@@ -127,11 +127,7 @@ fn add_to_each(edit counts: List<Count>, shares: [Count]) {
   require shares.size == counts.size
   claim counts.size == shares.size and counts.sum() == (old counts).sum() + shares.sum()
 
-  for at, share in shares {
-    invariant counts.sum() == (old counts).sum() + shares[..at].sum()
-
-    counts[at] += share
-  }
+  for at, share in shares { counts[at] += share }
 }
 
 // Returns the size of each zone that shares in the counter, and 0 for each that doesn't.
