@@ -51,7 +51,7 @@
   whose recommended or current gap is outside those that it saw.
 - Each zone's cost is rounded to a microsecond, and a tie keeps the current factor. Any lower cost is
   an improvement, however slight.
-- A line is unread if its zone wasn't given, or FREE is above the zone's size. The order of lines
+- A line of a trace is unread if its zone wasn't given, or FREE is above the zone's size. Their order
   doesn't matter, and a repeated line counts twice.
 - A line can be of any length, and ends with LF or CR LF. A CR alone counts as a space, but a
   comment that goes on after one is listed as unread, since it may hold samples.

@@ -3,7 +3,7 @@
 `wmtune` recommends a value for Linux's `vm.watermark_scale_factor`. It fits a smooth model of
 refault and stall cost to a recorded trace, descends on the factor, and prints each zone's
 watermarks, the predicted cost beside the current one, and the lines that it couldn't read. It
-changes nothing on the machine.
+changes nothing on the machine. It can also work from [the kernel's own snapshots](#the-kernels-own-snapshots).
 
 Build it with `stet release -o out/wmtune`, and then:
 
@@ -116,7 +116,7 @@ Proved, for every input on which the code returns:
   zone, with its watermarks at the recommended factor.
 - **Your limits.** The recommended factor, and every factor that the descent tries, is in the range
   that you gave, keeps both gaps of every zone within your bounds, and keeps high within the zone.
-  Each zone has the name, size and MIN that you gave. Reading the other options from the command
+  Each `--zone` has the name, size and MIN that you gave. Reading the other options from the command
   line is only tested, and so are the defaults and the assumed MIN.
 - **Margins.** The recommended factor gives every zone its margin, or else is the highest that your
   limits allow, and then the report has a line for each zone that's short. The descent is given
@@ -129,11 +129,20 @@ Proved, for every input on which the code returns:
   made of as many points as its zone has samples, and their order makes no difference. Each row
   shows its own zone's costs. What a model predicts, the adding up and how a cost is written are
   only tested.
-- **Trace lines.** Each line that's read is blank, a comment, a sample or an unread line. It's a
+- **Trace lines.** Each line of a trace is blank, a comment, a sample or an unread line. It's a
   sample exactly when it's in the format and has an ending, and then the zone that it names gets its
   numbers. The output ends with an entry for every unread line, even if there's no advice. A file
   that fails stops the run. Opening the right files, splitting them into lines, seeing whether a
   line has an ending, gathering the lines into one trace and the wording of an entry are only tested.
+- **Totals from snapshots.** In an interval, the zones' BURST, REFAULTS and STALLS each add up to
+  exactly the growth of the counters that were read in both snapshots. FREE and SCALE are the earlier
+  snapshot's. Reading a snapshot's zones and numbers, judging whether any is missing or impossible,
+  and choosing which zones share a counter are only tested.
+- **Intervals.** If two complete neighbours have the machine's zones, each zone gets its sample from
+  them, or else the later one is listed. Any other snapshot is listed too, unless it's complete and
+  has those zones. A line with no ending never completes a snapshot. The output ends with the unread
+  lines, and a file that fails stops the run. Seeing where a snapshot begins and ends, and gathering
+  the lines into one history, are only tested.
 - **Refusals.** Once the options and files are read, advice is refused only if no factor fits the
   limits, or there are no samples.
 
@@ -146,3 +155,7 @@ of a full search, but it can stop in a dip that isn't the lowest, and a miss of 
 The predictions are tested against a simulated zone, and not a real kernel. The whole command is
 compared with a plain account of the rules on 150 random machines, and with the example above. Its
 margins are compared on 150 more that never stalled. A million lines take about 4 seconds and 115 MB.
+
+That a printed trace gives the same advice as its snapshots is only tested, on 200 random sets of
+recordings, where the trace is also compared with a plain account of the rules, and on a day's
+recording. A gigabyte of snapshots of three zones takes about 3 seconds and 45 MB.
