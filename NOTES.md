@@ -1,12 +1,9 @@
 # Notes
 
 ## Open questions
-- With no interval, should `--print-trace` still print its first line? It doesn't: as with the
-  report, there's only the list of unread lines, and the exit code is 2.
-- What should happen to a zone of no known kind, such as a Device zone that has managed pages? It's
-  kept, and shares its node's refaults, but has no BURST or STALLS.
-- Where should growth go if the rules give it no zone, as for a node that has no memory? It's shared
-  among all of the zones, so that the totals still add up.
+- What should FREE be if a zone that later shrank had more pages free than the machine's zone has in
+  all? It's the machine's size. A trace can't hold more, so the true number would break rule 12, and
+  listing the snapshot would throw a recording away whenever a wholly free zone lost a page.
 
 ## Rules that must always hold
 1. In every zone and at every scale factor, min is at most low, and low is at most high.
@@ -25,6 +22,10 @@
 11. No interval is lost in silence: two neighbouring snapshots in a file give samples, or one of them
     is listed.
 12. The advice from snapshots is exactly the advice from their printed trace and its options.
+13. A snapshot that has drifted further than I allow never gives a sample. Drift is measured from the
+    last complete snapshot, and never from a neighbour.
+14. With `--max-drift 0`, only a snapshot with exactly the machine's zones is used. Where the zones
+    never change, `--max-drift` makes no difference.
 
 ## Other rules
 - The gap bounds limit the factor, and never clip a gap, since no setting of the kernel would give
@@ -68,9 +69,17 @@
   is a factor outside 1 to 3000, a size above 2^40, a `boost` above `min`, a FREE or MIN above the
   size, and 2^63 or more allocations, refaults or stalls in one interval. An empty zone needs only
   `managed`.
+- Such growth is judged before the machine's zones are known. So it makes a snapshot incomplete if it
+  and the one before could both be within `--max-drift` of one machine, whichever that turns out to be.
 - A snapshot is also incomplete if it has no zones, has one twice, or has one whose name isn't
   printable ASCII or has an `=`.
 - A counter that isn't needed counts only if both snapshots have it, and then it mustn't fall. Each
   counter is judged by itself, even if its sum with another grew.
+- A zone of no known kind, such as a Device zone that has managed pages, is kept. It shares its node's
+  refaults, but has no BURST or STALLS.
+- Growth that the rules give to no zone, as for a node that has no memory, is shared among all of the
+  zones, so that the totals still add up.
 - A fall is listed only where there would otherwise have been an interval.
 - `--print-trace` still refuses options that contradict each other, such as crossed limits.
+- With no interval, `--print-trace` prints only the unread lines, without its first line, and the exit
+  code is 2.
