@@ -4,7 +4,7 @@ import ./zones { Scale, Zone }
 // A share of a zone's size.
 pub type Fraction = Decimal(6) where 0 <= it <= 1
 
-const units_in_whole = 1_000_000
+pub const units_in_whole = 1_000_000
 
 pub data Limits { min_scale: Scale, max_scale: Scale, min_gap: Fraction, max_gap: Fraction }
 
