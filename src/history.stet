@@ -1,14 +1,20 @@
 // Splits recordings into snapshots, and makes a trace of the intervals between them.
+import ./drift
 import ./interval
+import ./limits { Fraction }
 import ./snapshot { Draft, Snapshot, cut_word }
 import ./trace { Line, Sample, Trace, UnreadLine, is_blank_or_comment }
 import ./zones { Scale, Zone }
 
-// How a complete snapshot relates to the one before it in its file.
-type Step = first | counter_fell | interval(List<Sample>)
+// How a complete snapshot relates to the one before it in its file. That has to be near the machine
+// too, so its zones are kept.
+type Step =
+  | first
+  | counter_fell(earlier_zones: Frozen<List<Zone>>)
+  | interval(earlier_zones: Frozen<List<Zone>>, samples: List<Sample>)
 
 // A complete snapshot has to wait for the last one, which says what the machine's zones are.
-// `first_line` is how it's listed if it has others.
+// `first_line` is how it's listed if it's too far from them.
 type Entry =
   | unread(UnreadLine)
   | complete(first_line: UnreadLine, zones: Frozen<List<Zone>>, step: Step)
@@ -20,13 +26,14 @@ data Machine { zones: Frozen<List<Zone>>, scale: Scale }
 
 // Of a snapshot's text, this keeps only the first line.
 pub type History {
+  pub readonly max_drift: Fraction,
   entries: List<Entry> = [],
   open: Open? = none,
   previous: Snapshot? = none,  // the latest snapshot in this file, if that was complete
   machine: Machine? = none,    // from the latest that was complete, in any file
 }
 
-pub fn History.new() -> History { History {} }
+pub fn History.new(max_drift: Fraction) -> History { History { max_drift } }
 
 // The snapshots that have begun, and the lines that were listed as outside any.
 spec fn History.item_count(self) -> Int {
@@ -98,7 +105,7 @@ fn History.close(edit self, open: Open) {
       and @entries.last() is some(:complete(line, zones, step))
       and line == UnreadLine { ..open.first_line, problem: :other_zones }
       and zones.value == later.zones()
-      and step_between(old @previous, later) == step
+      and (old self).step_to(later) == step
       and @machine is some(machine)
       and machine.zones.value == later.zones()
       and machine.scale == later.scale
@@ -107,58 +114,74 @@ fn History.close(edit self, open: Open) {
   }
 
   later = open.draft.finish() else return @list_incomplete(open)
-  step = step_between(@previous, later) else return @list_incomplete(open)
-
-  // The zones seldom change, so most entries share one list of them.
-  zones = if @machine is some(machine) and machine.zones.value == later.zones() {
-    machine.zones
-  } else {
-    Frozen.of(later.zones())
-  }
+  step = @step_to(later) else return @list_incomplete(open)
+  zones = @zones_of(later)
 
   @entries.push(:complete(UnreadLine { ..open.first_line, problem: :other_zones }, zones, step))
   @machine = Machine { zones, scale: later.scale }
   @previous = later
 }
 
+// The zones seldom change, so most entries share one list of them.
+fn History.zones_of(self, snapshot: Snapshot) -> Frozen<List<Zone>> {
+  zones = snapshot.zones()
+  if @machine is some(machine) and machine.zones.value == zones {
+    machine.zones
+  } else {
+    Frozen.of(zones)
+  }
+}
+
 // Returns none if `later` has an impossible number, which only shows beside the earlier one.
-fn step_between(previous: Snapshot?, later: Snapshot) -> Step? {
-  // Neighbours that have the same zones give their samples, or else the later is listed.
-  claim (result == :first) == (previous?.zones() != later.zones())
-  claim if result is some(:interval(samples)) {
-    previous is some(earlier)
+fn History.step_to(self, later: Snapshot) -> Step? {
+  // Neighbours that may have the machine's zones give their samples, or else the later is listed.
+  claim (result != :first)
+    == (@previous is some(earlier)
+      and drift.may_share_machine(earlier.zones(), later.zones(), @max_drift))
+  claim if result is some(:counter_fell(zones) | :interval(zones, _)) {
+    @previous?.zones() == zones.value
+  }
+
+  claim if result is some(:interval(_, samples)) {
+    @previous is some(earlier)
       and interval.samples_between(earlier, later) returns given
       and given == samples
   }
 
-  earlier = previous else return :first
-  if earlier.zones() != later.zones() { return :first }
+  earlier = @previous else return :first
+  earlier_zones = @zones_of(earlier)
+  if not drift.may_share_machine(earlier_zones.value, later.zones(), @max_drift) { return :first }
   samples = interval.samples_between(earlier, later) catch reason {
     return match reason {
-      :counter_fell => :counter_fell
+      :counter_fell => :counter_fell(earlier_zones)
       :too_much_growth => none
     }
   }
 
-  :interval(samples)
+  :interval(earlier_zones, samples)
 }
 
 // Returns the factor of the last complete snapshot.
 pub fn History.last_scale(self) -> Scale? { @machine?.scale }
 
-spec fn Entry.samples_for(self, machine_zones: [Zone]) -> List<Sample>? {
-  if self is :complete(_, zones, :interval(samples)) and zones.value == machine_zones {
+spec fn Entry.samples_for(self, machine_zones: [Zone], max_drift: Fraction) -> List<Sample>? {
+  if self is :complete(_, zones, :interval(earlier_zones, samples))
+      and drift.counts_as(earlier_zones.value, machine_zones, max_drift)
+      and drift.counts_as(zones.value, machine_zones, max_drift) {
     samples
   } else {
     none
   }
 }
 
-spec fn Entry.listing_for(self, machine_zones: [Zone]) -> UnreadLine? {
+spec fn Entry.listing_for(self, machine_zones: [Zone], max_drift: Fraction) -> UnreadLine? {
   match self {
     :unread(line) => line
-    :complete(line, zones, _) if zones.value != machine_zones => line
-    :complete(line, _, :counter_fell) => UnreadLine { ..line, problem: :counter_fell }
+    :complete(line, zones, _) if not drift.counts_as(zones.value, machine_zones, max_drift) => line
+    :complete(line, _, :counter_fell(earlier_zones))
+        if drift.counts_as(earlier_zones.value, machine_zones, max_drift) => {
+      UnreadLine { ..line, problem: :counter_fell }
+    }
     :complete(_, _, _) => none
   }
 }
@@ -169,24 +192,32 @@ pub fn History.to_trace(self, current: Scale) -> Trace {
 
   // Each zone has its own sample from every interval, in order, and no others.
   claim every at, recording in result.recordings {
-    recording.samples == @entries.filter_map(entry => entry.samples_for(result.zones())?.get(at))
+    recording.samples
+      == @entries.filter_map(entry => entry.samples_for(result.zones(), @max_drift)?.get(at))
   }
 
-  claim result.unread == @entries.filter_map(entry => entry.listing_for(result.zones()))
+  claim result.unread == @entries.filter_map(entry => entry.listing_for(result.zones(), @max_drift))
 
   machine_zones: List<Zone> = if @machine is some(machine) { machine.zones } else { [] }
   var trace = Trace(machine_zones, current)
   for entry in @entries {
     match entry {
       :unread(line) => trace.add_unread(line)
-      :complete(line, zones, _) if zones.value != machine_zones => trace.add_unread(line)
-      :complete(line, _, :counter_fell) => {
+      :complete(line, zones, _) if not @is_near_machine(zones.value) => trace.add_unread(line)
+      :complete(line, _, :counter_fell(earlier_zones)) if @is_near_machine(earlier_zones.value) => {
         trace.add_unread(UnreadLine { ..line, problem: :counter_fell })
       }
-      :complete(_, _, :interval(samples)) => trace.add_interval(samples)
-      :complete(_, _, :first) => {}
+      :complete(_, _, :interval(earlier_zones, samples))
+          if @is_near_machine(earlier_zones.value) => {
+        trace.add_interval(samples)
+      }
+      :complete(_, _, _) => {}
     }
   }
 
   trace
+}
+
+fn History.is_near_machine(self, zones: [Zone]) -> Bool {
+  @machine is some(machine) and drift.is_near(zones, machine.zones.value, @max_drift)
 }

@@ -4,6 +4,7 @@ fn shot(
   scale: Int = 10,
   reserve: Int = 40,
   name: Str = "0, zone Normal",
+  size: Int = 9000,
 ) -> Text {
   """
     snapshot {scale}
@@ -11,7 +12,7 @@ fn shot(
       workingset_refault 0
       pages free 70
       min {reserve}
-      managed 9000
+      managed {size}
     pgalloc_normal {allocations}
     allocstall_normal 0
     end
@@ -19,8 +20,8 @@ fn shot(
     """
 }
 
-fn read_files(files: [Text]) -> History {
-  var history = History()
+fn read_files(files: [Text], max_drift: Fraction = 0.01) -> History {
+  var history = History(max_drift)
   for at, file in files {
     lines = file.split('\n').list()
     for index, bytes in lines {
@@ -36,13 +37,14 @@ fn read_files(files: [Text]) -> History {
   history
 }
 
-fn bursts(files: [Text]) -> List<Int> {
-  recordings = read_files(files).to_trace(10).recordings
+fn bursts(files: [Text], max_drift: Fraction = 0.01) -> List<Int> {
+  recordings = read_files(files, max_drift).to_trace(10).recordings
   recordings.flat_map(recording => recording.samples.map(sample => Int(sample.burst)))
 }
 
-fn listed(files: [Text]) -> List<Text> {
-  read_files(files).to_trace(10).unread.map(line => "{line.file}:{line.number} {line.problem.name}")
+fn listed(files: [Text], max_drift: Fraction = 0.01) -> List<Text> {
+  unread = read_files(files, max_drift).to_trace(10).unread
+  unread.map(line => "{line.file}:{line.number} {line.problem.name}")
 }
 
 test "neighbours in one file make an interval" {
@@ -105,4 +107,25 @@ test "growth that no sample could hold is an impossible number" {
 test "with no complete snapshot there are no zones" {
   history = read_files(["snapshot 10\nend\n"])
   expect history.to_trace(10).recordings.is_empty() and history.last_scale() is none
+}
+
+test "a snapshot that's too far off begins no interval, however near its neighbour is" {
+  allocations: u64 = each(0, 9)
+  files = [shot(allocations, size: 8909) + shot(3, size: 8910) + shot(7)]
+  expect bursts(files) == [4] and listed(files) == ["0:1 other_zones"]
+}
+
+test "drift is measured from the last complete snapshot of any file" {
+  earlier = shot(1, size: 8910) + shot(3, size: 9090)
+  expect bursts([earlier, shot(0)]) == [2] and listed([earlier, shot(0)]).is_empty()
+  expect bursts([earlier]).is_empty() and listed([earlier]) == ["0:1 other_zones"]
+}
+
+test "growth is impossible only between neighbours that may both have the machine's zones" {
+  files = [shot(0, size: 8910) + shot(u64.max_value(), size: 9090) + shot(3) + shot(6)]
+  expect bursts(files) == [3] and listed(files) == ["0:10 incomplete"]
+
+  drifted = [shot(1) + shot(3) + shot(u64.max_value(), size: 9001)]
+  expect bursts(drifted) == [2] and listed(drifted) == ["0:19 incomplete"]
+  expect listed(drifted, max_drift: 0) == ["0:1 other_zones", "0:10 other_zones"]
 }

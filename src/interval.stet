@@ -43,7 +43,7 @@ spec fn total_of(growths: [Growth], measure: Measure) -> Int {
   growths.sum(growth => if measure_of(growth.counter) == measure { Int(growth.amount) } else { 0 })
 }
 
-// Returns the samples in the order of the zones, which have to be the same in both snapshots.
+// Returns a sample for each of the earlier snapshot's zones, in order, with shares by their sizes.
 pub fn samples_between(earlier: Snapshot, later: Snapshot) -> List<Sample> {
   // Nothing that the kernel counted is lost, and nothing is made up.
   claim if succeeds {

@@ -29,6 +29,37 @@ pub fn one_zone(
     """
 }
 
+// One zone's numbers in a snapshot. `refaults` is its node's running total.
+pub data Normal { free: Int, size: Int, refaults: Int, reserve: Int = 4000, boost: Int = 0 }
+
+// Returns a snapshot at factor 50, with one zone on each node. With one node, it has 15 lines.
+pub fn of_nodes(zones: [Normal], allocations: Int, stalls: Int) -> Text {
+  var text = "snapshot 50\n"
+  for node, zone in zones {
+    text += """
+      Node {node}, zone   Normal
+        per-node stats
+            workingset_refault_anon 0
+            workingset_refault_file {zone.refaults}
+        pages free     {zone.free}
+              boost    {zone.boost}
+              min      {zone.reserve + zone.boost}
+              managed  {zone.size}
+
+      """
+  }
+
+  text + """
+    workingset_refault_anon 0
+    workingset_refault_file {zones.sum(zone => zone.refaults)}
+    pgalloc_normal {allocations}
+    allocstall_normal 0
+    allocstall_movable {stalls}
+    end
+
+    """
+}
+
 // Returns three snapshots of a server whose Movable zone is empty, with all of a zone's lines.
 pub fn server_recording() -> Text {
   server(

@@ -17,6 +17,8 @@ const byte_order_mark = "\u{feff}"
 
 const kernel_default_scale: Scale = 10
 
+const default_max_drift: Fraction = 0.01
+
 type Price = Duration where it >= 0s, "can't be negative"
 
 // Recommends vm.watermark_scale_factor, and each zone's watermarks, from a recorded trace.
@@ -26,6 +28,7 @@ data Options {
   zones: List<ZoneArgument>,    // a zone's size and its min watermark, in pages
   snapshots: Bool,              // each TRACE is a recording of /proc/zoneinfo and /proc/vmstat
   print_trace: Bool,            // print the samples from --snapshots in place of the report
+  max_drift: Fraction?,         // the fraction by which a snapshot's zones may be off (0.01)
   current: Scale?,              // the scale factor in use now (10, or the last snapshot's)
   min_scale: Scale = 1,         // the lowest factor to consider
   max_scale: Scale = 3000,      // the highest factor to consider
@@ -35,6 +38,7 @@ data Options {
   stall_cost: Price = 5ms,      // how long a direct-reclaim stall does
 }
   where snapshots or not print_trace, "--print-trace needs --snapshots",
+    snapshots or max_drift is none, "--max-drift needs --snapshots",
     snapshots or not zones.is_empty(), "at least one --zone is needed",
     not snapshots or zones.is_empty(), "--zone can't be used with --snapshots",
     Set.of(zones.map(zone => zone.name)).size == zones.size, "two zones have the same name",
@@ -142,7 +146,9 @@ fn read_snapshots(options: Options) -> Trace {
     last History.to_trace returned made and identical(result, made)
   }
 
-  var history = History()
+  claim before History.to_trace(made, _) { made.max_drift == (options.max_drift else 0.01) }
+
+  var history = History(options.max_drift else default_max_drift)
   if options.traces.is_empty() { read_recording(edit history, io.stdin(), "-") }
   for file in options.traces {
     read_recording(edit history, io.reader_or_stdin(file.path()), file.text())

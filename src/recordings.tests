@@ -142,6 +142,18 @@ fn Kernel.zone_options(self) -> Text {
   @real_zones().map(zone => "--zone {zone.name()}={zone.size}:{zone.min}").join(" ")
 }
 
+fn Kernel.is_near(self, machine: [KernelZone]) -> Bool {
+  zones = @real_zones()
+  if zones.map(zone => zone.name()) != machine.map(zone => zone.name()) { return false }
+  for at, zone in zones {
+    for (number, standard) in [(zone.size, machine[at].size), (zone.min, machine[at].min)] {
+      if max(number - standard, standard - number) > standard / 100 { return false }
+    }
+  }
+
+  true
+}
+
 fn Kernel.counters(self) -> List<Int> { @allocations + @stalls + @anon + @file }
 
 fn share(amount: Int, zone: KernelZone, group: [KernelZone]) -> Int {
@@ -178,8 +190,12 @@ pub data Account { options: Text = "", samples: List<Text> = [], unread: List<Te
 
 pub fn account_of(files: [RecordingFile]) -> Account {
   complete = files.flat_map(file => file.shots.filter(shot => shot.damage is :nothing))
-  machine = complete.last()?.kernel.zone_options() else ""
-  var account = Account { options: "{machine} --current {complete.last()?.kernel.scale else 10}" }
+  machine = complete.last()?.kernel.real_zones() else []
+  zone_options = complete.last()?.kernel.zone_options() else ""
+  var account = Account {
+    options: "{zone_options} --current {complete.last()?.kernel.scale else 10}",
+  }
+
   for file in files {
     var number = 1
     for at, shot in file.shots {
@@ -187,11 +203,11 @@ pub fn account_of(files: [RecordingFile]) -> Account {
       var reason = ""
       if shot.damage is not :nothing {
         reason = "the snapshot is incomplete"
-      } else if shot.kernel.zone_options() != machine {
+      } else if not shot.kernel.is_near(machine) {
         reason = "the zones differ from the last snapshot's"
       } else if file.shots.get(at - 1) is some(earlier)
           and earlier.damage is :nothing
-          and earlier.kernel.zone_options() == machine {
+          and earlier.kernel.is_near(machine) {
         (before, after) = (earlier.kernel.counters(), shot.kernel.counters())
         for index, counter in before {
           if after[index] < counter { reason = "a counter fell, so no interval ends here" }
