@@ -192,8 +192,9 @@ pub fn History.to_trace(self, current: Scale) -> Trace {
 
   // Each zone has its own sample from every interval, in order, and no others.
   claim every at, recording in result.recordings {
-    recording.samples
-      == @entries.filter_map(entry => entry.samples_for(result.zones(), @max_drift)?.get(at))
+    recording.samples == @entries.filter_map(entry => {
+      entry.samples_for(result.zones(), @max_drift)?.get(at)?.as_kept_for(recording.zone)
+    })
   }
 
   claim result.unread == @entries.filter_map(entry => entry.listing_for(result.zones(), @max_drift))

@@ -944,3 +944,25 @@ test "--max-drift is refused without --snapshots, even if there are no zones" wi
     expect outcome.stderr.contains("--max-drift needs --snapshots")
   })
 }
+
+test "a wholly free zone that shrinks still gives a trace that can be read back" with scenarios {
+  recording = List.filled_by(4, second => {
+    size = 1_000_002 - second / 2 * 2
+    of_nodes([Normal { free: size - second % 2 * 3, size, refaults: 10 * second }], 900 * second, 0)
+  })
+
+  options = "--zone 0/Normal=1000000:4000 --current 50"
+  trace: List<Text> = [
+    "# {options}",
+    "0/Normal 1000000 900 10 0 50",
+    "0/Normal 999999 900 10 0 50",
+    "0/Normal 1000000 900 10 0 50",
+  ]
+
+  with_tool(() => {
+    direct = run_command("--snapshots", input: recording.join(""))
+    printed = run_command("--snapshots --print-trace", input: recording.join(""))
+    expect direct.exit_code == 0 and run_command(options, input: printed.stdout) == direct
+    expect_printed("", recording, trace)
+  })
+}

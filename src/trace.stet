@@ -39,6 +39,10 @@ pub type Trace {
   pub readonly unread: List<UnreadLine> = [],
   pub readonly current_scale: Scale,
 }
+  // A sample that broke this couldn't be read back from a printed trace.
+  claim every recording in @recordings {
+    every sample in recording.samples { sample.free <= recording.zone.size }
+  }
 
 // A line that has no SCALE is taken to have been recorded at `current_scale`.
 pub fn Trace.new(zones: [Zone], current_scale: Scale) -> Trace {
@@ -83,15 +87,23 @@ pub fn Trace.add(edit self, line: Line) {
   @recordings[at].samples.push(sample)
 }
 
-// Takes a sample for each zone, in the zones' order.
+// Takes a sample for each zone, in the zones' order. A zone that has since shrunk may have had more
+// pages free than it now has in all, and then it counts as wholly free.
 pub fn Trace.add_interval(edit self, samples: [Sample]) {
   require samples.size == @recordings.size
   claim @zones() == (old self).zones() and @current_scale == old @current_scale
   claim @unread == old @unread and every at, earlier in old @recordings {
-    @recordings[at].samples == earlier.samples + [samples[at]]
+    @recordings[at].samples == earlier.samples + [samples[at].as_kept_for(earlier.zone)]
   }
 
-  for at, sample in samples { @recordings[at].samples.push(sample) }
+  for at, sample in samples {
+    free = min(sample.free, @recordings[at].zone.size)
+    @recordings[at].samples.push(Sample { ..sample, free })
+  }
+}
+
+pub spec fn Sample.as_kept_for(self, zone: Zone) -> Sample {
+  if @free <= zone.size { self } else { Sample { ..self, free: zone.size } }
 }
 
 pub fn Trace.add_unread(edit self, take line: UnreadLine) { @unread.push(line) }
