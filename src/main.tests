@@ -3,7 +3,7 @@ import random
 import server/scenarios { CommandResult, run_command, write_file }
 import ./machines { Machine, MachineZone }
 import ./kernel_text { Normal, of_nodes, one_zone }
-import ./recordings
+import ./recordings { Account, RecordingFile }
 import ./workloads { Workload }
 
 // 100 refaults at 0.1 ms and 2 stalls at 5 ms cost 20 ms.
@@ -768,7 +768,20 @@ test "any recordings give the trace of a plain account, and that trace's advice"
   set_time_limit(120s)
   var rng = random.new(each(0..200))
   files = recordings.random_files(edit rng)
-  account = recordings.account_of(files)
+  expect_account("--snapshots", files, recordings.account_of(files, per_mille: 10), edit rng)
+}
+
+test "so do recordings whose zones drift, whatever --max-drift is" with scenarios {
+  set_time_limit(120s)
+  var rng = random.new(each(0..200))
+  var files = recordings.random_files(edit rng)
+  per_mille = [0, 1, 10, 250][rng.below(4)]
+  recordings.add_drift(edit files, per_mille, edit rng)
+  account = recordings.account_of(files, per_mille)
+  expect_account("--snapshots --max-drift {per_mille}e-3", files, account, edit rng)
+}
+
+fn expect_account(options: Str, files: [RecordingFile], account: Account, edit rng: random.Rng) {
   heading = "{account.unread.size.with_noun("trace line", "trace lines")} could not be read:"
   listing = if account.unread.is_empty() { [] } else { [heading] + account.unread }
   trace = if account.samples.is_empty() { [] } else { ["# {account.options}"] + account.samples }
@@ -779,11 +792,11 @@ test "any recordings give the trace of a plain account, and that trace's advice"
   limits = ["", "--max-scale 40 --stall-cost 1s", "--max-gap 0.0001"][rng.below(3)]
   with_tool(() => {
     for file in files[1..] { write_file(file.name, file_text(file.lines(), "\r\n")) }
-    printed = run_command("--snapshots --print-trace {limits} {operands}", input: input)
+    printed = run_command("{options} --print-trace {limits} {operands}", input: input)
     expect printed.stdout == file_text(trace + listing.map(line => "# {line}"))
     expect printed.exit_code == exit_code
 
-    direct = run_command("--snapshots {limits} {operands}", input: input)
+    direct = run_command("{options} {limits} {operands}", input: input)
     if trace.is_empty() {
       expect direct.exit_code == 2 and direct.stdout == file_text(listing)
       return

@@ -98,6 +98,35 @@ pub fn random_files(edit rng: random.Rng) -> List<RecordingFile> {
   files
 }
 
+// Returns a number that's often on the edge of what's allowed, or just past it.
+fn drifted(number: Int, per_mille: Int, edit rng: random.Rng) -> Int {
+  edge = number * per_mille / 1000
+  distance = if rng.chance(0.03) {
+    edge + 1
+  } else if rng.chance(0.5) {
+    edge
+  } else {
+    rng.between(0, edge)
+  }
+
+  if rng.chance(0.5) { number + distance } else { number - distance }
+}
+
+// Moves the sizes and MINs of most snapshots, and leaves some of their zones wholly free.
+pub fn add_drift(edit files: List<RecordingFile>, per_mille: Int, edit rng: random.Rng) {
+  for edit file in files {
+    for edit shot in file.shots {
+      if rng.chance(0.4) { continue }
+      for edit zone in shot.kernel.zones {
+        if zone.size == 0 { continue }
+        zone.size = drifted(zone.size, per_mille, edit rng)
+        zone.min = drifted(zone.min, per_mille, edit rng)
+        if rng.chance(0.2) { zone.free = zone.size }
+      }
+    }
+  }
+}
+
 fn Shot.lines(self) -> List<Text> {
   kernel = @kernel
   var lines: List<Text> = [
@@ -142,12 +171,12 @@ fn Kernel.zone_options(self) -> Text {
   @real_zones().map(zone => "--zone {zone.name()}={zone.size}:{zone.min}").join(" ")
 }
 
-fn Kernel.is_near(self, machine: [KernelZone]) -> Bool {
+fn Kernel.is_near(self, machine: [KernelZone], per_mille: Int) -> Bool {
   zones = @real_zones()
   if zones.map(zone => zone.name()) != machine.map(zone => zone.name()) { return false }
   for at, zone in zones {
     for (number, standard) in [(zone.size, machine[at].size), (zone.min, machine[at].min)] {
-      if max(number - standard, standard - number) > standard / 100 { return false }
+      if max(number - standard, standard - number) > standard * per_mille / 1000 { return false }
     }
   }
 
@@ -174,7 +203,7 @@ fn share_by_kind(before: [Int], after: [Int], zone: KernelZone, zones: [KernelZo
   share(amount, zone, zones.filter(each => each.kind == zone.kind))
 }
 
-fn sample_lines(a: Kernel, b: Kernel) -> List<Text> {
+fn sample_lines(a: Kernel, b: Kernel, machine: [KernelZone]) -> List<Text> {
   zones = a.real_zones()
   zones.map(zone => {
     node = zone.node
@@ -182,13 +211,15 @@ fn sample_lines(a: Kernel, b: Kernel) -> List<Text> {
     refaults = share(grown, zone, zones.filter(each => each.node == node))
     burst = share_by_kind(a.allocations, b.allocations, zone, zones)
     stalls = share_by_kind(a.stalls, b.stalls, zone, zones)
-    "{zone.name()} {zone.free} {burst} {refaults} {stalls} {a.scale}"
+    size = machine.first_where(each => each.name() == zone.name())?.size else panic("it's near")
+    "{zone.name()} {min(zone.free, size)} {burst} {refaults} {stalls} {a.scale}"
   })
 }
 
 pub data Account { options: Text = "", samples: List<Text> = [], unread: List<Text> = [] }
 
-pub fn account_of(files: [RecordingFile]) -> Account {
+// `per_mille` is --max-drift, in thousandths.
+pub fn account_of(files: [RecordingFile], per_mille: Int) -> Account {
   complete = files.flat_map(file => file.shots.filter(shot => shot.damage is :nothing))
   machine = complete.last()?.kernel.real_zones() else []
   zone_options = complete.last()?.kernel.zone_options() else ""
@@ -203,17 +234,19 @@ pub fn account_of(files: [RecordingFile]) -> Account {
       var reason = ""
       if shot.damage is not :nothing {
         reason = "the snapshot is incomplete"
-      } else if not shot.kernel.is_near(machine) {
+      } else if not shot.kernel.is_near(machine, per_mille) {
         reason = "the zones differ from the last snapshot's"
       } else if file.shots.get(at - 1) is some(earlier)
           and earlier.damage is :nothing
-          and earlier.kernel.is_near(machine) {
+          and earlier.kernel.is_near(machine, per_mille) {
         (before, after) = (earlier.kernel.counters(), shot.kernel.counters())
         for index, counter in before {
           if after[index] < counter { reason = "a counter fell, so no interval ends here" }
         }
 
-        if reason == "" { account.samples += sample_lines(earlier.kernel, shot.kernel) }
+        if reason == "" {
+          account.samples += sample_lines(earlier.kernel, shot.kernel, machine)
+        }
       }
 
       if reason != "" {

@@ -1,5 +1,6 @@
 #!/bin/sh
-# Pipes in a day of snapshots, which is a gigabyte, and checks the trace and its advice.
+# Pipes in a day of snapshots, which is a gigabyte, and checks the trace and its advice. A zone's
+# size drifts every second, and no interval may be lost to that.
 set -e
 
 record() {
@@ -17,7 +18,7 @@ record() {
         printf "Node %d, zone   Normal\n%s", node, others
         printf "      workingset_refault_anon 0\n      workingset_refault_file %d\n", refaults
         printf "  pages free     %d\n", 16000 + seed % 4000
-        printf "        min      8000\n        managed  %d\n%s", 4000000 + node, others
+        printf "        min      8000\n        managed  %d\n%s", 4000000 + node * (1 + second % 1000), others
       }
       printf "pgalloc_normal %d\nallocstall_normal 0\n", allocations
       printf "allocstall_movable %d\nend\n", stalls
