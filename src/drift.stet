@@ -28,6 +28,17 @@ pub fn may_share_machine(earlier: [Zone], later: [Zone], max_drift: Fraction) ->
   all_match(earlier, later, (before, after) => is_within(after - before, max_drift, before + after))
 }
 
+// No interval is ruled out before the machine's zones are known.
+pub proof fn near_zones_may_share_machine(
+  earlier: [Zone],
+  later: [Zone],
+  machine: [Zone],
+  max_drift: Fraction,
+) {
+  require counts_as(earlier, machine, max_drift), counts_as(later, machine, max_drift)
+  claim may_share_machine(earlier, later, max_drift)
+}
+
 // Returns whether the names are the same and in the same order, and each pair of numbers is close.
 fn all_match(zones: [Zone], others: [Zone], is_close: fn(Pages, Pages) -> Bool) -> Bool {
   if zones.size != others.size { return false }

@@ -1,5 +1,5 @@
 // Splits recordings into snapshots, and makes a trace of the intervals between them.
-import ./drift
+import ./drift { counts_as, is_near, may_share_machine }
 import ./interval
 import ./limits { Fraction }
 import ./snapshot { Draft, Snapshot, cut_word }
@@ -137,7 +137,7 @@ fn History.step_to(self, later: Snapshot) -> Step? {
   // Neighbours that may have the machine's zones give their samples, or else the later is listed.
   claim (result != :first)
     == (@previous is some(earlier)
-      and drift.may_share_machine(earlier.zones(), later.zones(), @max_drift))
+      and may_share_machine(earlier.zones(), later.zones(), @max_drift))
   claim if result is some(:counter_fell(zones) | :interval(zones, _)) {
     @previous?.zones() == zones.value
   }
@@ -150,7 +150,7 @@ fn History.step_to(self, later: Snapshot) -> Step? {
 
   earlier = @previous else return :first
   earlier_zones = @zones_of(earlier)
-  if not drift.may_share_machine(earlier_zones.value, later.zones(), @max_drift) { return :first }
+  if not may_share_machine(earlier_zones, later.zones(), @max_drift) { return :first }
   samples = interval.samples_between(earlier, later) catch reason {
     return match reason {
       :counter_fell => :counter_fell(earlier_zones)
@@ -166,8 +166,8 @@ pub fn History.last_scale(self) -> Scale? { @machine?.scale }
 
 spec fn Entry.samples_for(self, machine_zones: [Zone], max_drift: Fraction) -> List<Sample>? {
   if self is :complete(_, zones, :interval(earlier_zones, samples))
-      and drift.counts_as(earlier_zones.value, machine_zones, max_drift)
-      and drift.counts_as(zones.value, machine_zones, max_drift) {
+      and counts_as(earlier_zones, machine_zones, max_drift)
+      and counts_as(zones, machine_zones, max_drift) {
     samples
   } else {
     none
@@ -177,9 +177,9 @@ spec fn Entry.samples_for(self, machine_zones: [Zone], max_drift: Fraction) -> L
 spec fn Entry.listing_for(self, machine_zones: [Zone], max_drift: Fraction) -> UnreadLine? {
   match self {
     :unread(line) => line
-    :complete(line, zones, _) if not drift.counts_as(zones.value, machine_zones, max_drift) => line
+    :complete(line, zones, _) if not counts_as(zones, machine_zones, max_drift) => line
     :complete(line, _, :counter_fell(earlier_zones))
-        if drift.counts_as(earlier_zones.value, machine_zones, max_drift) => {
+        if counts_as(earlier_zones, machine_zones, max_drift) => {
       UnreadLine { ..line, problem: :counter_fell }
     }
     :complete(_, _, _) => none
@@ -201,15 +201,23 @@ pub fn History.to_trace(self, current: Scale) -> Trace {
 
   machine_zones: List<Zone> = if @machine is some(machine) { machine.zones } else { [] }
   var trace = Trace(machine_zones, current)
-  for entry in @entries {
+  for done, entry in @entries {
+    invariant trace.zones() == machine_zones
+    invariant every at, recording in trace.recordings {
+      recording.samples == @entries[..done].filter_map(each => {
+        each.samples_for(machine_zones, @max_drift)?.get(at)?.as_kept_for(machine_zones[at])
+      })
+    }
+
     match entry {
       :unread(line) => trace.add_unread(line)
-      :complete(line, zones, _) if not @is_near_machine(zones.value) => trace.add_unread(line)
-      :complete(line, _, :counter_fell(earlier_zones)) if @is_near_machine(earlier_zones.value) => {
+      :complete(line, zones, _) if not is_near(zones, machine_zones, @max_drift) =>
+        trace.add_unread(line)
+      :complete(line, _, :counter_fell(earlier)) if is_near(earlier, machine_zones, @max_drift) => {
         trace.add_unread(UnreadLine { ..line, problem: :counter_fell })
       }
-      :complete(_, _, :interval(earlier_zones, samples))
-          if @is_near_machine(earlier_zones.value) => {
+      :complete(_, _, :interval(earlier, samples))
+          if is_near(earlier, machine_zones, @max_drift) => {
         trace.add_interval(samples)
       }
       :complete(_, _, _) => {}
@@ -217,8 +225,4 @@ pub fn History.to_trace(self, current: Scale) -> Trace {
   }
 
   trace
-}
-
-fn History.is_near_machine(self, zones: [Zone]) -> Bool {
-  @machine is some(machine) and drift.is_near(zones, machine.zones.value, @max_drift)
 }
