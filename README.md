@@ -33,6 +33,7 @@ factor breaks your limits, and the best one found within them is no cheaper.
 | `--zone NAME=PAGES[:MIN]` | required for a trace | One for each zone: its `managed` and `min` in /proc/zoneinfo. Without MIN, the kernel's default at boot is assumed, which many servers raise. |
 | `--snapshots` | | The input is the kernel's own snapshots, which also give the zones. `--zone` is refused. |
 | `--print-trace` | | With `--snapshots`, prints the samples in place of the report, whatever the limits allow. |
+| `--max-drift` | 0.01 | With `--snapshots`, how far a snapshot's sizes and MINs may be from the machine's, as a fraction of the machine's. |
 | `--current` | 10, or the last complete snapshot's | The factor in use now. |
 | `--min-scale`, `--max-scale` | 1, 3000 | The factor's allowed range. |
 | `--min-gap`, `--max-gap` | 0, 0.1 | The bounds on each gap, as fractions of its zone. |
@@ -67,9 +68,17 @@ Then run `out/wmtune --snapshots recording`. Name any number of files, or use st
 run of the recorder needs its own file, or the time between two runs would count as one interval.
 
 The last complete snapshot gives the machine's zones, with names such as `0/Normal`. A zone's size is
-its `managed`, and its MIN is its `min` less any `boost`. Zones of size 0 are left out. Two
-neighbouring snapshots in one file make an interval, if both are complete and have those zones. Each
-zone then gets a sample, with FREE and SCALE from the earlier one, and a share of the counters' growth:
+its `managed`, and its MIN is its `min` less any `boost`. Zones of size 0 are left out.
+
+Those numbers can drift while the machine runs. So another snapshot counts as having the machine's
+zones if it has the same names in the same order, and each size and MIN differs from the machine's by
+at most `--max-drift` of the machine's number, with no rounding. By default, a size of 1,000,000 admits
+990,000 to 1,010,000, and a MIN of 51 admits only 51. A snapshot is never judged by its neighbour, so
+slow drift can't add up. The watermarks and the limits always go by the machine's numbers.
+
+Two neighbouring snapshots in one file make an interval, if both are complete and count as having the
+machine's zones. Each zone then gets a sample, with FREE and SCALE from the earlier one, except that
+FREE is never above the machine's size for that zone. It also gets a share of the counters' growth:
 
 - BURST and STALLS come from `pgalloc_KIND` and `allocstall_KIND`, and are shared among the zones of
   that kind. From lowest, the kinds are `dma`, `dma32`, `normal`, `high` and `movable`. The growth of
@@ -77,13 +86,13 @@ zone then gets a sample, with FREE and SCALE from the earlier one, and a share o
 - REFAULTS come from a node's `workingset_refault_anon` and `workingset_refault_file`, or on older
   kernels its `workingset_refault`, and are shared among that node's zones.
 
-Shares go by size, rounded down, and what's left goes to the largest zone, or the first on a tie. The
-kernel doesn't say which node had the allocations and stalls, so this is a guess where nodes are
-loaded unevenly.
+Shares go by the earlier snapshot's sizes, rounded down, and what's left goes to the largest zone, or
+the first on a tie. The kernel doesn't say which node had the allocations and stalls, so this is a
+guess where nodes are loaded unevenly.
 
 A snapshot is listed among the unread lines, by its first line, if it's incomplete, if its zones
-aren't the machine's, or if a counter fell, as after a reboot. In that last case it can still begin
-the next interval. A line outside any snapshot is listed too, unless it's blank or a comment.
+don't count as the machine's, or if a counter fell, as after a reboot. In that last case it can still
+begin the next interval. A line outside any snapshot is listed too, unless it's blank or a comment.
 
 `--print-trace` prints the samples as a trace, followed by any unread lines as comments. Its first
 line has the options under which that trace gives the same advice:
@@ -136,13 +145,17 @@ Proved, for every input on which the code returns:
   line has an ending, gathering the lines into one trace and the wording of an entry are only tested.
 - **Totals from snapshots.** In an interval, the zones' BURST, REFAULTS and STALLS each add up to
   exactly the growth of the counters that were read in both snapshots. FREE and SCALE are the earlier
-  snapshot's. Reading a snapshot's zones and numbers, judging whether any is missing or impossible,
-  and choosing which zones share a counter are only tested.
-- **Intervals.** If two complete neighbours have the machine's zones, each zone gets its sample from
-  them, or else the later one is listed. Any other snapshot is listed too, unless it's complete and
-  has those zones. A line with no ending never completes a snapshot. The output ends with the unread
-  lines, and a file that fails stops the run. Seeing where a snapshot begins and ends, and gathering
-  the lines into one history, are only tested.
+  snapshot's, but no FREE is above the machine's size. Reading a snapshot's zones and numbers, judging
+  whether any is missing or impossible, and choosing which zones share a counter, and by which sizes,
+  are only tested.
+- **Drift.** A snapshot counts as having the machine's zones exactly when the rule above says so, for
+  the `--max-drift` that was read, or 0.01. One that doesn't is listed, and gives no sample at either
+  end of an interval. With 0, only the very same zones count, and those count with any `--max-drift`.
+- **Intervals.** If two complete neighbours count as having the machine's zones, each zone gets its
+  sample from them, or else the later one is listed. Any other snapshot is listed too, unless it's
+  complete and counts as having them. A line with no ending never completes a snapshot. The output
+  ends with the unread lines, and a file that fails stops the run. Seeing where a snapshot begins and
+  ends, and gathering the lines into one history, are only tested.
 - **Refusals.** Once the options and files are read, advice is refused only if no factor fits the
   limits, or there are no samples.
 
@@ -156,6 +169,7 @@ The predictions are tested against a simulated zone, and not a real kernel. The 
 compared with a plain account of the rules on 150 random machines, and with the example above. Its
 margins are compared on 150 more that never stalled. A million lines take about 4 seconds and 115 MB.
 
-That a printed trace gives the same advice as its snapshots is only tested, on 200 random sets of
+That a printed trace gives the same advice as its snapshots is only tested, on 400 random sets of
 recordings, where the trace is also compared with a plain account of the rules, and on a day's
-recording. A gigabyte of snapshots of three zones takes about 3 seconds and 45 MB.
+recording. The zones drift throughout that day, and in half of those sets. A gigabyte of snapshots of three
+zones takes about 3 seconds and 45 MB, or somewhat more memory if they drift every second.
