@@ -133,31 +133,37 @@ Proved, for every input on which the code returns:
   for a zone that keeps its margin, are only tested.
 - **Improvements.** The output begins with `Improvement` exactly when the recommended factor's
   predicted cost is below the current one's, and then names both factors. A current factor that's
-  within the limits is either kept or improved on.
+  within the limits is either kept or improved on. Nothing proves that a prediction agrees with what
+  your trace measured at that factor, and REVIEWS.md has cases where it doesn't.
 - **Costs.** Both come from one model for each zone that has samples, at your prices. A model is
   made of as many points as its zone has samples, and their order makes no difference. Each row
   shows its own zone's costs. What a model predicts, the adding up and how a cost is written are
   only tested.
 - **Trace lines.** Each line of a trace is blank, a comment, a sample or an unread line. It's a
   sample exactly when it's in the format and has an ending, and then the zone that it names gets its
-  numbers. The output ends with an entry for every unread line, even if there's no advice. A file
-  that fails stops the run. Opening the right files, splitting them into lines, seeing whether a
-  line has an ending, gathering the lines into one trace and the wording of an entry are only tested.
+  numbers.
 - **Totals from snapshots.** In an interval, the zones' BURST, REFAULTS and STALLS each add up to
-  exactly the growth of the counters that were read in both snapshots. FREE and SCALE are the earlier
-  snapshot's, but no FREE is above the machine's size. Reading a snapshot's zones and numbers, judging
-  whether any is missing or impossible, and choosing which zones share a counter, and by which sizes,
-  are only tested.
-- **Drift.** A snapshot counts as having the machine's zones exactly when the rule above says so, for
-  the `--max-drift` that was read, or 0.01. One that doesn't is listed, and gives no sample at either
-  end of an interval. With 0, only the very same zones count, and those count with any `--max-drift`.
-- **Intervals.** If two complete neighbours count as having the machine's zones, each zone gets its
-  sample from them, or else the later one is listed. Any other snapshot is listed too, unless it's
-  complete and counts as having them. A line with no ending never completes a snapshot. The output
-  ends with the unread lines, and a file that fails stops the run. Seeing where a snapshot begins and
-  ends, and gathering the lines into one history, are only tested.
+  exactly the growth of the counters that were read in both snapshots. A counter for a kind with no
+  zone, often `allocstall_movable`, is left out without notice if either snapshot lacks it or garbles
+  it. FREE and SCALE are the earlier snapshot's, but no FREE is above the machine's size. Which zones
+  share a counter, and by which sizes, is only tested.
+- **Drift.** A snapshot counts as having the machine's zones exactly when it's within `--max-drift` of
+  them. One that isn't is listed, and gives no sample at either end of an interval. With 0, only the
+  very same zones count, and those count with any `--max-drift`.
+- **Intervals.** A snapshot that's incomplete is listed, and a line with no ending never completes
+  one. If two complete neighbours count as having the machine's zones, each zone gets its sample from
+  them, or else the later one is listed. That it's listed only for a good reason, such as a counter
+  that fell, is only tested.
+- **Unread lines.** The output ends with an entry for every unread line, even if there's no advice. A
+  file that can't be read stops the run. The wording of an entry is only tested, and so is all that
+  `--print-trace` writes, including its list of unread lines.
 - **Refusals.** Once the options and files are read, advice is refused only if no factor fits the
   limits, or there are no samples.
+
+These rules rely on reading the input, and much of that is only tested: opening the right files,
+splitting them into lines, seeing whether a line has an ending, and gathering the lines together. So is
+finding where a snapshot begins and ends, reading its zones and numbers, judging whether it's complete,
+and taking the machine's zones and current factor from the last one.
 
 What's proved of the output holds if writing it succeeds. Two things are checked at run time:
 that no two zones have the same name, and that a cost is never negative or NaN.
