@@ -29,6 +29,18 @@ pub fn one_zone(
     """
 }
 
+// Returns a snapshot of a machine whose Movable zone is empty. Its other numbers follow from the
+// time. It has 20 lines, and one for each of `movable_stalls`.
+pub fn with_empty_movable(second: Int, movable_stalls: [Text]) -> Text {
+  movable = "Node 0, zone  Movable\n  pages free     0\n        boost    0\n"
+    + "        min      0\n        managed  0\n"
+  counters = movable_stalls.map(total => "allocstall_movable {total}\n").join("")
+  one_zone(10, 22_000 + 100 * second, 9000 * second, 500 * second, second)
+    .replace("managed  4000000\n", "managed  4000000\n{movable}")
+    .replace("allocstall_normal", "pgalloc_movable 0\nallocstall_normal")
+    .replace("end\n", "{counters}end\n")
+}
+
 // One zone's numbers in a snapshot. `refaults` is its node's running total.
 pub data Normal { free: Int, size: Int, refaults: Int, reserve: Int = 4000, boost: Int = 0 }
 

@@ -979,3 +979,29 @@ test "a wholly free zone that shrinks still gives a trace that can be read back"
     expect_printed("", recording, trace)
   })
 }
+
+test "an empty zone's stalls aren't lost when a snapshot garbles or lacks their counter"
+    with scenarios {
+  missing = "a counter is missing, so no interval ends here: snapshot 10"
+  is_garbled = each(true, false)
+  damaged: List<Text> = if is_garbled { ["1x"] } else { [] }
+  unread: List<Text> = if is_garbled {
+    ["rec:22: the snapshot is incomplete: snapshot 10"]
+  } else {
+    ["rec:22: {missing}", "rec:42: {missing}"]
+  }
+
+  recording = [
+    kernel_text.with_empty_movable(0, ["0"]),
+    kernel_text.with_empty_movable(1, damaged),
+    kernel_text.with_empty_movable(2, ["200"]),
+    kernel_text.with_empty_movable(3, ["300"]),
+  ]
+
+  trace: List<Text> = [
+    "# --zone 0/Normal=4000000:16000 --current 10",
+    "0/Normal 22200 9000 500 101 10",
+  ]
+
+  with_tool(() => expect_printed("", recording, trace, unread))
+}
