@@ -39,6 +39,11 @@ spec fn has_fallen(earlier: Snapshot, later: Snapshot) -> Bool {
   }
 }
 
+spec fn has_same_counters(earlier: Snapshot, later: Snapshot) -> Bool {
+  (every counter, _ in earlier.counters { later.counters.has(counter) })
+    and every counter, _ in later.counters { earlier.counters.has(counter) }
+}
+
 spec fn total_of(growths: [Growth], measure: Measure) -> Int {
   growths.sum(growth => if measure_of(growth.counter) == measure { Int(growth.amount) } else { 0 })
 }
@@ -51,6 +56,9 @@ pub fn samples_between(earlier: Snapshot, later: Snapshot) -> List<Sample> {
       and result.sum(sample => sample.refaults) == counted(earlier, later, :refaults)
       and result.sum(sample => sample.stalls) == counted(earlier, later, :stalls)
   }
+
+  // No counter is left out of those totals for having been read at only one end.
+  claim if succeeds { has_same_counters(earlier, later) }
 
   claim if succeeds {
     result.size == earlier.states.size and every at, state in earlier.states {

@@ -781,6 +781,14 @@ test "so do recordings whose zones drift, whatever --max-drift is" with scenario
   expect_account("--snapshots --max-drift {per_mille}e-3", files, account, edit rng)
 }
 
+test "so do recordings that garble, repeat or lack any kind's counter" with scenarios {
+  set_time_limit(120s)
+  var rng = random.new(each(0..200))
+  var files = recordings.random_files(edit rng)
+  recordings.spoil_counters(edit files, edit rng)
+  expect_account("--snapshots", files, recordings.account_of(files, per_mille: 10), edit rng)
+}
+
 fn expect_account(options: Str, files: [RecordingFile], account: Account, edit rng: random.Rng) {
   heading = "{account.unread.size.with_noun("trace line", "trace lines")} could not be read:"
   listing = if account.unread.is_empty() { [] } else { [heading] + account.unread }

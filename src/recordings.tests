@@ -20,7 +20,12 @@ data Kernel {
 
 type Damage = nothing | no_end | no_free | no_factor
 
-data Shot { kernel: Kernel, damage: Damage, has_stray_line: Bool }
+type Flaw = garbled | repeated | missing
+
+// `place` is the counter's position in Kernel.counters, where those of the kinds come first.
+data BadCounter { place: Int, flaw: Flaw }
+
+data Shot { kernel: Kernel, damage: Damage, has_stray_line: Bool, bad_counter: BadCounter? = none }
 
 pub data RecordingFile { name: Text, shots: List<Shot> }
 
@@ -127,6 +132,47 @@ pub fn add_drift(edit files: List<RecordingFile>, per_mille: Int, edit rng: rand
   }
 }
 
+// Spoils one kind's counter in some snapshots, and often in the same way as in the one before.
+pub fn spoil_counters(edit files: List<RecordingFile>, edit rng: random.Rng) {
+  var bad = BadCounter { place: 9, flaw: :missing }
+  for edit file in files {
+    for edit shot in file.shots {
+      if rng.chance(0.3) {
+        bad = BadCounter { place: rng.below(10), flaw: Flaw.all[rng.below(3)] }
+      }
+
+      if rng.chance(0.3) { shot.bad_counter = bad }
+    }
+  }
+}
+
+fn Shot.is_complete(self) -> Bool {
+  if @damage is not :nothing { return false }
+  bad = @bad_counter else return true
+  bad.flaw is :missing and @kernel.real_zones().all(zone => zone.kind != bad.place % 5)
+}
+
+fn Shot.counter_lines(self, place: Int, name: Str) -> List<Text> {
+  line = "{name} {@kernel.counters()[place]}"
+  if @bad_counter?.place != place { return [line] }
+  match @bad_counter?.flaw {
+    some(:garbled) => ["{line}x"]
+    some(:repeated) => [line, line]
+    some(:missing) | none => []
+  }
+}
+
+// Returns the kernel with 0 for each counter that either snapshot lacks.
+fn Shot.seen_beside(self, other: Shot) -> Kernel {
+  var kernel = copy @kernel
+  for bad in [@bad_counter, other.bad_counter] {
+    place = bad?.place else continue
+    if place < 5 { kernel.allocations[place] = 0 } else { kernel.stalls[place - 5] = 0 }
+  }
+
+  kernel
+}
+
 fn Shot.lines(self) -> List<Text> {
   kernel = @kernel
   var lines: List<Text> = [
@@ -145,10 +191,7 @@ fn Shot.lines(self) -> List<Text> {
 
   lines += kernel.refault_lines("", kernel.anon.sum(), kernel.file.sum())
   for kind, name in kind_names {
-    lines += [
-      "pgalloc_{name} {kernel.allocations[kind]}",
-      "allocstall_{name} {kernel.stalls[kind]}",
-    ]
+    lines += @counter_lines(kind, "pgalloc_{name}") + @counter_lines(5 + kind, "allocstall_{name}")
   }
 
   if @damage is not :no_end { lines.push("end") }
@@ -220,7 +263,7 @@ pub data Account { options: Text = "", samples: List<Text> = [], unread: List<Te
 
 // `per_mille` is --max-drift, in thousandths.
 pub fn account_of(files: [RecordingFile], per_mille: Int) -> Account {
-  complete = files.flat_map(file => file.shots.filter(shot => shot.damage is :nothing))
+  complete = files.flat_map(file => file.shots.filter(shot => shot.is_complete()))
   machine = complete.last()?.kernel.real_zones() else []
   zone_options = complete.last()?.kernel.zone_options() else ""
   var account = Account {
@@ -232,21 +275,25 @@ pub fn account_of(files: [RecordingFile], per_mille: Int) -> Account {
     for at, shot in file.shots {
       lines = shot.lines()
       var reason = ""
-      if shot.damage is not :nothing {
+      if not shot.is_complete() {
         reason = "the snapshot is incomplete"
       } else if not shot.kernel.is_near(machine, per_mille) {
         reason = "the zones differ from the last snapshot's"
       } else if file.shots.get(at - 1) is some(earlier)
-          and earlier.damage is :nothing
+          and earlier.is_complete()
           and earlier.kernel.is_near(machine, per_mille) {
-        (before, after) = (earlier.kernel.counters(), shot.kernel.counters())
-        for index, counter in before {
-          if after[index] < counter { reason = "a counter fell, so no interval ends here" }
+        if earlier.bad_counter != shot.bad_counter {
+          reason = "a counter is missing, so no interval ends here"
         }
 
-        if reason == "" {
-          account.samples += sample_lines(earlier.kernel, shot.kernel, machine)
+        (before, after) = (earlier.seen_beside(shot), shot.seen_beside(earlier))
+        for index, counter in before.counters() {
+          if after.counters()[index] < counter {
+            reason = "a counter fell, so no interval ends here"
+          }
         }
+
+        if reason == "" { account.samples += sample_lines(before, after, machine) }
       }
 
       if reason != "" {

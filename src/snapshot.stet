@@ -107,6 +107,13 @@ fn Draft.add_number(edit self, label: Label, digits: [u8]) {
 
 // Returns none if a number that's needed is missing or impossible.
 pub fn Draft.finish(self) -> Snapshot? {
+  // A counter that was garbled or repeated never passes for one that the kernel doesn't have.
+  claim if result is some(snapshot) {
+    every label, number in @numbers {
+      if label is :counter(counter) { number is not none and snapshot.counters.has(counter) }
+    }
+  }
+
   // A zone comes twice if a recording was cut off mid-line, and another was added to its file.
   if @has_bad_heading or Set.of(@headings).size < @headings.size { return none }
 
