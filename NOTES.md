@@ -1,10 +1,5 @@
 # Notes
 
-## Open questions
-- What should FREE be if a zone that later shrank had more pages free than the machine's zone has in
-  all? It's the machine's size. A trace can't hold more, so the true number would break rule 12, and
-  listing the snapshot would throw a recording away whenever a wholly free zone lost a page.
-
 ## Rules that must always hold
 1. In every zone and at every scale factor, min is at most low, and low is at most high.
 2. At every factor that the descent tries, each gap is within my bounds for its zone, and no zone is
@@ -26,6 +21,7 @@
     last complete snapshot, and never from a neighbour.
 14. With `--max-drift 0`, only a snapshot with exactly the machine's zones is used. Where the zones
     never change, `--max-drift` makes no difference.
+15. No interval is used if a counter was read at only one of its ends.
 
 ## Other rules
 - The gap bounds limit the factor, and never clip a gap, since no setting of the kernel would give
@@ -73,13 +69,16 @@
   and the one before could both be within `--max-drift` of one machine, whichever that turns out to be.
 - A snapshot is also incomplete if it has no zones, has one twice, or has one whose name isn't
   printable ASCII or has an `=`.
-- A counter that isn't needed counts only if both snapshots have it, and then it mustn't fall. Each
-  counter is judged by itself, even if its sum with another grew.
+- Each counter is judged by itself, even if its sum with another grew. A node's `workingset_refault`
+  is a counter of its own, which isn't read if the node has either of the newer two. Nor are the
+  refaults in /proc/vmstat, or the counters of other kinds, so damage to those does no harm.
+- If a zone that later shrank had more pages free than the machine's zone has in all, its FREE is the
+  machine's size, and the snapshot isn't listed.
 - A zone of no known kind, such as a Device zone that has managed pages, is kept. It shares its node's
   refaults, but has no BURST or STALLS.
 - Growth that the rules give to no zone, as for a node that has no memory, is shared among all of the
   zones, so that the totals still add up.
-- A fall is listed only where there would otherwise have been an interval.
+- A fall or a missing counter is listed only where there would otherwise have been an interval.
 - `--print-trace` still refuses options that contradict each other, such as crossed limits.
 - With no interval, `--print-trace` prints only the unread lines, without its first line, and the exit
   code is 2.

@@ -90,9 +90,11 @@ Shares go by the earlier snapshot's sizes, rounded down, and what's left goes to
 the first on a tie. The kernel doesn't say which node had the allocations and stalls, so this is a
 guess where nodes are loaded unevenly.
 
-A snapshot is listed among the unread lines, by its first line, if it's incomplete, if its zones
-don't count as the machine's, or if a counter fell, as after a reboot. In that last case it can still
-begin the next interval. A line outside any snapshot is listed too, unless it's blank or a comment.
+A snapshot is listed among the unread lines, by its first line, if it's incomplete, or if its zones
+don't count as the machine's. It's incomplete if it garbles or repeats any of those counters, whether
+or not a zone needs it. It's also listed if a counter fell, as after a reboot, or else if only one of
+it and the snapshot before has some counter. In those two cases it can still begin the next interval.
+A line outside any snapshot is listed too, unless it's blank or a comment.
 
 `--print-trace` prints the samples as a trace, followed by any unread lines as comments. Its first
 line has the options under which that trace gives the same advice:
@@ -143,10 +145,9 @@ Proved, for every input on which the code returns:
   sample exactly when it's in the format and has an ending, and then the zone that it names gets its
   numbers.
 - **Totals from snapshots.** In an interval, the zones' BURST, REFAULTS and STALLS each add up to
-  exactly the growth of the counters that were read in both snapshots. A counter for a kind with no
-  zone, often `allocstall_movable`, is left out without notice if either snapshot lacks it or garbles
-  it. FREE and SCALE are the earlier snapshot's, but no FREE is above the machine's size. Which zones
-  share a counter, and by which sizes, is only tested.
+  exactly the growth of the counters, and both of its snapshots have the same counters. FREE and SCALE
+  are the earlier snapshot's, but no FREE is above the machine's size. Which zones share a counter,
+  and by which sizes, is only tested.
 - **Drift.** A snapshot counts as having the machine's zones exactly when it's within `--max-drift` of
   them. One that isn't is listed, and gives no sample at either end of an interval. With 0, only the
   very same zones count, and those count with any `--max-drift`.
@@ -175,7 +176,7 @@ The predictions are tested against a simulated zone, and not a real kernel. The 
 compared with a plain account of the rules on 150 random machines, and with the example above. Its
 margins are compared on 150 more that never stalled. A million lines take about 4 seconds and 115 MB.
 
-That a printed trace gives the same advice as its snapshots is only tested, on 400 random sets of
+That a printed trace gives the same advice as its snapshots is only tested, on 600 random sets of
 recordings, where the trace is also compared with a plain account of the rules, and on a day's
-recording. The zones drift throughout that day, and in half of those sets. A gigabyte of snapshots of three
+recording. The zones drift throughout that day, and in a third of those sets, and another third have damaged counters. A gigabyte of snapshots of three
 zones takes about 3 seconds and 45 MB, or somewhat more memory if they drift every second.

@@ -3,14 +3,14 @@ import ./drift { counts_as, is_near, may_share_machine }
 import ./interval
 import ./limits { Fraction }
 import ./snapshot { Draft, Snapshot, cut_word }
-import ./trace { Line, Sample, Trace, UnreadLine, is_blank_or_comment }
+import ./trace { Line, Problem, Sample, Trace, UnreadLine, is_blank_or_comment }
 import ./zones { Scale, Zone }
 
 // How a complete snapshot relates to the one before it in its file. That has to be near the machine
 // too, so its zones are kept.
 type Step =
   | first
-  | counter_fell(earlier_zones: Frozen<List<Zone>>)
+  | broken(earlier_zones: Frozen<List<Zone>>, problem: Problem)
   | interval(earlier_zones: Frozen<List<Zone>>, samples: List<Sample>)
 
 // A complete snapshot has to wait for the last one, which says what the machine's zones are.
@@ -138,7 +138,7 @@ fn History.step_to(self, later: Snapshot) -> Step? {
   claim (result != :first)
     == (@previous is some(earlier)
       and may_share_machine(earlier.zones(), later.zones(), @max_drift))
-  claim if result is some(:counter_fell(zones) | :interval(zones, _)) {
+  claim if result is some(:broken(zones, _) | :interval(zones, _)) {
     @previous?.zones() == zones.value
   }
 
@@ -153,7 +153,8 @@ fn History.step_to(self, later: Snapshot) -> Step? {
   if not may_share_machine(earlier_zones, later.zones(), @max_drift) { return :first }
   samples = interval.samples_between(earlier, later) catch reason {
     return match reason {
-      :counter_fell => :counter_fell(earlier_zones)
+      :counter_fell => :broken(earlier_zones, :counter_fell)
+      :counter_missing => :broken(earlier_zones, :counter_missing)
       :too_much_growth => none
     }
   }
@@ -178,9 +179,9 @@ spec fn Entry.listing_for(self, machine_zones: [Zone], max_drift: Fraction) -> U
   match self {
     :unread(line) => line
     :complete(line, zones, _) if not counts_as(zones, machine_zones, max_drift) => line
-    :complete(line, _, :counter_fell(earlier_zones))
+    :complete(line, _, :broken(earlier_zones, problem))
         if counts_as(earlier_zones, machine_zones, max_drift) => {
-      UnreadLine { ..line, problem: :counter_fell }
+      UnreadLine { ..line, problem }
     }
     :complete(_, _, _) => none
   }
@@ -213,8 +214,9 @@ pub fn History.to_trace(self, current: Scale) -> Trace {
       :unread(line) => trace.add_unread(line)
       :complete(line, zones, _) if not is_near(zones, machine_zones, @max_drift) =>
         trace.add_unread(line)
-      :complete(line, _, :counter_fell(earlier)) if is_near(earlier, machine_zones, @max_drift) => {
-        trace.add_unread(UnreadLine { ..line, problem: :counter_fell })
+      :complete(line, _, :broken(earlier, problem))
+          if is_near(earlier, machine_zones, @max_drift) => {
+        trace.add_unread(UnreadLine { ..line, problem })
       }
       :complete(_, _, :interval(earlier, samples))
           if is_near(earlier, machine_zones, @max_drift) => {

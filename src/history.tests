@@ -99,6 +99,22 @@ test "a fall is listed only where there would otherwise be an interval" {
     == ["0:1 other_zones", "0:10 other_zones"]
 }
 
+test "a counter that comes or goes is treated like a fall" {
+  extra = shot(3).replace("end", "allocstall_movable 0\nend")
+  expect bursts([shot(1) + extra + extra + shot(6) + shot(10)]) == [0, 4]
+  expect listed([shot(1) + extra + extra + shot(6) + shot(10)])
+    == ["0:10 counter_missing", "0:30 counter_missing"]
+
+  expect listed([shot(1), extra]).is_empty()
+  expect listed([shot(1, reserve: 1) + extra]) == ["0:1 other_zones"]
+}
+
+test "an older kernel's counter of refaults doesn't stand in for the newer two" {
+  newer = shot(3).replace("refault 0", "refault_anon 50\n workingset_refault_file 0")
+  expect bursts([shot(1) + newer]).is_empty()
+  expect listed([shot(1) + newer]) == ["0:10 counter_missing"]
+}
+
 test "growth that no sample could hold is an impossible number" {
   files = [shot(1) + shot(u64.max_value()) + shot(3) + shot(6)]
   expect bursts(files) == [3] and listed(files) == ["0:10 incomplete"]

@@ -4,14 +4,14 @@ import ./trace { Count, Sample }
 import ./zones { Pages }
 
 // Why two snapshots give no samples.
-pub type Break = counter_fell | too_much_growth
+pub type Break = counter_fell | counter_missing | too_much_growth
 
 type Measure = allocations | refaults | stalls
 
 table measure_of(counter: Counter) -> Measure {
-  :allocations(_)                        => :allocations
-  :anon_refaults(_) or :file_refaults(_) => :refaults
-  :stalls(_)                             => :stalls
+  :allocations(_) => :allocations
+  :anon_refaults(_) or :file_refaults(_) or :undivided_refaults(_) => :refaults
+  :stalls(_)      => :stalls
 }
 
 data Growth { counter: Counter, amount: u64 }
@@ -21,7 +21,7 @@ spec fn counted(earlier: Snapshot, later: Snapshot, measure: Measure) -> Int {
   earlier.counters.entry_list().sum(entry => {
     is_wanted = match measure {
       :allocations => entry.key is :allocations(_)
-      :refaults => entry.key is :anon_refaults(_) | :file_refaults(_)
+      :refaults => entry.key is :anon_refaults(_) | :file_refaults(_) | :undivided_refaults(_)
       :stalls => entry.key is :stalls(_)
     }
 
@@ -67,11 +67,17 @@ pub fn samples_between(earlier: Snapshot, later: Snapshot) -> List<Sample> {
   }
 
   claim (fails Break.counter_fell) == has_fallen(earlier, later)
+  claim if fails Break.counter_missing { not has_same_counters(earlier, later) }
   claim if fails Break.too_much_growth {
     any measure: Measure { counted(earlier, later, measure) > Int.max_value() }
   }
 
+  // A fall is looked for first, since it's the one that's listed if there are both.
   growths = growths_between(earlier, later)
+  if not (has_all_counters(later, earlier) and has_all_counters(earlier, later)) {
+    fail Break.counter_missing
+  }
+
   states = earlier.states
   bursts = share_out(growths, :allocations, states)
   refaults = share_out(growths, :refaults, states)
@@ -85,6 +91,11 @@ pub fn samples_between(earlier: Snapshot, later: Snapshot) -> List<Sample> {
   })
 }
 
+fn has_all_counters(snapshot: Snapshot, other: Snapshot) -> Bool {
+  other.counters.all((counter, _) => snapshot.counters.has(counter))
+}
+
+// Returns the growth of each counter that both snapshots have.
 fn growths_between(earlier: Snapshot, later: Snapshot) -> List<Growth> {
   claim fails == has_fallen(earlier, later)
   claim if succeeds {
@@ -95,7 +106,6 @@ fn growths_between(earlier: Snapshot, later: Snapshot) -> List<Growth> {
 
   var growths = List<Growth>()
   for counter, before in earlier.counters {
-    // Only a counter that no zone needs can be missing.
     now = later.counters.get(counter) else continue
     if now < before { fail Break.counter_fell }
     growths.push(Growth { counter, amount: now - before })
@@ -145,7 +155,8 @@ fn weights_for(counter: Counter, states: [ZoneState]) -> List<Pages> {
       nearest = nearest_kind(kind, states)
       states.map(state => state.kind == nearest)
     }
-    :anon_refaults(node) | :file_refaults(node) => states.map(state => state.node == node)
+    :anon_refaults(node) | :file_refaults(node) | :undivided_refaults(node) =>
+      states.map(state => state.node == node)
   }
 
   // What would otherwise be lost goes to all of the zones.

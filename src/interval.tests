@@ -73,9 +73,16 @@ test "growth that no zone has a claim on is shared among them all" {
     == [0, 4]
 }
 
-test "a counter that only one snapshot has neither grew nor fell" {
-  (has, lacks) = (with_totals([(:stalls(:high), 900)]), with_totals([]))
-  expect samples_between(has, lacks) == grown([]) and samples_between(lacks, has) == grown([])
+test "there are no samples if only one snapshot has a counter" (counter: Counter) {
+  (has, lacks) = (with_totals([(counter, 900)]), with_totals([]))
+  expect samples_between(has, lacks) fails :counter_missing
+  expect samples_between(lacks, has) fails :counter_missing
+}
+
+test "a fall is given as the reason, even if a counter is missing too" {
+  earlier = with_totals([(:stalls(:high), 1), (:stalls(:normal), 5)])
+  later = with_totals([(:stalls(:dma), 1), (:stalls(:normal), 4)])
+  expect samples_between(earlier, later) fails :counter_fell
 }
 
 test "there are no samples if any one counter fell" (counter: Counter) {

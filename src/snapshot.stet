@@ -12,8 +12,13 @@ pub table Kind | zone_name: Str {
 
 pub type Node = u64
 
-// One of the kernel's running totals.
-pub type Counter = allocations(Kind) | stalls(Kind) | anon_refaults(Node) | file_refaults(Node)
+// One of the kernel's running totals. Older kernels don't divide a node's refaults in two.
+pub type Counter =
+  | allocations(Kind)
+  | stalls(Kind)
+  | anon_refaults(Node)
+  | file_refaults(Node)
+  | undivided_refaults(Node)
 
 pub data ZoneState { zone: Zone, node: Node, kind: Kind?, free: Pages } where free <= zone.size
 
@@ -28,7 +33,7 @@ data Heading { node: Node, name: Text }
 type Field = free | min | boost | managed
 
 // What a number stands for. A zone's field is labelled with the position of its heading.
-type Label = field(Int, Field) | counter(Counter) | undivided_refaults(Node)
+type Label = field(Int, Field) | counter(Counter)
 
 // A snapshot whose `end` hasn't been read yet.
 pub type Draft {
@@ -62,8 +67,8 @@ pub fn Draft.add(edit self, line: [u8]) {
         @add_number(:counter(counter), rest)
       } else if is_indented
           and @headings.last()?.node is some(node)
-          and node_label(word, node) is some(label) {
-        @add_number(label, rest)
+          and node_counter(word, node) is some(counter) {
+        @add_number(:counter(counter), rest)
       }
     }
   }
@@ -76,10 +81,10 @@ fn kind_counter(word: [u8]) -> Counter? {
 
 fn parse_kind(name: [u8]) -> Kind? { Kind.from_name(try name.utf8()) }
 
-fn node_label(word: [u8], node: Node) -> Label? {
+fn node_counter(word: [u8], node: Node) -> Counter? {
   match word {
-    "workingset_refault_anon" => :counter(:anon_refaults(node))
-    "workingset_refault_file" => :counter(:file_refaults(node))
+    "workingset_refault_anon" => :anon_refaults(node)
+    "workingset_refault_file" => :file_refaults(node)
     "workingset_refault" => :undivided_refaults(node)
     else => none
   }
@@ -105,12 +110,14 @@ fn Draft.add_number(edit self, label: Label, digits: [u8]) {
   @numbers[label] = if @numbers.has(label) { none } else { digits.trim().to_u64() }
 }
 
-// Returns none if a number that's needed is missing or impossible.
+// Returns none if a number that's needed is missing or impossible, or if any counter is impossible.
 pub fn Draft.finish(self) -> Snapshot? {
   // A counter that was garbled or repeated never passes for one that the kernel doesn't have.
   claim if result is some(snapshot) {
     every label, number in @numbers {
-      if label is :counter(counter) { number is not none and snapshot.counters.has(counter) }
+      if label is :counter(counter) and not @is_superseded(counter) {
+        number is not none and snapshot.counters.has(counter)
+      }
     }
   }
 
@@ -123,7 +130,7 @@ pub fn Draft.finish(self) -> Snapshot? {
     if size > 0 { states.push(try @zone_state(at, heading, size)) }
   }
 
-  counters = @counters()
+  counters = try @counters()
   if states.is_empty() or not states.all(state => has_counters_for(state, counters)) { return none }
   Snapshot { scale: try @scale, states, counters }
 }
@@ -147,31 +154,24 @@ fn Draft.zone_state(self, at: Int, heading: Heading, size: Pages) -> ZoneState? 
   }
 }
 
-fn Draft.counters(self) -> Map<Counter, u64> {
+fn Draft.counters(self) -> Map<Counter, u64>? {
   var counters = Map<Counter, u64>()
   for label, number in @numbers {
-    total = number else continue
-    match label {
-      :counter(counter) => counters[counter] = total
-      :undivided_refaults(node) if not @divides_refaults(node) => {
-        // The kernels that have this counter only saw the refaults of files.
-        counters[:anon_refaults(node)] = 0
-        counters[:file_refaults(node)] = total
-      }
-      :undivided_refaults(_) | :field(_, _) => {}
-    }
+    if label is :counter(counter) and not @is_superseded(counter) { counters[counter] = try number }
   }
 
   counters
 }
 
-fn Draft.divides_refaults(self, node: Node) -> Bool {
+// A node's undivided refaults aren't read if it has either of the newer counters.
+fn Draft.is_superseded(self, counter: Counter) -> Bool {
+  :undivided_refaults(node) = counter else return false
   @numbers.has(:counter(:anon_refaults(node))) or @numbers.has(:counter(:file_refaults(node)))
 }
 
 fn has_counters_for(state: ZoneState, counters: Map<Counter, u64>) -> Bool {
-  counters.has(:anon_refaults(state.node))
-    and counters.has(:file_refaults(state.node))
+  has_both = counters.has(:anon_refaults(state.node)) and counters.has(:file_refaults(state.node))
+  (has_both or counters.has(:undivided_refaults(state.node)))
     and if state.kind is some(kind) {
       counters.has(:allocations(kind)) and counters.has(:stalls(kind))
     } else {

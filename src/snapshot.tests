@@ -60,7 +60,13 @@ test "an older kernel has no boost, and one counter of refaults" {
   expect read_with("boost    50", "")?.states.first()?.zone.min == 190
 
   older = whole.replace("refault_anon 100", "x").replace("refault_file 900", "refault 1000")
-  expect read(older) == read(whole.replace("anon 100", "anon 0").replace("file 900", "file 1000"))
+  expect read(older)?.states == read(whole)?.states
+  expect read(older)?.counters == Map.of_pairs([
+    (Counter.undivided_refaults(0), u64(1000)),
+    (Counter.allocations(:normal), u64(5200)),
+    (Counter.stalls(:normal), u64(40)),
+    (Counter.stalls(:movable), u64(90)),
+  ])
 }
 
 test "what isn't needed makes no difference" {
@@ -69,7 +75,9 @@ test "what isn't needed makes no difference" {
     ("min      32", "min x"),
     ("low      315", "pages scanned 3"),
     ("workingset_nodes 17", "workingset_refault 5"),
-    ("pgalloc_device 3", "pgalloc_dma many"),
+    ("workingset_nodes 17", "workingset_refault x"),
+    ("workingset_refault_anon 7", "workingset_refault_anon x"),
+    ("pgalloc_device 3", "pgalloc_device many"),
     ("pgalloc_device 3", "Node 0, zone   Normal  12  7  0"),
     ("managed  35000", "managed\t35000 \r"),
   )
@@ -93,6 +101,20 @@ test "a snapshot is no use without each number that's needed" {
   damaged = each("", "{name}", "{name} -1", "{name} 1.5", "{line} 1", "{line}\n {line}")
   expect read_with(line, damaged) is none
   expect read_with(line, "{name} 18446744073709551616") is none
+}
+
+test "a snapshot is no use if it garbles or repeats a counter, even one that no zone needs" {
+  name = each(
+    "pgalloc_dma",
+    "allocstall_high",
+    " workingset_refault_anon",
+    " workingset_refault_file",
+    " workingset_refault",
+  )
+
+  with_empty_node = "{whole}\nNode 1, zone Normal\n  managed 0\n{name}"
+  expect read("{with_empty_node} 1") is not none
+  expect read(with_empty_node + each("", " many", " -1", " 1 1", " 1\n{name} 1")) is none
 }
 
 test "a number is possible up to its limit, and no further" {

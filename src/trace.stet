@@ -23,6 +23,7 @@ pub table Problem  | message: Str {
   incomplete       | "the snapshot is incomplete"
   other_zones      | "the zones differ from the last snapshot's"
   counter_fell     | "a counter fell, so no interval ends here"
+  counter_missing  | "a counter is missing, so no interval ends here"
 }
 
 // `bytes` leaves out the LF or CR LF, which only the last line of a file can lack.
