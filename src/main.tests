@@ -1013,3 +1013,28 @@ test "an empty zone's stalls aren't lost when a snapshot garbles or lacks their 
 
   with_tool(() => expect_printed("", recording, trace, unread))
 }
+
+// Runs the tool on one zone, whose gap is 400 pages for each factor, but at least 4,000.
+fn expect_advice(options: Str, trace: Str, expected: Str) {
+  with_tool(() => {
+    expect run_command("-z Normal=4000000:16000 {options}", input: trace)
+      == CommandResult { stdout: expected }
+  })
+}
+
+test "stalls with ample free pages aren't saved" with scenarios {
+  trace = "Normal 100000 2000 100 0\nNormal 100000 3000 100 2\n".repeat(30)
+  expected = """
+    No change: keep vm.watermark_scale_factor at 10.
+    The predicted cost is 900.000 ms, and no cheaper factor was found.
+
+    zone    samples    min    low   high  cost (ms)  cost now (ms)
+    Normal       60  16000  20000  24000    900.000        900.000
+
+    Watermarks are in pages. The limits allow factors from 1 to 1000.
+    The trace is from factor 10 alone, so how refaults grow with the gap is assumed.
+
+    """
+
+  expect_advice("", trace, expected)
+}
