@@ -1,4 +1,5 @@
 import random
+import ./evidence
 import ./workloads { Workload, prices, recorded_cost }
 
 const normal = Workload {}.zone
@@ -187,4 +188,30 @@ test "the order of the samples doesn't change a cost" {
   samples.swap(0, each(0..3))
   samples.swap(1, each(1..3))
   expect fitted(Recording { zone, samples }).cost(10) == cost
+}
+
+// At these prices, a cost is a count in millionths.
+const stalls_alone = Prices { refault: 0s, stall: 1s }
+
+fn priced(recording: Recording, charged: Prices) -> ZoneModel {
+  ZoneModel.fit(recording, charged) else panic("the recording has samples")
+}
+
+fn ZoneModel.events(self, scale: Scale) -> F64 { @cost(scale) / 1e6 }
+
+// The zone has one gap alone, or too few samples to measure any.
+test "no factor saves the stalls of a burst that left the zone above high" {
+  var rng = random.new(each(0..200))
+  sizes = if rng.chance(0.5) { [rng.between(1, 200)].list() } else { [rng.between(1, 9), 10, 10] }
+  recording = evidence.random_recording(edit rng, sizes)
+  model = priced(recording, stalls_alone)
+  unsaved = F64(recording.samples.sum(sample => evidence.ample_stalls(sample)))
+  for scale in [1, 10, 30, 100, 300, 1000, 3000] { expect model.events(scale) >= unsaved }
+}
+
+test "a burst that ends just at high may have its stalls saved" {
+  (free, stalls) = each((5000, 0.0), (5001, 7.0))
+  samples = [Sample { free, burst: 1000, refaults: 0, stalls: 7, scale: 10 }]
+  model = priced(Recording { zone: normal, samples }, stalls_alone)
+  expect model.events(10) == 7.0 and model.events(3000) == stalls
 }
