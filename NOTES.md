@@ -22,6 +22,8 @@
 14. With `--max-drift 0`, only a snapshot with exactly the machine's zones is used. Where the zones
     never change, `--max-drift` makes no difference.
 15. No interval is used if a counter was read at only one of its ends.
+16. If a sample's FREE less its BURST was above the high that it was recorded under, no factor is
+    predicted to save its stalls.
 
 ## Other rules
 - The gap bounds limit the factor, and never clip a gap, since no setting of the kernel would give
@@ -40,9 +42,10 @@
 - A zone with no samples gets watermarks and limits the factor, but its cost is `unknown`, and is left
   out of the totals.
 - The predicted cost at the factor that the whole trace was recorded under is the recorded cost.
-- A zone that recorded no stalls is assumed to stall once for every 32 pages by which a burst would
-  go below min, or below the deepest that any recorded burst went, if that's lower. With several
-  factors, a burst that was traced under a wide gap may be predicted to stall under a narrow one.
+- A zone that recorded no stalls, apart from those of rule 16, is assumed to stall once for every 32
+  pages by which a burst would go below min, or below the deepest that any recorded burst went, if
+  that's lower. With several factors, a burst that was traced under a wide gap may be predicted to
+  stall under a narrow one.
 - A zone that recorded no refaults is predicted to have none at any factor.
 - If a trace has several factors, the report names each zone that saw only one gap, and each zone
   whose recommended or current gap is outside those that it saw.

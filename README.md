@@ -107,6 +107,9 @@ the zone the gap keeps from the cache. A trace from one factor can't show the se
 that widening the gap by 1% of the zone adds about 1.5% to the refaults. To have that fitted, record
 a similar load under two or more factors that give different gaps, and give SCALE.
 
+If a sample's FREE less its BURST was above the high that it was recorded under, the watermarks didn't
+cause its stalls, so no factor is predicted to save them.
+
 Every zone's gap is taken to be at least a quarter of its min. A kernel may give Movable and HighMem
 zones a higher floor, so their real gaps may be wider than those that are printed.
 

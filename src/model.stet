@@ -4,7 +4,7 @@
 // those pages from the cache, so more of them are faulted back in. Each zone has a curve for each.
 import extra/dual { Dual, Elementary }
 import ./curve { Curve, Point, Prior }
-import ./trace { Recording, Sample }
+import ./trace { Count, Recording, Sample }
 import ./zones { Scale, Zone, scale_unit }
 
 // Microseconds of waiting. It's rounded to a whole number, so costs that print alike are equal.
@@ -21,6 +21,12 @@ const pages_per_stall = 32.0
 
 // A sample in the model's terms. `headroom` is the pages that were free above min, under `gap`.
 data Interval { headroom: F64, burst: F64, gap: F64 }
+
+// Returns the stalls of a sample whose burst left the zone above high. The watermarks didn't cause
+// those, which may have been for a huge page in fragmented memory, so no curve is fitted to them.
+fn ample_stalls(zone: Zone, sample: Sample) -> Count {
+  if sample.free - sample.burst > zone.watermarks(sample.scale).high { sample.stalls } else { 0 }
+}
 
 // Returns what the headroom would have been under another gap.
 fn Interval.headroom_under<T: Elementary>(self, gap: T) -> T {
@@ -124,6 +130,7 @@ pub type ZoneModel {
   axes: Axes,
   refaults: Forecast?,  // They grow in proportion, so a zone that had none gets none.
   stalls: Forecast,
+  ample_stalls: F64,
 }
 
 // Returns none if there are no samples to fit.
@@ -163,19 +170,20 @@ fn fit_in_order(zone: Zone, samples: [Sample], prices: Prices) -> ZoneModel {
 
     stall_points.push(Point {
       x: axes.shortfall(interval, interval.gap),
-      count: F64(samples[at].stalls),
+      count: F64(samples[at].stalls - ample_stalls(zone, samples[at])),
     })
   }
 
   refaults = Forecast.fit(refault_points, refault_prior(refault_points))
   stalls =
     Forecast.fit(stall_points, stall_prior(axes)) else Forecast.without_stalls(intervals, axes)
-  ZoneModel { zone, prices, intervals, axes, refaults, stalls }
+  ample = samples.sum(sample => F64(ample_stalls(zone, sample)))
+  ZoneModel { zone, prices, intervals, axes, refaults, stalls, ample_stalls: ample }
 }
 
 fn ZoneModel.cost_of_gap<T: Elementary>(self, gap: T) -> T {
   refaults = @refaults?.total(@intervals, _ => @axes.extra_reserve(gap)) else T(0)
-  stalls = @stalls.total(@intervals, interval => @axes.shortfall(interval, gap))
+  stalls = @stalls.total(@intervals, interval => @axes.shortfall(interval, gap)) + @ample_stalls
   refaults * F64(@prices.refault.micros()) + stalls * F64(@prices.stall.micros())
 }
 
