@@ -1038,3 +1038,31 @@ test "stalls with ample free pages aren't saved" with scenarios {
 
   expect_advice("", trace, expected)
 }
+
+test "a steep rise in refaults isn't called a saving" with scenarios {
+  trace = "Normal 22000 9000 1000 20 10\n".repeat(30) + "Normal 28000 9000 10000 0 20\n".repeat(30)
+  forced = """
+    No saving: vm.watermark_scale_factor 10 breaks the limits, and 20 is the best found within them.
+    The predicted cost is 60000.000 ms, against 12000.000 ms now.
+
+    zone    samples    min    low   high  cost (ms)  cost now (ms)
+    Normal       60  16000  24000  32000  60000.000      12000.000
+
+    Watermarks are in pages. The limits allow factors from 20 to 20.
+    20 is at the end of that range.
+
+    """
+  free = """
+    No change: keep vm.watermark_scale_factor at 10.
+    The predicted cost is 12000.000 ms, and no cheaper factor was found.
+
+    zone    samples    min    low   high  cost (ms)  cost now (ms)
+    Normal       60  16000  20000  24000  12000.000      12000.000
+
+    Watermarks are in pages. The limits allow factors from 1 to 1000.
+
+    """
+
+  (options, expected) = each(("--min-scale 20 --max-scale 20", forced), ("", free))
+  expect_advice(options, trace, expected)
+}
