@@ -57,3 +57,28 @@ pub fn random_recording(edit rng: random.Rng, sizes: [Int]) -> Recording {
 pub fn ample_stalls(sample: Sample) -> Int {
   if sample.free - sample.burst > zone.min + 2 * gap_at(sample.scale) { sample.stalls } else { 0 }
 }
+
+// Returns a recording with two or more measured gaps, and often some that aren't quite.
+pub fn random_comparison(edit rng: random.Rng) -> Recording {
+  loop {
+    sizes = List.filled_by(rng.between(2, 5), _ => [1, 29, 30, 30, 70][rng.below(5)])
+    recording = random_recording(edit rng, sizes)
+    if measured_scales(recording).size >= 2 { return recording }
+  }
+}
+
+pub fn samples_at(recording: Recording, scale: Scale) -> List<Sample> {
+  recording.samples.filter(sample => gap_at(sample.scale) == gap_at(scale))
+}
+
+// Returns the highest factor that gives each measured gap, in order.
+pub fn measured_scales(recording: Recording) -> List<Scale> {
+  scales = Set.of(recording.samples.map(sample => Scale(gap_at(sample.scale) / 100)))
+  scales.keys().filter(scale => samples_at(recording, scale).size >= 30).sorted()
+}
+
+// Returns the refaults of all of the samples, at a measured gap.
+pub fn refaults_at(recording: Recording, scale: Scale) -> F64 {
+  there = samples_at(recording, scale)
+  F64(there.sum(sample => sample.refaults) * recording.samples.size) / F64(there.size)
+}

@@ -192,6 +192,7 @@ test "the order of the samples doesn't change a cost" {
 
 // At these prices, a cost is a count in millionths.
 const stalls_alone = Prices { refault: 0s, stall: 1s }
+const refaults_alone = Prices { refault: 1s, stall: 0s }
 
 fn priced(recording: Recording, charged: Prices) -> ZoneModel {
   ZoneModel.fit(recording, charged) else panic("the recording has samples")
@@ -214,4 +215,78 @@ test "a burst that ends just at high may have its stalls saved" {
   samples = [Sample { free, burst: 1000, refaults: 0, stalls: 7, scale: 10 }]
   model = priced(Recording { zone: normal, samples }, stalls_alone)
   expect model.events(10) == 7.0 and model.events(3000) == stalls
+}
+
+// A cost is rounded to a microsecond, which is a millionth of an event.
+fn is_same_count(count: F64, expected: F64) -> Bool { (count - expected).abs() < 2e-6 }
+
+test "at a measured gap, every sample has the mean refaults that were recorded there" {
+  var rng = random.new(each(0..200))
+  recording = evidence.random_comparison(edit rng)
+  model = priced(recording, refaults_alone)
+  for scale in evidence.measured_scales(recording) {
+    expect is_same_count(model.events(scale), evidence.refaults_at(recording, scale))
+  }
+}
+
+fn expect_between_measured_gaps(recording: Recording, charged: Prices, edit rng: random.Rng) {
+  model = priced(recording, charged)
+  scales = evidence.measured_scales(recording)
+  for at in 1..scales.size {
+    (narrow, wide) = (scales[at - 1], scales[at])
+    (here, there) = (model.cost(narrow), model.cost(wide))
+    for scale in [narrow + 1, rng.between(narrow, wide), wide - 1] {
+      expect min(here, there) <= model.cost(scale) <= max(here, there)
+    }
+  }
+}
+
+// A jump would show as a change in cost over a billionth of a page.
+fn expect_no_jump(recording: Recording, charged: Prices) {
+  model = priced(recording, charged)
+  for scale in evidence.measured_scales(recording) {
+    for nudge in [-1e-9, 1e-9] {
+      gap = F64(evidence.gap_at(scale)) + nudge
+      expect (model.cost_of_gap(gap) / 1e6 - model.events(scale)).abs() < 0.01
+    }
+  }
+}
+
+test "refaults go on from the measured gaps, and outside them never fall as the gap widens" {
+  var rng = random.new(each(0..200))
+  recording = evidence.random_comparison(edit rng)
+  expect_between_measured_gaps(recording, refaults_alone, edit rng)
+  expect_no_jump(recording, refaults_alone)
+
+  model = priced(recording, refaults_alone)
+  scales = evidence.measured_scales(recording)
+  for scale in 1..3000 by 7 {
+    if scale < scales[0] or scale >= scales[scales.size - 1] {
+      expect model.cost(scale) <= model.cost(scale + 1)
+    }
+  }
+}
+
+// Returns 30 samples at each factor, which never stall.
+fn with_refaults(runs: [(Scale, Int)]) -> Recording {
+  samples = runs.flat_map(((scale, refaults)) => {
+    List.filled(30, Sample { free: 900_000, burst: 0, refaults, stalls: 0, scale })
+  })
+
+  Recording { zone: normal, samples }
+}
+
+test "beyond the measured gaps, refaults grow by the trend, however steep it is" {
+  rise = each(0, 10, 9000)
+  model = priced(with_refaults([(50, 1000), (60, 1000 + rise)]), refaults_alone)
+  expect is_same_count(model.events(80), 60.0 * F64(1000 + 3 * rise))
+  expect 0.0 < model.events(40) <= 60_000.0 and (model.events(40) == 60_000.0) == (rise == 0)
+}
+
+test "the trend is that of all of the measured gaps, and one that falls counts as level" {
+  uneven = priced(with_refaults([(10, 100), (20, 600), (30, 500)]), refaults_alone)
+  expect is_same_count(uneven.events(40), 90.0 * 700.0)
+
+  falling = priced(with_refaults([(10, 500), (20, 100)]), refaults_alone)
+  expect falling.events(6) == 60.0 * 500.0 and falling.events(3000) == 60.0 * 100.0
 }
