@@ -1,10 +1,7 @@
 // Predicts what a recorded workload would have cost under another scale factor.
-//
-// A wider gap leaves more pages free when a burst arrives, so fewer allocations stall. It takes
-// those pages from the cache, so more of them are faulted back in. Each zone has a curve for each.
 import extra/dual { Dual, Elementary }
-import ./curve { Curve, Point, Prior }
-import ./trace { Count, Recording, Sample }
+import ./fits { Fit }
+import ./trace { Recording, Sample }
 import ./zones { Scale, Zone, scale_unit }
 
 // Microseconds of waiting. It's rounded to a whole number, so costs that print alike are equal.
@@ -16,131 +13,13 @@ pub data Prices { refault: Duration, stall: Duration }
 // The first two derivatives of the cost with respect to the scale factor.
 pub data Derivatives { slope: F64, curvature: F64 }
 
-// Direct reclaim frees this many pages at a time (the kernel's SWAP_CLUSTER_MAX).
-const pages_per_stall = 32.0
-
-// A sample in the model's terms. `headroom` is the pages that were free above min, under `gap`.
-data Interval { headroom: F64, burst: F64, gap: F64 }
-
-// Returns the stalls of a sample whose burst left the zone above high. The watermarks didn't cause
-// those, which may have been for a huge page in fragmented memory, so no curve is fitted to them.
-fn ample_stalls(zone: Zone, sample: Sample) -> Count {
-  if sample.free - sample.burst > zone.watermarks(sample.scale).high { sample.stalls } else { 0 }
-}
-
-// Returns what the headroom would have been under another gap.
-fn Interval.headroom_under<T: Elementary>(self, gap: T) -> T {
-  // Below low, the zone had fallen some way since kswapd woke, and would fall as far from any low.
-  if @headroom <= @gap { return gap + (@headroom - @gap) }
-
-  // Between low and high, it was some fraction of the way through kswapd's cycle. Having filled one
-  // gap doesn't show that kswapd would keep a very different one as full, so the part of the gap
-  // that's counted on falls from all of it to half, which is a whole cycle's average.
-  ratio = (gap + 1.0) / (@gap + 1.0)
-  filled = gap * (0.5 + ratio / (1.0 + ratio * ratio))
-  if @headroom <= 2.0 * @gap { return gap + filled * (@headroom / @gap - 1.0) }
-
-  // Above high, it had pages to spare, and the watermarks matter only as they come up to those.
-  ((gap + filled).powi(2) + (@headroom - 2.0 * @gap) * (@headroom + 2.0 * @gap)).sqrt()
-}
-
-// A curve that's been adjusted to give the recorded total. No curve gives a total of zero, so
-// `excess` is then what it gives instead. Otherwise a quiet trace would seem to have events to
-// save.
-data Forecast { curve: Curve, excess: F64 = 0.0 }
-
-// Returns none if there are no events to fit.
-fn Forecast.fit(points: [Point], prior: Prior) -> Forecast? {
-  recorded = points.sum(point => point.count)
-  if recorded == 0.0 { return none }
-
-  var fitted = curve.fit(points, prior)
-  predicted = fitted.total(points, point => point.x)
-  fitted.log_height += (recorded / predicted).ln()
-  Forecast { curve: fitted }
-}
-
-// A trace with no stalls shows how far bursts can go without one, and nothing of what lies beyond.
-// A fit would explain it by moving the whole curve away, and so make a narrower gap look safe. This
-// keeps the usual slope, starts it where the evidence ends, and only sharpens the bend.
-fn Forecast.without_stalls(intervals: [Interval], axes: Axes) -> Forecast {
-  var shape = stall_prior(axes).center, narrowest = F64.infinity()
-  for interval in intervals {
-    shape.knee = max(shape.knee, axes.shortfall(interval, interval.gap))
-    narrowest = min(narrowest, interval.gap)
-  }
-
-  // Under any gap that was traced, only what goes past the knee counts as a stall.
-  harmless = intervals.map(interval => min(axes.shortfall(interval, narrowest), shape.knee))
-  while shape.total(harmless, x => x) > 1.0 { shape = shape.sharpened() }
-  Forecast { curve: shape, excess: shape.total(harmless, x => x) }
-}
-
-fn Forecast.total<T: Elementary>(self, intervals: [Interval], position: fn(Interval) -> T) -> T {
-  (@curve.total(intervals, position) - @excess).max(T(0))
-}
-
-// What a zone's curves are functions of, in units that make one prior suit zones of any size.
-data Axes { zone_size: F64, mean_gap: F64, typical_burst: F64 }
-
-fn Axes.new(zone: Zone, intervals: [Interval]) -> Axes {
-  count = F64(intervals.size)
-  mean_square_burst = intervals.sum(interval => interval.burst.powi(2)) / count
-  Axes {
-    zone_size: F64(zone.size),
-    mean_gap: intervals.sum(interval => interval.gap) / count,
-    typical_burst: max(mean_square_burst.sqrt(), pages_per_stall),
-  }
-}
-
-// Stalls follow how far a burst would take the zone below min.
-fn Axes.shortfall<T: Elementary>(self, interval: Interval, gap: T) -> T {
-  (interval.burst - interval.headroom_under(gap)) / @typical_burst
-}
-
-// Refaults follow the share of the zone that the gap keeps from the cache. They aren't fitted to
-// the free pages, since a busy spell lowers those as it raises refaults, and would make free pages
-// look like a cure.
-fn Axes.extra_reserve<T: Elementary>(self, gap: T) -> T { (gap - @mean_gap) / @zone_size }
-
-// Stalls begin about where a burst reaches min, and each then makes up one batch of the shortfall.
-fn stall_prior(axes: Axes) -> Prior {
-  sharpness = 4.0
-  height = axes.typical_burst / pages_per_stall / sharpness
-  Prior {
-    center: Curve { log_height: height.ln(), knee: 0.0, log_sharpness: sharpness.ln() },
-    spread: Curve { log_height: 3.0, knee: 2.0, log_sharpness: 1.5 },
-  }
-}
-
-// Widening the gap by 1% of the zone adds about 1.5% to the refaults, since on average kswapd keeps
-// a gap and a half free. A trace from a single factor has nothing to say against that.
-fn refault_prior(points: [Point]) -> Prior {
-  height = max(points.sum(point => point.count), 1.0) / F64(points.size) / F64(2).ln()
-  Prior {
-    center: Curve { log_height: height.ln(), knee: 0.0, log_sharpness: F64(2).ln() },
-    spread: Curve { log_height: 3.0, knee: 0.05, log_sharpness: 1.5 },
-  }
-}
-
-pub type ZoneModel {
-  pub readonly zone: Zone,
-  prices: Prices,
-  intervals: List<Interval>,
-  axes: Axes,
-  refaults: Forecast?,  // They grow in proportion, so a zone that had none gets none.
-  stalls: Forecast,
-  ample_stalls: F64,
-}
+pub type ZoneModel { pub readonly zone: Zone, prices: Prices, curves: Fit }
 
 // Returns none if there are no samples to fit.
 pub fn ZoneModel.fit(recording: Recording, prices: Prices) -> ZoneModel? {
   claim (result is none) == recording.samples.is_empty()
   claim if result is some(model) { model.zone == recording.zone and model.prices == prices }
-
-  // Each curve is fitted to as many points as there are samples.
-  claim before curve.fit(points, _) { points.size == recording.samples.size }
-  claim if result is some(model) { model.intervals.size == recording.samples.size }
+  claim if result is some(model) { model.curves.size() == recording.samples.size }
 
   if recording.samples.is_empty() { return none }
 
@@ -154,36 +33,12 @@ pub proof fn order_is_ignored(a: Recording, b: Recording, prices: Prices) {
 }
 
 fn fit_in_order(zone: Zone, samples: [Sample], prices: Prices) -> ZoneModel {
-  intervals = samples.map(sample => Interval {
-    headroom: F64(sample.free - zone.min),
-    burst: F64(sample.burst),
-    gap: F64(zone.gap(sample.scale)),
-  })
-
-  axes = Axes(zone, intervals)
-  var refault_points = List<Point>(), stall_points = List<Point>()
-  for at, interval in intervals {
-    refault_points.push(Point {
-      x: axes.extra_reserve(interval.gap),
-      count: F64(samples[at].refaults),
-    })
-
-    stall_points.push(Point {
-      x: axes.shortfall(interval, interval.gap),
-      count: F64(samples[at].stalls - ample_stalls(zone, samples[at])),
-    })
-  }
-
-  refaults = Forecast.fit(refault_points, refault_prior(refault_points))
-  stalls =
-    Forecast.fit(stall_points, stall_prior(axes)) else Forecast.without_stalls(intervals, axes)
-  ample = samples.sum(sample => F64(ample_stalls(zone, sample)))
-  ZoneModel { zone, prices, intervals, axes, refaults, stalls, ample_stalls: ample }
+  ZoneModel { zone, prices, curves: Fit(zone, samples) }
 }
 
 fn ZoneModel.cost_of_gap<T: Elementary>(self, gap: T) -> T {
-  refaults = @refaults?.total(@intervals, _ => @axes.extra_reserve(gap)) else T(0)
-  stalls = @stalls.total(@intervals, interval => @axes.shortfall(interval, gap)) + @ample_stalls
+  refaults = @curves.refaults_under(gap)
+  stalls = @curves.stalls_under(gap)
   refaults * F64(@prices.refault.micros()) + stalls * F64(@prices.stall.micros())
 }
 

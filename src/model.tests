@@ -16,27 +16,6 @@ test "a zone with no samples has no model" {
   expect ZoneModel.fit(Recording { zone: normal }, prices) is none
 }
 
-test "headroom follows the watermark that held it up" {
-  expect Interval { headroom: 30.0, burst: 0.0, gap: 100.0 }.headroom_under(F64(300)) == 230.0
-  expect Interval { headroom: 148.5, burst: 0.0, gap: 99.0 }.headroom_under(F64(299))
-    == 299.0 + 299.0 * 0.8 / 2.0
-  expect is_near(
-    Interval { headroom: 1e5, burst: 0.0, gap: 100.0 }.headroom_under(F64(300)),
-    1e5,
-    1e-4,
-  )
-}
-
-test "headroom under the recorded gap is what was recorded" {
-  interval = Interval {
-    headroom: each(-5.0, 0.0, 64.0, 96.0, 128.0, 999.0),
-    burst: 0.0,
-    gap: each(0.0, 64.0),
-  }
-
-  expect interval.headroom_under(interval.gap) == interval.headroom
-}
-
 test "the cost at the recorded factor is the recorded cost" {
   scale = each(10, 60, 2000)
   recording = Workload {}.record(scale, 1000)
