@@ -46,6 +46,9 @@
   pages by which a burst would go below min, or below the deepest that any recorded burst went, if
   that's lower. With several factors, a burst that was traced under a wide gap may be predicted to
   stall under a narrow one.
+- The square root of the refaults goes evenly from one measured gap to the next. Their trend is the
+  straight line that best fits all of the samples at measured gaps, or is level if that falls. Beyond
+  the widest gap they rise at its slope, and below the narrowest they fade towards 0.
 - A zone that recorded no refaults is predicted to have none at any factor.
 - If a trace has several factors, the report names each zone that saw only one gap, and each zone
   whose recommended or current gap is outside those that it saw.

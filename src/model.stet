@@ -1,6 +1,7 @@
 // Predicts what a recorded workload would have cost under another scale factor.
 import extra/dual { Dual, Elementary }
 import ./fits { Fit }
+import ./measured { Measurements }
 import ./trace { Recording, Sample }
 import ./zones { Scale, Zone, scale_unit }
 
@@ -13,7 +14,12 @@ pub data Prices { refault: Duration, stall: Duration }
 // The first two derivatives of the cost with respect to the scale factor.
 pub data Derivatives { slope: F64, curvature: F64 }
 
-pub type ZoneModel { pub readonly zone: Zone, prices: Prices, curves: Fit }
+pub type ZoneModel {
+  pub readonly zone: Zone,
+  prices: Prices,
+  curves: Fit,
+  measurements: Measurements?,
+}
 
 // Returns none if there are no samples to fit.
 pub fn ZoneModel.fit(recording: Recording, prices: Prices) -> ZoneModel? {
@@ -33,11 +39,16 @@ pub proof fn order_is_ignored(a: Recording, b: Recording, prices: Prices) {
 }
 
 fn fit_in_order(zone: Zone, samples: [Sample], prices: Prices) -> ZoneModel {
-  ZoneModel { zone, prices, curves: Fit(zone, samples) }
+  ZoneModel {
+    zone,
+    prices,
+    curves: Fit(zone, samples),
+    measurements: Measurements.of(zone, samples),
+  }
 }
 
 fn ZoneModel.cost_of_gap<T: Elementary>(self, gap: T) -> T {
-  refaults = @curves.refaults_under(gap)
+  refaults = @measurements?.refaults_under(gap) else @curves.refaults_under(gap)
   stalls = @curves.stalls_under(gap)
   refaults * F64(@prices.refault.micros()) + stalls * F64(@prices.stall.micros())
 }
