@@ -1066,3 +1066,57 @@ test "a steep rise in refaults isn't called a saving" with scenarios {
   (options, expected) = each(("--min-scale 20 --max-scale 20", forced), ("", free))
   expect_advice(options, trace, expected)
 }
+
+test "stalls that a wider gap has cured aren't saved again" with scenarios {
+  trace = "Normal 24000 100000 1000 500 10\nNormal 24000 300000 1000 1500 10\n".repeat(30)
+    + "Normal 96000 100000 1000 0 100\nNormal 96000 300000 1000 0 100\n".repeat(30)
+  expected = """
+    No change: keep vm.watermark_scale_factor at 100.
+    The predicted cost is 12000.000 ms, and no cheaper factor was found.
+
+    zone    samples    min    low   high  cost (ms)  cost now (ms)
+    Normal      120  16000  56000  96000  12000.000      12000.000
+
+    Watermarks are in pages. The limits allow factors from 1 to 1000.
+
+    """
+
+  expect_advice("--current 100", trace, expected)
+}
+
+test "nobody is sent back to the watermarks that stalled" with scenarios {
+  stalled = "Normal 22000 100000 10000 10 10\nNormal 22000 300000 10000 10 10\n"
+  cured = "Normal 46000 100000 10000 0 50\nNormal 46000 300000 10000 0 50\n"
+  expected = """
+    No change: keep vm.watermark_scale_factor at 50.
+    The predicted cost is 120000.000 ms, and no cheaper factor was found.
+
+    zone    samples    min    low   high   cost (ms)  cost now (ms)
+    Normal      120  16000  36000  56000  120000.000     120000.000
+
+    Watermarks are in pages. The limits allow factors from 1 to 1000.
+
+    """
+
+  expect_advice("--current 50", (stalled + cured).repeat(30), expected)
+}
+
+// At factor 10, a burst of 12,000 is as near to 4,000 as to 20,000, and one of 13,000 isn't.
+test "a sample has the stalls of the nearest bursts at a measured gap" with scenarios {
+  trace = "Normal 22000 4000 1000 0 10\nNormal 22000 20000 1000 40 10\n".repeat(15)
+    + "Normal 37000 4000 1100 0 50\nNormal 26000 12000 1100 1 50\n".repeat(20)
+    + "Normal 26000 13000 1100 2 50\nNormal 30000 20000 1100 6 50\n".repeat(10)
+  expected = """
+    Improvement: change vm.watermark_scale_factor from 10 to 50.
+    The predicted cost is 10850.000 ms, against 18000.000 ms now, which saves 39.7%.
+
+    zone    samples    min    low   high  cost (ms)  cost now (ms)
+    Normal       90  16000  36000  56000  10850.000      18000.000
+
+    Watermarks are in pages. The limits allow factors from 50 to 50.
+    50 is at the end of that range.
+
+    """
+
+  expect_advice("--min-scale 50 --max-scale 50", trace, expected)
+}
