@@ -82,3 +82,11 @@ pub fn refaults_at(recording: Recording, scale: Scale) -> F64 {
   there = samples_at(recording, scale)
   F64(there.sum(sample => sample.refaults) * recording.samples.size) / F64(there.size)
 }
+
+// Returns the stalls that a sample gets at a measured gap, or none if its burst is above them all.
+pub fn nearest_stalls(sample: Sample, there: [Sample]) -> F64? {
+  if there.all(other => other.burst < sample.burst) { return none }
+  least = there.map(other => (other.burst - sample.burst).abs()).min()
+  nearest = there.filter(other => (other.burst - sample.burst).abs() == least)
+  F64(nearest.sum(other => other.stalls)) / F64(nearest.size)
+}

@@ -269,3 +269,73 @@ test "the trend is that of all of the measured gaps, and one that falls counts a
   falling = priced(with_refaults([(10, 500), (20, 100)]), refaults_alone)
   expect falling.events(6) == 60.0 * 500.0 and falling.events(3000) == 60.0 * 100.0
 }
+
+test "at a measured gap, a sample has the stalls of the nearest bursts, unless it's above them" {
+  var rng = random.new(each(0..200))
+  recording = evidence.random_comparison(edit rng)
+  model = priced(recording, stalls_alone)
+  for scale in evidence.measured_scales(recording) {
+    there = evidence.samples_at(recording, scale)
+    known = recording.samples.filter_map(sample => evidence.nearest_stalls(sample, there))
+    expect model.events(scale) >= known.sum() - 2e-6
+    if known.size == recording.samples.size {
+      expect is_same_count(model.events(scale), known.sum())
+    }
+  }
+}
+
+test "the same bursts at several measured gaps are each priced at what they cost per sample" {
+  var rng = random.new(each(0..200))
+  count = rng.between(30, 60)
+  bursts = evidence.random_bursts(edit rng, count)
+  scales = Set.of(List.filled_by(4, _ => max(evidence.random_scale(edit rng), 5))).keys()
+  runs = scales.map(scale => {
+    repeated = List.filled(rng.between(1, 3), bursts).flat_map(each => each)
+    evidence.random_run(edit rng, scale, repeated)
+  })
+
+  samples = runs.flat_map(run => run)
+  model = fitted(Recording { zone: normal, samples })
+  for run in runs {
+    per_sample = recorded_cost(Recording { zone: normal, samples: run }) / F64(run.size)
+    expect (model.cost(run[0].scale) - per_sample * F64(samples.size)).abs() <= 0.501
+  }
+}
+
+test "stalls go on from the measured gaps, and stay between those of two neighbours" {
+  var rng = random.new(each(0..200))
+  recording = evidence.random_comparison(edit rng)
+  expect_between_measured_gaps(recording, stalls_alone, edit rng)
+  expect_no_jump(recording, stalls_alone)
+}
+
+test "outside the measured gaps, a stall from above high is saved only as far as they show" {
+  var rng = random.new(each(0..200))
+  recording = evidence.random_comparison(edit rng)
+  model = priced(recording, stalls_alone)
+  scales = evidence.measured_scales(recording)
+  for (nearest, scale) in [(scales[0], 1), (scales[scales.size - 1], 3000)] {
+    there = evidence.samples_at(recording, nearest)
+    unsaved = recording.samples.sum(sample => {
+      ample = F64(evidence.ample_stalls(sample))
+      min(ample, evidence.nearest_stalls(sample, there) else ample)
+    })
+
+    expect model.events(scale) >= unsaved - 2e-6
+  }
+}
+
+test "bursts that are above all of those at a measured gap still stall there" {
+  (small, large) = (Workload { mean_burst: 200.0 }, Workload { mean_burst: 3000.0 })
+  samples = large.record(10, 500).samples + small.record(30, 500).samples
+  model = priced(Recording { zone: normal, samples }, stalls_alone)
+  truth = F64(large.record(30, 500).samples.sum(sample => sample.stalls))
+  expect is_near(model.events(30), truth, 0.25)
+}
+
+test "between a gap that stalled and one that didn't, the stalls end where the bursts fit" {
+  workload = Workload { bursts: :even }
+  samples = workload.record(10, 300).samples + workload.record(400, 300).samples
+  model = priced(Recording { zone: normal, samples }, stalls_alone)
+  expect model.events(400) == 0.0 and model.events(60) < model.events(10) / 100.0
+}
