@@ -23,7 +23,12 @@
     never change, `--max-drift` makes no difference.
 15. No interval is used if a counter was read at only one of its ends.
 16. If a sample's FREE less its BURST was above the high that it was recorded under, no factor is
-    predicted to save its stalls.
+    predicted to save its stalls, unless a measured gap shows it.
+17. Where I recorded the same bursts at several measured gaps, each is priced at what it cost per
+    sample.
+18. Between neighbouring measured gaps, predicted refaults and stalls each stay between their values
+    at the two. Outside them, predictions go on from the nearest without a jump, and refaults never
+    fall as the gap widens.
 
 ## Other rules
 - The gap bounds limit the factor, and never clip a gap, since no setting of the kernel would give
@@ -49,6 +54,11 @@
 - The square root of the refaults goes evenly from one measured gap to the next. Their trend is the
   straight line that best fits all of the samples at measured gaps, or is level if that falls. Beyond
   the widest gap they rise at its slope, and below the narrowest they fade towards 0.
+- Stalls go on from a measured gap by a curve that's fitted to that gap's samples alone. On the way to
+  a wider measured gap they follow it for as much of the fall as it explains, and any other change is
+  spread evenly. A burst that's above all of a gap's follows the curve of the whole zone.
+- A tie between bursts takes the mean of all of the samples on both sides, so the side with more
+  samples counts for more.
 - A zone that recorded no refaults is predicted to have none at any factor.
 - If a trace has several factors, the report names each zone that saw only one gap, and each zone
   whose recommended or current gap is outside those that it saw.

@@ -5,7 +5,7 @@
 import extra/dual { Elementary }
 import ./curve { Curve, Point, Prior }
 import ./trace { Count, Sample }
-import ./zones { Zone }
+import ./zones { Pages, Zone }
 
 // Direct reclaim frees this many pages at a time (the kernel's SWAP_CLUSTER_MAX).
 const pages_per_stall = 32.0
@@ -15,7 +15,7 @@ data Interval { headroom: F64, burst: F64, gap: F64 }
 
 // Returns the stalls of a sample whose burst left the zone above high. The watermarks didn't cause
 // those, which may have been for a huge page in fragmented memory, so no curve is fitted to them.
-fn ample_stalls(zone: Zone, sample: Sample) -> Count {
+pub fn ample_stalls(zone: Zone, sample: Sample) -> Count {
   if sample.free - sample.burst > zone.watermarks(sample.scale).high { sample.stalls } else { 0 }
 }
 
@@ -54,11 +54,10 @@ fn Forecast.fit(points: [Point], prior: Prior) -> Forecast? {
 // A trace with no stalls shows how far bursts can go without one, and nothing of what lies beyond.
 // A fit would explain it by moving the whole curve away, and so make a narrower gap look safe. This
 // keeps the usual slope, starts it where the evidence ends, and only sharpens the bend.
-fn Forecast.without_stalls(intervals: [Interval], axes: Axes) -> Forecast {
-  var shape = stall_prior(axes).center, narrowest = F64.infinity()
+fn Forecast.without_stalls(intervals: [Interval], axes: Axes, narrowest: F64) -> Forecast {
+  var shape = stall_prior(axes).center
   for interval in intervals {
     shape.knee = max(shape.knee, axes.shortfall(interval, interval.gap))
-    narrowest = min(narrowest, interval.gap)
   }
 
   // Under any gap that was traced, only what goes past the knee counts as a stall.
@@ -122,7 +121,8 @@ pub type Fit {
   ample_stalls: F64,
 }
 
-pub fn Fit.new(zone: Zone, samples: [Sample]) -> Fit {
+// These may be only some of the zone's samples. `narrowest` is the narrowest gap of any.
+pub fn Fit.new(zone: Zone, samples: [Sample], narrowest: Pages) -> Fit {
   // Each curve is fitted to as many points as there are samples.
   claim before curve.fit(points, _) { points.size == samples.size }
   claim result.size() == samples.size
@@ -148,18 +148,23 @@ pub fn Fit.new(zone: Zone, samples: [Sample]) -> Fit {
   }
 
   refaults = Forecast.fit(refault_points, refault_prior(refault_points))
-  stalls =
-    Forecast.fit(stall_points, stall_prior(axes)) else Forecast.without_stalls(intervals, axes)
+  stalls = Forecast.fit(stall_points, stall_prior(axes))
+    else Forecast.without_stalls(intervals, axes, F64(narrowest))
   ample = samples.sum(sample => F64(ample_stalls(zone, sample)))
   Fit { intervals, axes, refaults, stalls, ample_stalls: ample }
 }
 
-pub fn Fit.size(self) -> Int { @intervals.size }
+pub spec fn Fit.size(self) -> Int { @intervals.size }
 
 pub fn Fit.refaults_under<T: Elementary>(self, gap: T) -> T {
   @refaults?.total(@intervals, _ => @axes.extra_reserve(gap)) else T(0)
 }
 
 pub fn Fit.stalls_under<T: Elementary>(self, gap: T) -> T {
-  @stalls.total(@intervals, interval => @axes.shortfall(interval, gap)) + @ample_stalls
+  @savable_stalls_under(gap) + @ample_stalls
+}
+
+// This leaves out the first `skipped` samples.
+pub fn Fit.savable_stalls_under<T: Elementary>(self, gap: T, skipped: Int = 0) -> T {
+  @stalls.total(@intervals[skipped..], interval => @axes.shortfall(interval, gap))
 }

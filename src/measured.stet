@@ -1,5 +1,7 @@
 // Predicts a zone's events from what its trace measured, which outranks any curve.
 import extra/dual { Elementary }
+import ./fits { Fit }
+import ./nearest { Tally }
 import ./trace { Sample }
 import ./zones { Pages, Zone }
 
@@ -12,13 +14,46 @@ pub fn measured_gaps(zone: Zone, samples: [Sample]) -> List<Pages> {
   counts.keys().filter(gap => counts[gap] >= samples_to_measure).sorted()
 }
 
-// `size` is how many samples were recorded at this gap. The events are for all of the zone's.
-data MeasuredGap { gap: F64, size: F64, refaults: F64 }
+// Predicts the stalls of all of a zone's samples, going on from those at one measured gap. `own` is
+// fitted to that gap's samples alone, and `weight` scales it up to the samples that they cover.
+data Onward { tally: Tally, own: Fit, weight: F64 }
 
-fn MeasuredGap.new(gap: Pages, own: [Sample], all: [Sample]) -> MeasuredGap {
-  size = F64(own.size)
-  refaults = own.sum(sample => F64(sample.refaults)) / size * F64(all.size)
-  MeasuredGap { gap: F64(gap), size, refaults }
+// `whole` is fitted to all of the zone's samples, in order of their bursts.
+fn Onward.stalls_under<T: Elementary>(self, gap: T, whole: Fit) -> T {
+  @own.savable_stalls_under(gap) * @weight
+    + whole.savable_stalls_under(gap, skipped: @tally.covered)
+    + @tally.unsavable
+}
+
+// `size` is how many samples were recorded at this gap. The events are for all of the zone's.
+data MeasuredGap { gap: F64, size: F64, refaults: F64, stalls: F64, onward: Onward }
+
+fn MeasuredGap.new(
+  zone: Zone,
+  own: [Sample],
+  all: [Sample],
+  whole: Fit,
+  narrowest: Pages,
+) -> MeasuredGap {
+  (gap, size) = (zone.gap(own[0].scale), F64(own.size))
+  tally = nearest.tally(zone, gap, own, all)
+  curves = Fit(zone, own, narrowest)
+
+  // With no stalls to match, the curve still says how many a narrower gap would bring.
+  weight = if tally.savable > 0.0 {
+    tally.savable / curves.savable_stalls_under(F64(gap))
+  } else {
+    F64(tally.covered) / size
+  }
+
+  onward = Onward { tally, own: curves, weight }
+  MeasuredGap {
+    gap: F64(gap),
+    size,
+    refaults: own.sum(sample => F64(sample.refaults)) / size * F64(all.size),
+    stalls: onward.stalls_under(F64(gap), whole),
+    onward,
+  }
 }
 
 // The straight line that best fits the measured refaults. It never falls.
@@ -38,25 +73,31 @@ fn Trend.fit(gaps: [MeasuredGap]) -> Trend {
 }
 
 // Towards narrower gaps the refaults fade, since a steep line would soon promise to save them all.
-fn Trend.refaults_beyond<T: Elementary>(self, nearest: MeasuredGap, gap: T) -> T {
-  change = (gap - nearest.gap) * @per_page
-  if change.real() >= 0.0 { return change + nearest.refaults }
-  (change / @mean).exp() * nearest.refaults
+fn Trend.refaults_beyond<T: Elementary>(self, end: MeasuredGap, gap: T) -> T {
+  change = (gap - end.gap) * @per_page
+  if change.real() >= 0.0 { return change + end.refaults }
+  (change / @mean).exp() * end.refaults
 }
 
-pub type Measurements { gaps: List<MeasuredGap>, trend: Trend }
+pub type Measurements { gaps: List<MeasuredGap>, trend: Trend, whole: Fit }
 
-// Returns none unless the zone has several measured gaps.
-pub fn Measurements.of(zone: Zone, samples: [Sample]) -> Measurements? {
+// Returns none unless the zone has several measured gaps. `narrowest` is that of any sample.
+pub fn Measurements.of(zone: Zone, samples: [Sample], narrowest: Pages) -> Measurements? {
+  claim if result is some(measurements) { measurements.size() == samples.size }
+
   widths = measured_gaps(zone, samples)
   if widths.size < 2 { return none }
 
-  by_gap = samples.group_by(sample => zone.gap(sample.scale))
-  gaps = widths.map(gap => MeasuredGap(gap, by_gap[gap], samples))
-  Measurements { trend: Trend.fit(gaps), gaps }
+  all = samples.sorted_by(sample => sample.burst)
+  whole = Fit(zone, all, narrowest)
+  by_gap = all.group_by(sample => zone.gap(sample.scale))
+  gaps = widths.map(gap => MeasuredGap(zone, by_gap[gap], all, whole, narrowest))
+  Measurements { trend: Trend.fit(gaps), gaps, whole }
 }
 
-type Place = outside(nearest: read MeasuredGap) | between(read MeasuredGap, read MeasuredGap)
+pub spec fn Measurements.size(self) -> Int { @whole.size() }
+
+type Place = outside(end: read MeasuredGap) | between(read MeasuredGap, read MeasuredGap)
 
 fn Measurements.place_of(self, gap: F64) -> Place {
   wider = @gaps.partition_point(each => each.gap <= gap)
@@ -80,7 +121,7 @@ fn keep_between<T: Elementary>(count: T, a: F64, b: F64) -> T {
 
 pub fn Measurements.refaults_under<T: Elementary>(self, gap: T) -> T {
   match @place_of(gap.real()) {
-    :outside(nearest) => @trend.refaults_beyond(nearest, gap)
+    :outside(end) => @trend.refaults_beyond(end, gap)
     :between(narrow, wide) => {
       // Refaults grow faster as the cache shrinks, so it's their square root that grows evenly.
       (first, last) = (narrow.refaults.sqrt(), wide.refaults.sqrt())
@@ -88,4 +129,32 @@ pub fn Measurements.refaults_under<T: Elementary>(self, gap: T) -> T {
       keep_between(root.powi(2), narrow.refaults, wide.refaults)
     }
   }
+}
+
+pub fn Measurements.stalls_under<T: Elementary>(self, gap: T) -> T {
+  match @place_of(gap.real()) {
+    :outside(end) => end.onward.stalls_under(gap, @whole)
+    :between(narrow, wide) => @stalls_between(narrow, wide, gap)
+  }
+}
+
+// The stalls follow the narrower gap's curve for as much of the measured fall as that explains. Any
+// other change is spread evenly, since nothing shows where it comes.
+fn Measurements.stalls_between<T: Elementary>(
+  self,
+  narrow: MeasuredGap,
+  wide: MeasuredGap,
+  gap: T,
+) -> T {
+  fall = narrow.stalls - wide.stalls
+  expected_fall = narrow.stalls - narrow.onward.stalls_under(wide.gap, @whole)
+  explained = max(min(fall, expected_fall), 0.0)
+
+  var stalls = progress(gap, narrow, wide) * (explained - fall) + narrow.stalls
+  if explained > 0.0 {
+    stalls += (narrow.onward.stalls_under(gap, @whole) - narrow.stalls)
+      * (explained / expected_fall)
+  }
+
+  keep_between(stalls, narrow.stalls, wide.stalls)
 }

@@ -14,18 +14,23 @@ pub data Prices { refault: Duration, stall: Duration }
 // The first two derivatives of the cost with respect to the scale factor.
 pub data Derivatives { slope: F64, curvature: F64 }
 
-pub type ZoneModel {
-  pub readonly zone: Zone,
-  prices: Prices,
-  curves: Fit,
-  measurements: Measurements?,
+// What a zone's predictions rest on.
+type Basis = curves(Fit) | measurements(Measurements)
+
+spec fn Basis.size(self) -> Int {
+  match self {
+    :curves(curves) => curves.size()
+    :measurements(measurements) => measurements.size()
+  }
 }
+
+pub type ZoneModel { pub readonly zone: Zone, prices: Prices, basis: Basis }
 
 // Returns none if there are no samples to fit.
 pub fn ZoneModel.fit(recording: Recording, prices: Prices) -> ZoneModel? {
   claim (result is none) == recording.samples.is_empty()
   claim if result is some(model) { model.zone == recording.zone and model.prices == prices }
-  claim if result is some(model) { model.curves.size() == recording.samples.size }
+  claim if result is some(model) { model.basis.size() == recording.samples.size }
 
   if recording.samples.is_empty() { return none }
 
@@ -39,17 +44,22 @@ pub proof fn order_is_ignored(a: Recording, b: Recording, prices: Prices) {
 }
 
 fn fit_in_order(zone: Zone, samples: [Sample], prices: Prices) -> ZoneModel {
-  ZoneModel {
-    zone,
-    prices,
-    curves: Fit(zone, samples),
-    measurements: Measurements.of(zone, samples),
+  lowest = samples.min_by(sample => sample.scale) else panic("there are samples")
+  narrowest = zone.gap(lowest.scale)
+  basis: Basis = match Measurements.of(zone, samples, narrowest) {
+    some(measurements) => :measurements(measurements)
+    none => :curves(Fit(zone, samples, narrowest))
   }
+
+  ZoneModel { zone, prices, basis }
 }
 
 fn ZoneModel.cost_of_gap<T: Elementary>(self, gap: T) -> T {
-  refaults = @measurements?.refaults_under(gap) else @curves.refaults_under(gap)
-  stalls = @curves.stalls_under(gap)
+  (refaults, stalls) = match @basis {
+    :curves(curves) => (curves.refaults_under(gap), curves.stalls_under(gap))
+    :measurements(known) => (known.refaults_under(gap), known.stalls_under(gap))
+  }
+
   refaults * F64(@prices.refault.micros()) + stalls * F64(@prices.stall.micros())
 }
 

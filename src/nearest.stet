@@ -1,0 +1,59 @@
+// Gives each of a zone's samples the stalls that bursts like its own had at one measured gap.
+import ./fits { ample_stalls }
+import ./trace { Count, Sample }
+import ./zones { Pages, Zone }
+
+// Totals over some samples at the measured gap. `ample` is part of `stalls`.
+data Counts { size: F64, stalls: F64, ample: F64 }
+
+Counts is vector
+
+data Group { burst: Count, counts: Counts }
+
+fn Group.new(zone: Zone, samples: [Sample]) -> Group {
+  counts = Counts {
+    size: F64(samples.size),
+    stalls: samples.sum(sample => F64(sample.stalls)),
+    ample: samples.sum(sample => F64(ample_stalls(zone, sample))),
+  }
+
+  Group { burst: samples[0].burst, counts }
+}
+
+// `next` is the first group whose burst is at least this one.
+fn counts_nearest(burst: Count, groups: [Group], next: Int) -> Counts {
+  above = groups[next]
+  below = groups.get(next - 1) else return above.counts
+  (down, up) = (burst - below.burst, above.burst - burst)
+  if down == up { return below.counts + above.counts }
+  if down < up { below.counts } else { above.counts }
+}
+
+// The first `covered` samples get their stalls from the gap, and the rest have larger bursts than
+// any there. `unsavable` is what no other gap is to save, and includes the rest's ample stalls.
+pub data Tally { covered: Int, savable: F64 = 0.0, unsavable: F64 = 0.0 }
+
+// `own` is the samples at this gap. It and `all` are in order of their bursts.
+pub fn tally(zone: Zone, gap: Pages, own: [Sample], all: [Sample]) -> Tally {
+  groups = own.chunks_by(sample => sample.burst).map(samples => Group(zone, samples))
+  largest = groups[groups.size - 1].burst
+  var total = Tally { covered: all.partition_point(sample => sample.burst <= largest) }, next = 0
+  for sample in all[..total.covered] {
+    while groups[next].burst < sample.burst { next += 1 }
+    near = counts_nearest(sample.burst, groups, next)
+    stalls = near.stalls / near.size
+    var unsavable = near.ample / near.size
+
+    // Ample stalls from another gap are saved only as far as this one shows.
+    ample = ample_stalls(zone, sample)
+    if ample > 0 and zone.gap(sample.scale) != gap {
+      unsavable = max(unsavable, min(F64(ample), stalls))
+    }
+
+    total.savable += stalls - unsavable
+    total.unsavable += unsavable
+  }
+
+  total.unsavable += all[total.covered..].sum(sample => F64(ample_stalls(zone, sample)))
+  total
+}
