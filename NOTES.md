@@ -37,7 +37,8 @@
   recommended, and its watermarks aren't printed.
 - A trace has the format in README.md, and may cover several factors. A cost is time spent waiting,
   at a price per refault and per stall.
-- The recommended factor is the bottom of a dip in the cost, which needn't be the lowest dip.
+- The recommended factor is the bottom of a dip in the cost, which needn't be the lowest dip. Where
+  a zone has several measured gaps, each is tried if the limits and margins allow it.
 - Every zone's gap comes from the one formula, even in a Movable or HighMem zone.
 - The range that the report gives, and "is at the end of that range", speak of the limits alone. A
   margin never causes a refusal, and doesn't change what a factor is predicted to cost.

@@ -36,9 +36,15 @@ pub fn descend(models: [ZoneModel], range: ScaleRange, start: Candidate) -> Cand
 }
 
 // Each zone's gap starts to grow at a factor of its own, so the cost can have several dips. This
-// looks across the whole range, to start the descent in the deepest that it sees.
+// looks across the whole range, to start the descent in the deepest that it sees. A measured gap
+// may be a dip of its own, however narrow.
 fn survey(models: [ZoneModel], range: ScaleRange, start: Candidate) -> Candidate {
-  var best = start, scale = range.first
+  var best = start
+  for measured in Set.of(models.flat_map(model => model.measured_scales())).keys().sorted() {
+    if range.has(measured) { best = cheaper(models, measured, best) else best }
+  }
+
+  var scale = range.first
   loop {
     best = cheaper(models, scale, best) else best
     if scale == range.last { return best }

@@ -1,4 +1,5 @@
 import random
+import ./trace { Recording, Sample }
 import ./workloads { Workload, prices, recorded_cost }
 import ./zones { Zone }
 
@@ -124,4 +125,16 @@ test "zones that cost nothing don't keep the descent from the cheapest factor" {
   models.insert(each(0, 1), model_of(busy, intervals: 100))
   range = ScaleRange { first: 10, last: 200 }
   expect descend_from(models, range, 10).cost == lowest_cost(models, range)
+}
+
+test "the descent finds a measured gap that's cheaper than those around it" {
+  cheap = each(101, 110, 777)
+  samples = [10, cheap - 1, cheap, cheap + 1].flat_map(scale => {
+    refaults = if scale == cheap { 900 } else { 1000 }
+    List.filled(30, Sample { free: 900_000, burst: 0, refaults, stalls: 0, scale })
+  })
+
+  model = ZoneModel.fit(Recording { zone: Workload {}.zone, samples }, prices)
+    else panic("it has samples")
+  expect descend_from([model], everything, 10).scale == cheap
 }

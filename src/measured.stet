@@ -3,7 +3,7 @@ import extra/dual { Elementary }
 import ./fits { Fit }
 import ./nearest { Tally }
 import ./trace { Sample }
-import ./zones { Pages, Zone }
+import ./zones { Pages, Scale, Zone }
 
 const samples_to_measure = 30
 
@@ -26,7 +26,7 @@ fn Onward.stalls_under<T: Elementary>(self, gap: T, whole: Fit) -> T {
 }
 
 // `size` is how many samples were recorded at this gap. The events are for all of the zone's.
-data MeasuredGap { gap: F64, size: F64, refaults: F64, stalls: F64, onward: Onward }
+data MeasuredGap { scale: Scale, gap: F64, size: F64, refaults: F64, stalls: F64, onward: Onward }
 
 fn MeasuredGap.new(
   zone: Zone,
@@ -35,7 +35,8 @@ fn MeasuredGap.new(
   whole: Fit,
   narrowest: Pages,
 ) -> MeasuredGap {
-  (gap, size) = (zone.gap(own[0].scale), F64(own.size))
+  (scale, size) = (own[0].scale, F64(own.size))
+  gap = zone.gap(scale)
   tally = nearest.tally(zone, gap, own, all)
   curves = Fit(zone, own, narrowest)
 
@@ -48,6 +49,7 @@ fn MeasuredGap.new(
 
   onward = Onward { tally, own: curves, weight }
   MeasuredGap {
+    scale,
     gap: F64(gap),
     size,
     refaults: own.sum(sample => F64(sample.refaults)) / size * F64(all.size),
@@ -96,6 +98,8 @@ pub fn Measurements.of(zone: Zone, samples: [Sample], narrowest: Pages) -> Measu
 }
 
 pub spec fn Measurements.size(self) -> Int { @whole.size() }
+
+pub fn Measurements.scales(self) -> List<Scale> { @gaps.map(each => each.scale) }
 
 type Place = outside(end: read MeasuredGap) | between(read MeasuredGap, read MeasuredGap)
 

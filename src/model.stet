@@ -66,6 +66,11 @@ fn ZoneModel.cost_of_gap<T: Elementary>(self, gap: T) -> T {
 // This uses the kernel's own gap, so factors that give the same watermarks cost the same.
 pub fn ZoneModel.cost(self, scale: Scale) -> Cost { @cost_of_gap(F64(@zone.gap(scale))).round() }
 
+// Returns a factor for each measured gap that the predictions go on from.
+pub fn ZoneModel.measured_scales(self) -> List<Scale> {
+  if @basis is :measurements(known) { known.scales() } else { [] }
+}
+
 // These are for a gap that isn't rounded to whole pages, since a staircase has no slope.
 pub fn ZoneModel.derivatives(self, scale: Scale) -> Derivatives {
   [variable] = Dual.variables(Dual.variables([F64(scale)]))
