@@ -1120,3 +1120,33 @@ test "a sample has the stalls of the nearest bursts at a measured gap" with scen
 
   expect_advice("--min-scale 50 --max-scale 50", trace, expected)
 }
+
+const steady_load = "Normal 22000 2000 400 0\nNormal 22000 12000 400 20\n"
+const stray_sample = "Normal 22000 2000 2000 0 30\n"
+
+test "a stray sample at another factor is priced like the rest, and isn't a second gap"
+    with scenarios {
+  expected = """
+    No change: keep vm.watermark_scale_factor at 10.
+    The predicted cost is 5440.000 ms, and no cheaper factor was found.
+
+    zone    samples    min    low   high  cost (ms)  cost now (ms)
+    Normal       61  16000  20000  24000   5440.000       5440.000
+
+    Watermarks are in pages. The limits allow factors from 1 to 10.
+    10 is at the end of that range.
+    Zone Normal was traced at one gap alone, so how its refaults grow is assumed.
+
+    """
+
+  expect_advice("--max-scale 10", steady_load.repeat(30) + stray_sample, expected)
+}
+
+test "a stray sample doesn't move an hour's advice, or take its warning away" with scenarios {
+  trace = steady_load.repeat(1800) + each("", stray_sample, "Normal 16000 2000 0 90000 1000\n")
+  with_tool(() => {
+    output = run_command("-z Normal=4000000:16000", input: trace).stdout
+    expect output.starts_with("Improvement: change vm.watermark_scale_factor from 10 to 24.")
+    expect output.ends_with(" is assumed.\n")
+  })
+}
