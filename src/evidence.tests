@@ -58,12 +58,12 @@ pub fn ample_stalls(sample: Sample) -> Int {
   if sample.free - sample.burst > zone.min + 2 * gap_at(sample.scale) { sample.stalls } else { 0 }
 }
 
-// Returns a recording with two or more measured gaps, and often some that aren't quite.
-pub fn random_comparison(edit rng: random.Rng) -> Recording {
+// Returns a recording with one or more measured gaps, and often some that aren't quite.
+pub fn measured_recording(edit rng: random.Rng) -> Recording {
   loop {
     sizes = List.filled_by(rng.between(2, 5), _ => [1, 29, 30, 30, 70][rng.below(5)])
     recording = random_recording(edit rng, sizes)
-    if measured_scales(recording).size >= 2 { return recording }
+    if not measured_scales(recording).is_empty() { return recording }
   }
 }
 

@@ -200,8 +200,8 @@ test "a burst that ends just at high may have its stalls saved" {
 fn is_same_count(count: F64, expected: F64) -> Bool { (count - expected).abs() < 2e-6 }
 
 test "at a measured gap, every sample has the mean refaults that were recorded there" {
-  var rng = random.new(each(0..200))
-  recording = evidence.random_comparison(edit rng)
+  var rng = random.new(each(0..300))
+  recording = evidence.measured_recording(edit rng)
   model = priced(recording, refaults_alone)
   for scale in evidence.measured_scales(recording) {
     expect is_same_count(model.events(scale), evidence.refaults_at(recording, scale))
@@ -232,8 +232,8 @@ fn expect_no_jump(recording: Recording, charged: Prices) {
 }
 
 test "refaults go on from the measured gaps, and outside them never fall as the gap widens" {
-  var rng = random.new(each(0..200))
-  recording = evidence.random_comparison(edit rng)
+  var rng = random.new(each(0..300))
+  recording = evidence.measured_recording(edit rng)
   expect_between_measured_gaps(recording, refaults_alone, edit rng)
   expect_no_jump(recording, refaults_alone)
 
@@ -271,8 +271,8 @@ test "the trend is that of all of the measured gaps, and one that falls counts a
 }
 
 test "at a measured gap, a sample has the stalls of the nearest bursts, unless it's above them" {
-  var rng = random.new(each(0..200))
-  recording = evidence.random_comparison(edit rng)
+  var rng = random.new(each(0..300))
+  recording = evidence.measured_recording(edit rng)
   model = priced(recording, stalls_alone)
   for scale in evidence.measured_scales(recording) {
     there = evidence.samples_at(recording, scale)
@@ -303,15 +303,15 @@ test "the same bursts at several measured gaps are each priced at what they cost
 }
 
 test "stalls go on from the measured gaps, and stay between those of two neighbours" {
-  var rng = random.new(each(0..200))
-  recording = evidence.random_comparison(edit rng)
+  var rng = random.new(each(0..300))
+  recording = evidence.measured_recording(edit rng)
   expect_between_measured_gaps(recording, stalls_alone, edit rng)
   expect_no_jump(recording, stalls_alone)
 }
 
 test "outside the measured gaps, a stall from above high is saved only as far as they show" {
-  var rng = random.new(each(0..200))
-  recording = evidence.random_comparison(edit rng)
+  var rng = random.new(each(0..300))
+  recording = evidence.measured_recording(edit rng)
   model = priced(recording, stalls_alone)
   scales = evidence.measured_scales(recording)
   for (nearest, scale) in [(scales[0], 1), (scales[scales.size - 1], 3000)] {
@@ -338,4 +338,31 @@ test "between a gap that stalled and one that didn't, the stalls end where the b
   samples = workload.record(10, 300).samples + workload.record(400, 300).samples
   model = priced(Recording { zone: normal, samples }, stalls_alone)
   expect model.events(400) == 0.0 and model.events(60) < model.events(10) / 100.0
+}
+
+test "with one measured gap, refaults grow as if the other samples had been like its own" {
+  var rng = random.new(each(0..100))
+  (own, strays) =
+    (evidence.random_recording(edit rng, [30]), evidence.random_recording(edit rng, [9, 20]))
+  if not evidence.samples_at(strays, own.samples[0].scale).is_empty() { return }
+
+  alone = priced(own, refaults_alone)
+  model = priced(Recording { ..own, samples: own.samples + strays.samples }, refaults_alone)
+  for scale in [1, 30, 300, 3000] {
+    expect is_near(model.cost(scale), alone.cost(scale) * 59.0 / 30.0, 1e-6)
+  }
+}
+
+// A burst that's above all of a measured gap's, or that ends above high, has rules of its own.
+test "what stray samples counted makes no difference to any cost" {
+  var rng = random.new(each(0..50))
+  bursts = evidence.random_bursts(edit rng, 30)
+  samples = [10, 50, 400].first_items(rng.between(1, 3))
+    .flat_map(scale => { evidence.random_run(edit rng, scale, bursts) })
+
+  quiet = Sample { free: 2000, burst: bursts[0], refaults: 0, stalls: 0, scale: each(1, 30, 999) }
+  stormy = Sample { ..quiet, free: 0, refaults: 1_000_000, stalls: 90_000 }
+  with_quiet = fitted(Recording { zone: normal, samples: samples + List.filled(29, quiet) })
+  with_stormy = fitted(Recording { zone: normal, samples: samples + List.filled(29, stormy) })
+  for scale in [1, 10, 30, 300, 3000] { expect with_quiet.cost(scale) == with_stormy.cost(scale) }
 }

@@ -102,7 +102,9 @@ test "the cautions name just the zones and costs that the trace doesn't cover" (
   // The floor holds a zone's gap level up to a factor of 0, 10, 20 or 50.
   recordings = List.filled_by(rng.between(1, 4), at => Recording {
     zone: Zone { name: "z{at}", size: 1_000_000, min: [0, 4000, 8000, 20_000][rng.below(4)] },
-    samples: recorded_at(List.filled_by(rng.below(4), _ => factors[rng.below(5)]))[0].samples,
+    samples: List.filled_by(rng.below(4), _ => factors[rng.below(5)]).flat_map(scale => {
+      recorded_at(List.filled([1, 1, 15, 29, 30][rng.below(5)], scale))[0].samples
+    }),
   })
 
   // The last zone makes it a trace from several factors, and needs no caution itself.
@@ -112,7 +114,9 @@ test "the cautions name just the zones and costs that the trace doesn't cover" (
   for recording in recordings {
     zone = recording.zone
     remarks = text.lines().filter(line => line.contains(" {zone.name} "))
-    gaps = Set.of(recording.samples.map(sample => max(zone.min / 4, 100 * sample.scale)))
+    all_gaps = recording.samples.map(sample => max(zone.min / 4, 100 * sample.scale))
+    measured = all_gaps.filter(gap => all_gaps.count(each => each == gap) >= 30)
+    gaps = Set.of(if measured.is_empty() { all_gaps } else { measured })
     expect remarks.count(line => line.ends_with("is assumed."))
       == if gaps.size == 1 { 1 } else { 0 }
     for scale in factors {
@@ -123,6 +127,14 @@ test "the cautions name just the zones and costs that the trace doesn't cover" (
         == if is_guess { 1 } else { 0 }
     }
   }
+}
+
+test "where a gap is measured, the cautions leave out the factors of those that aren't" {
+  scales =
+    List.filled(30, Scale(20)) + List.filled(30, Scale(40)) + List.filled(29, Scale(10)) + [90]
+  expect cautions(advice_for(Candidate { scale: 30, cost: 0.0 }), recorded_at(scales)).ends_with(
+    "500.\nZone DMA was traced at factors 20 to 40, so its cost at 10 is extrapolated.\n"
+  )
 }
 
 test "an unread line can't control the terminal" {
