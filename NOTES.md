@@ -38,7 +38,7 @@
 - A trace has the format in README.md, and may cover several factors. A cost is time spent waiting,
   at a price per refault and per stall.
 - The recommended factor is the bottom of a dip in the cost, which needn't be the lowest dip. Where
-  a zone has several measured gaps, each is tried if the limits and margins allow it.
+  a zone has samples at several gaps, each measured one is tried if the limits and margins allow it.
 - Every zone's gap comes from the one formula, even in a Movable or HighMem zone.
 - The range that the report gives, and "is at the end of that range", speak of the limits alone. A
   margin never causes a refusal, and doesn't change what a factor is predicted to cost.
@@ -62,7 +62,8 @@
   samples counts for more.
 - A zone that recorded no refaults is predicted to have none at any factor.
 - If a trace has several factors, the report names each zone that saw only one gap, and each zone
-  whose recommended or current gap is outside those that it saw.
+  whose recommended or current gap is outside those that it saw. In a zone that has a
+  measured gap, only those count as seen.
 - Each zone's cost is rounded to a microsecond, and a tie keeps the current factor. Any lower cost is
   an improvement, however slight.
 - A line of a trace is unread if its zone wasn't given, or FREE is above the zone's size. Their order

@@ -154,7 +154,7 @@ pub fn Fit.new(zone: Zone, samples: [Sample], narrowest: Pages) -> Fit {
   Fit { intervals, axes, refaults, stalls, ample_stalls: ample }
 }
 
-pub spec fn Fit.size(self) -> Int { @intervals.size }
+pub fn Fit.size(self) -> Int { @intervals.size }
 
 pub fn Fit.refaults_under<T: Elementary>(self, gap: T) -> T {
   @refaults?.total(@intervals, _ => @axes.extra_reserve(gap)) else T(0)

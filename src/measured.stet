@@ -2,16 +2,34 @@
 import extra/dual { Elementary }
 import ./fits { Fit }
 import ./nearest { Tally }
-import ./trace { Sample }
+import ./trace { Recording, Sample }
 import ./zones { Pages, Scale, Zone }
 
 const samples_to_measure = 30
 
 // Returns the gaps at which the zone has enough samples to count as measured, narrowest first.
-pub fn measured_gaps(zone: Zone, samples: [Sample]) -> List<Pages> {
+fn measured_gaps(zone: Zone, samples: [Sample]) -> List<Pages> {
+  claim every gap: Pages {
+    result.has(gap) == (samples.count(sample => zone.gap(sample.scale) == gap) >= 30)
+  }
+
   var counts = Map<Pages, Int>()
-  for sample in samples { counts.increment(zone.gap(sample.scale)) }
+  for at, sample in samples {
+    invariant every gap: Pages {
+      (counts.get(gap) else 0) == samples[..at].count(each => zone.gap(each.scale) == gap)
+    }
+
+    counts.increment(zone.gap(sample.scale))
+  }
+
   counts.keys().filter(gap => counts[gap] >= samples_to_measure).sorted()
+}
+
+// Returns the factor of each sample that counts as traced. They all do if no gap is measured.
+pub fn traced_scales(recording: Recording) -> List<Scale> {
+  Recording { zone, samples } = recording
+  gaps = Set.of(measured_gaps(zone, samples))
+  samples.map(sample => sample.scale).filter(scale => gaps.is_empty() or gaps.has(zone.gap(scale)))
 }
 
 // Predicts the stalls of all of a zone's samples, going on from those at one measured gap. `own` is
@@ -61,7 +79,9 @@ fn MeasuredGap.new(
 // The straight line that best fits the measured refaults. It never falls.
 data Trend { mean: F64, per_page: F64 }
 
-fn Trend.fit(gaps: [MeasuredGap]) -> Trend {
+fn Trend.fit(gaps: [MeasuredGap]) -> Trend? {
+  if gaps.size < 2 { return none }
+
   size = gaps.sum(each => each.size)
   mean_gap = gaps.sum(each => each.size * each.gap) / size
 
@@ -81,14 +101,15 @@ fn Trend.refaults_beyond<T: Elementary>(self, end: MeasuredGap, gap: T) -> T {
   (change / @mean).exp() * end.refaults
 }
 
-pub type Measurements { gaps: List<MeasuredGap>, trend: Trend, whole: Fit }
+pub type Measurements { gaps: List<MeasuredGap>, trend: Trend?, whole: Fit }
 
-// Returns none unless the zone has several measured gaps. `narrowest` is that of any sample.
+// Returns none if no gap is measured, or if all of the samples are at one, since the zone's curves
+// then give what was recorded there. `narrowest` is the narrowest gap of any sample.
 pub fn Measurements.of(zone: Zone, samples: [Sample], narrowest: Pages) -> Measurements? {
   claim if result is some(measurements) { measurements.size() == samples.size }
 
   widths = measured_gaps(zone, samples)
-  if widths.size < 2 { return none }
+  if widths.is_empty() or samples.all(sample => zone.gap(sample.scale) == narrowest) { return none }
 
   all = samples.sorted_by(sample => sample.burst)
   whole = Fit(zone, all, narrowest)
@@ -125,7 +146,12 @@ fn keep_between<T: Elementary>(count: T, a: F64, b: F64) -> T {
 
 pub fn Measurements.refaults_under<T: Elementary>(self, gap: T) -> T {
   match @place_of(gap.real()) {
-    :outside(end) => @trend.refaults_beyond(end, gap)
+    :outside(end) => match @trend {
+      some(trend) => trend.refaults_beyond(end, gap)
+
+      // A curve that's fitted to one gap has the growth that's assumed.
+      none => end.onward.own.refaults_under(gap) * (F64(@whole.size()) / end.size)
+    }
     :between(narrow, wide) => {
       // Refaults grow faster as the cache shrinks, so it's their square root that grows evenly.
       (first, last) = (narrow.refaults.sqrt(), wide.refaults.sqrt())

@@ -3,6 +3,7 @@ import printf
 import unicode
 import ./advice { Advice, Refusal, margin }
 import ./limits { Limits }
+import ./measured { traced_scales }
 import ./model { Cost, ZoneModel }
 import ./trace { Recording, UnreadLine }
 import ./zones { Scale, Zone }
@@ -149,7 +150,7 @@ fn unmet_margin(zone: Zone, pages: Int) -> Text {
 // gap.
 fn zone_cautions(advice: Advice, recording: Recording) -> Text {
   zone = recording.zone
-  scales = recording.samples.map(sample => sample.scale)
+  scales = traced_scales(recording)
   (some(lowest), some(highest)) = (scales.min(), scales.max()) else return ""
   if zone.gap(lowest) == zone.gap(highest) {
     return "Zone {zone.name} was traced at one gap alone, so how its refaults grow is assumed.\n"
