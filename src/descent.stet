@@ -39,17 +39,18 @@ pub fn descend(models: [ZoneModel], range: ScaleRange, start: Candidate) -> Cand
 // looks across the whole range, to start the descent in the deepest that it sees. A measured gap
 // may be a dip of its own, however narrow.
 fn survey(models: [ZoneModel], range: ScaleRange, start: Candidate) -> Candidate {
-  var best = start
+  var best = start, scale = range.first
+  loop {
+    best = cheaper(models, scale, best) else best
+    if scale == range.last { break }
+    scale = min(scale + scale / 2 + 1, range.last)
+  }
+
   for measured in Set.of(models.flat_map(model => model.measured_scales())).keys().sorted() {
     if range.has(measured) { best = cheaper(models, measured, best) else best }
   }
 
-  var scale = range.first
-  loop {
-    best = cheaper(models, scale, best) else best
-    if scale == range.last { return best }
-    scale = min(scale + scale / 2 + 1, range.last)
-  }
+  best
 }
 
 // A step that would leave the range stops at its end, and one that doesn't help is halved.

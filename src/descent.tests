@@ -138,3 +138,13 @@ test "the descent finds a measured gap that's cheaper than those around it" {
     else panic("it has samples")
   expect descend_from([model], everything, 10).scale == cheap
 }
+
+test "of the factors that give the narrowest gap, the lowest is found, whichever was measured" {
+  samples = [(4, 900), (50, 1000)].flat_map(((scale, refaults)) => {
+    List.filled(30, Sample { free: 900_000, burst: 0, refaults, stalls: 0, scale })
+  })
+
+  model = ZoneModel.fit(Recording { zone: Workload {}.zone, samples }, prices)
+    else panic("it has samples")
+  expect descend_from([model], everything, 50).scale == 1
+}
