@@ -333,6 +333,21 @@ test "bursts that are above all of those at a measured gap still stall there" {
   expect is_near(model.events(30), truth, 0.25)
 }
 
+// Real bursts don't repeat, so the largest of all is as likely to come under either factor.
+test "a burst that's only just above those at a measured gap doesn't bring cured stalls back" {
+  var rng = random.new(each(0..40))
+  samples = [10, 400].flat_map(scale => List.filled_by(100, _ => {
+    burst = rng.between(100_000, 300_000)
+    stalls = if scale == 10 { burst / 200 } else { 0 }
+    Sample { free: 2000 + 2 * evidence.gap_at(scale), burst, refaults: 0, stalls, scale }
+  }))
+
+  largest = samples[100..].map(sample => sample.burst).max() else panic("there are samples")
+  pages_above = samples.sum(sample => max(sample.burst - largest, 0))
+  stalls = priced(Recording { zone: normal, samples }, stalls_alone).events(400)
+  expect stalls <= F64(pages_above) / 200.0 and (stalls > 0.0) == (pages_above > 0)
+}
+
 test "between a gap that stalled and one that didn't, the stalls end where the bursts fit" {
   workload = Workload { bursts: :even }
   samples = workload.record(10, 300).samples + workload.record(400, 300).samples
