@@ -57,7 +57,8 @@
   the widest gap they rise at its slope, and below the narrowest they fade towards 0.
 - Stalls go on from a measured gap by a curve that's fitted to that gap's samples alone. On the way to
   a wider measured gap they follow it for as much of the fall as it explains, and any other change is
-  spread evenly. A burst that's above all of a gap's follows the curve of the whole zone.
+  spread evenly. A burst that's above all of a gap's follows the curve of the whole zone, less any
+  stalls that the curve would charge to the largest burst there, beyond those that it had.
 - A tie between bursts takes the mean of all of the samples on both sides, so the side with more
   samples counts for more.
 - A zone that recorded no refaults is predicted to have none at any factor.

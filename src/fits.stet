@@ -168,3 +168,10 @@ pub fn Fit.stalls_under<T: Elementary>(self, gap: T) -> T {
 pub fn Fit.savable_stalls_under<T: Elementary>(self, gap: T, skipped: Int = 0) -> T {
   @stalls.total(@intervals[skipped..], interval => @axes.shortfall(interval, gap))
 }
+
+// Returns what that would be if each of those samples had this burst.
+pub fn Fit.savable_stalls_of_burst(self, burst: Count, gap: F64, skipped: Int) -> F64 {
+  @stalls.total(@intervals[skipped..], interval => {
+    @axes.shortfall(Interval { ..interval, burst: F64(burst) }, gap)
+  })
+}

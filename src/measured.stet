@@ -33,14 +33,25 @@ pub fn traced_scales(recording: Recording) -> List<Scale> {
 }
 
 // Predicts the stalls of all of a zone's samples, going on from those at one measured gap. `own` is
-// fitted to that gap's samples alone, and `weight` scales it up to the samples that they cover.
-data Onward { tally: Tally, own: Fit, weight: F64 }
+// fitted to that gap's samples alone, and `weight` scales it up to the samples that they cover. The
+// stalls of larger bursts are modelled, and scaled by `trust`.
+data Onward { tally: Tally, own: Fit, weight: F64, trust: F64 }
 
 // `whole` is fitted to all of the zone's samples, in order of their bursts.
 fn Onward.stalls_under<T: Elementary>(self, gap: T, whole: Fit) -> T {
   @own.savable_stalls_under(gap) * @weight
-    + whole.savable_stalls_under(gap, skipped: @tally.covered)
+    + whole.savable_stalls_under(gap, skipped: @tally.covered) * @trust
     + @tally.unsavable
+}
+
+// The zone's curve also has to fit other gaps, and may charge even the largest burst at this one
+// for stalls that it didn't have. Returns the share of the larger bursts' stalls that's left
+// without those.
+fn trust_in(whole: Fit, tally: Tally, gap: F64) -> F64 {
+  overcharge = whole.savable_stalls_of_burst(tally.largest_burst, gap, skipped: tally.covered)
+    - tally.stalls_of_largest * F64(whole.size() - tally.covered)
+  if overcharge <= 0.0 { return 1.0 }
+  1.0 - overcharge / max(whole.savable_stalls_under(gap, skipped: tally.covered), overcharge)
 }
 
 // `size` is how many samples were recorded at this gap. The events are for all of the zone's.
@@ -65,7 +76,7 @@ fn MeasuredGap.new(
     F64(tally.covered) / size
   }
 
-  onward = Onward { tally, own: curves, weight }
+  onward = Onward { tally, own: curves, weight, trust: trust_in(whole, tally, F64(gap)) }
   MeasuredGap {
     scale,
     gap: F64(gap),

@@ -345,7 +345,9 @@ test "a burst that's only just above those at a measured gap doesn't bring cured
   largest = samples[100..].map(sample => sample.burst).max() else panic("there are samples")
   pages_above = samples.sum(sample => max(sample.burst - largest, 0))
   stalls = priced(Recording { zone: normal, samples }, stalls_alone).events(400)
-  expect stalls <= F64(pages_above) / 200.0 and (stalls > 0.0) == (pages_above > 0)
+
+  // The largest had none, and each stall frees 32 pages.
+  expect stalls <= F64(pages_above) / 32.0 and (stalls > 0.0) == (pages_above > 0)
 }
 
 test "between a gap that stalled and one that didn't, the stalls end where the bursts fit" {

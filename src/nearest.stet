@@ -31,13 +31,25 @@ fn counts_nearest(burst: Count, groups: [Group], next: Int) -> Counts {
 
 // The first `covered` samples get their stalls from the gap, and the rest have larger bursts than
 // any there. `unsavable` is what no other gap is to save, and includes the rest's ample stalls.
-pub data Tally { covered: Int, savable: F64 = 0.0, unsavable: F64 = 0.0 }
+pub data Tally {
+  covered: Int,
+  largest_burst: Count,
+  stalls_of_largest: F64,  // for each sample
+  savable: F64 = 0.0,
+  unsavable: F64 = 0.0,
+}
 
 // `own` is the samples at this gap. It and `all` are in order of their bursts.
 pub fn tally(zone: Zone, gap: Pages, own: [Sample], all: [Sample]) -> Tally {
   groups = own.chunks_by(sample => sample.burst).map(samples => Group(zone, samples))
-  largest = groups[groups.size - 1].burst
-  var total = Tally { covered: all.partition_point(sample => sample.burst <= largest) }, next = 0
+  largest = groups[groups.size - 1]
+  var total = Tally {
+    covered: all.partition_point(sample => sample.burst <= largest.burst),
+    largest_burst: largest.burst,
+    stalls_of_largest: largest.counts.stalls / largest.counts.size,
+  }
+
+  var next = 0
   for sample in all[..total.covered] {
     while groups[next].burst < sample.burst { next += 1 }
     near = counts_nearest(sample.burst, groups, next)
