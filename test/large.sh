@@ -23,6 +23,18 @@ grep -q '^Improvement' out
 grep -qFf recorded out
 [ "$(grep -c '^[ab]  *500000 ' out)" = 2 ]
 
+# The same bursts are run again at 40, with one more refault each and no stalls.
+head -n 500000 trace | awk '{
+  print "a", $2, $3, $4, $5, 10
+  print "a", $2 + 6000, $3, $4 + 1, 0, 40
+  microseconds += 2 * 100 * ($4 + 1)
+}
+END { printf "^a  *1000000 .* %.3f$\n", microseconds / 1000 > "measured" }' > both
+
+"$PROGRAM" --zone a=1000000:2000 --current 40 both > out
+cat out
+grep -qf measured out
+
 # With the wrong zone names, every line has to be listed.
 code=0
 "$PROGRAM" --zone c=1000000 trace > out 2> err || code=$?
