@@ -1,5 +1,11 @@
 # Notes
 
+## Open questions
+- Should refaults be taken to grow at least at the assumed rate, where several measured gaps show a
+  level or falling trend? They're taken to stay level. A wider gap then costs nothing, so the last few
+  modelled stalls can carry the advice a long way for a slight saving, with the caution that its cost
+  is extrapolated.
+
 ## Rules that must always hold
 1. In every zone and at every scale factor, min is at most low, and low is at most high.
 2. At every factor that the descent tries, each gap is within my bounds for its zone, and no zone is
@@ -50,8 +56,8 @@
 - The predicted cost at the factor that the whole trace was recorded under is the recorded cost.
 - A zone that recorded no stalls, apart from those of rule 16, is assumed to stall once for every 32
   pages by which a burst would go below min, or below the deepest that any recorded burst went, if
-  that's lower. With several factors, a burst that was traced under a wide gap may be predicted to
-  stall under a narrow one.
+  that's lower. So is a measured gap that had none, under narrower gaps. With several factors, a burst
+  that was traced under a wide gap may be predicted to stall under a narrow one.
 - The square root of the refaults goes evenly from one measured gap to the next. Their trend is the
   straight line that best fits all of the samples at measured gaps, or is level if that falls. Beyond
   the widest gap they rise at its slope, and below the narrowest they fade towards 0.
@@ -63,8 +69,8 @@
   samples counts for more.
 - A zone that recorded no refaults is predicted to have none at any factor.
 - If a trace has several factors, the report names each zone that saw only one gap, and each zone
-  whose recommended or current gap is outside those that it saw. In a zone that has a
-  measured gap, only those count as seen.
+  whose recommended or current gap is outside those that it saw. In a zone that has a measured gap,
+  only those count as seen.
 - Each zone's cost is rounded to a microsecond, and a tie keeps the current factor. Any lower cost is
   an improvement, however slight.
 - A line of a trace is unread if its zone wasn't given, or FREE is above the zone's size. Their order

@@ -64,11 +64,14 @@ To have the zones and the trace worked out for you, record like this:
       echo end
     done > recording
 
-Then run `out/wmtune --snapshots recording`. Name any number of files, or use standard input. Each
-run of the recorder needs its own file, or the time between two runs would count as one interval.
+Then run `out/wmtune --snapshots recording`. Name any number of files, or use standard input. Files go
+oldest first, since the last snapshot gives the zones and the current factor. Each run of the recorder
+needs its own file, or the time between two runs would count as one interval. Snapshots have no times,
+so a recorder that's held up also gives one huge interval, which can decide the advice.
 
 The last complete snapshot gives the machine's zones, with names such as `0/Normal`. A zone's size is
-its `managed`, and its MIN is its `min` less any `boost`. Zones of size 0 are left out.
+its `managed`, and its MIN is its `min` less any `boost`. Zones of size 0 are left out. Without a
+`boost` line, as on some older kernels, a boost passes for MIN.
 
 Those numbers can drift while the machine runs. So another snapshot counts as having the machine's
 zones if it has the same names in the same order, and each size and MIN differs from the machine's by
@@ -104,11 +107,26 @@ line has the options under which that trace gives the same advice:
 ## How far to trust it
 Stalls are fitted to how far each burst would take its zone below min, and refaults to how much of
 the zone the gap keeps from the cache. A trace from one factor can't show the second, so it's assumed
-that widening the gap by 1% of the zone adds about 1.5% to the refaults. To have that fitted, record
-a similar load under two or more factors that give different gaps, and give SCALE.
+that widening the gap by 1% of the zone adds about 1.5% to the refaults. To have that measured,
+record a similar load under two or more factors that give different gaps, and give SCALE. A difference
+in load between factors can pass for their doing, and so can chance, if the recordings are short or
+the factors are close.
 
-If a sample's FREE less its BURST was above the high that it was recorded under, the watermarks didn't
-cause its stalls, so no factor is predicted to save them.
+A zone's gap is *measured* if the zone has 30 or more samples at it. In a zone that has a measured gap:
+
+- At a measured gap, every sample of the zone is predicted the mean refaults recorded there. It's
+  predicted the mean stalls of the samples there whose BURST is nearest its own, taking both sides on a
+  tie. If its BURST is above them all, its stalls are modelled. So if you recorded the same bursts at
+  several measured gaps, each is priced at what it cost per sample.
+- Between neighbouring measured gaps, predicted refaults and stalls each stay between their values at
+  the two. Outside them, predictions go on from the nearest without a jump, and refaults never fall as
+  the gap widens. They grow by the trend that the measured gaps show, or by the assumed one if there's
+  only one.
+- Only measured gaps count as traced, for the growth of refaults and for the report's cautions.
+  Margins go by every sample.
+
+In any zone, if a sample's FREE less its BURST was above the high that it was recorded under, the
+watermarks didn't cause its stalls. No factor is predicted to save them, unless a measured gap shows it.
 
 Every zone's gap is taken to be at least a quarter of its min. A kernel may give Movable and HighMem
 zones a higher floor, so their real gaps may be wider than those that are printed.
@@ -138,12 +156,12 @@ Proved, for every input on which the code returns:
   for a zone that keeps its margin, are only tested.
 - **Improvements.** The output begins with `Improvement` exactly when the recommended factor's
   predicted cost is below the current one's, and then names both factors. A current factor that's
-  within the limits is either kept or improved on. Nothing proves that a prediction agrees with what
-  your trace measured at that factor, and REVIEWS.md has cases where it doesn't.
+  within the limits is either kept or improved on. That a prediction agrees with what your trace
+  measured is only tested.
 - **Costs.** Both come from one model for each zone that has samples, at your prices. A model is
   made of as many points as its zone has samples, and their order makes no difference. Each row
-  shows its own zone's costs. What a model predicts, the adding up and how a cost is written are
-  only tested.
+  shows its own zone's costs. A gap counts as measured exactly when it has 30 or more samples. What
+  a model predicts from those, the adding up and how a cost is written are only tested.
 - **Trace lines.** Each line of a trace is blank, a comment, a sample or an unread line. It's a
   sample exactly when it's in the format and has an ending, and then the zone that it names gets its
   numbers.
@@ -175,9 +193,12 @@ that no two zones have the same name, and that a cost is never negative or NaN.
 Also only tested: the exit codes, the rest of the report's text, the fit, its slope and curvature,
 that the descent ends, and how near it comes to the cheapest factor. In the tests that's within 0.1%
 of a full search, but it can stop in a dip that isn't the lowest, and a miss of 1.4% has been seen.
-The predictions are tested against a simulated zone, and not a real kernel. The whole command is
+The predictions are tested against a simulated zone, and not a real kernel. The rules for measured gaps,
+and for stalls from above high, are each tested on hundreds of random traces. The whole command is
 compared with a plain account of the rules on 150 random machines, and with the example above. Its
-margins are compared on 150 more that never stalled. A million lines take about 4 seconds and 115 MB.
+margins are compared on 150 more that never stalled. A million lines take about 4 seconds and 115 MB,
+or 6 seconds and 250 MB if they're of one zone at a few gaps. Spread over 3,000 measured gaps, they take
+20 seconds, or several minutes if the bursts grow with the gap.
 
 That a printed trace gives the same advice as its snapshots is only tested, on 600 random sets of
 recordings, where the trace is also compared with a plain account of the rules, and on a day's

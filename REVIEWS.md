@@ -1,4 +1,6 @@
 # Reviews
+Each review is of the commit that it names. The three bugs below have since been fixed, and so have the
+stray sample and the lost `allocstall_movable`.
 
 ## 2027-01-07, of d85270d
 One bug was found. The program wasn't changed.
