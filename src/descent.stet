@@ -47,6 +47,8 @@ fn survey(models: [ZoneModel], range: ScaleRange, start: Candidate) -> Candidate
   }
 
   for measured in Set.of(models.flat_map(model => model.measured_scales())).keys().sorted() {
+    invariant best.cost < start.cost or identical(best, start)
+
     if range.has(measured) { best = cheaper(models, measured, best) else best }
   }
 
