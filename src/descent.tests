@@ -1,6 +1,6 @@
 import random
 import ./trace { Recording, Sample }
-import ./workloads { Workload, prices, recorded_cost }
+import ./simulated_zone { Workload, prices, recorded_cost }
 import ./zones { Zone }
 
 const everything = ScaleRange { first: 1, last: 3000 }

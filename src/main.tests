@@ -1,10 +1,10 @@
 // These tests run the real main on a simulated machine.
 import random
 import server/scenarios { CommandResult, run_command, write_file }
-import ./machines { Machine, MachineZone }
 import ./kernel_text { Normal, of_nodes, one_zone }
-import ./recordings { Account, RecordingFile }
-import ./workloads { Workload }
+import ./report_account { Machine, MachineZone }
+import ./simulated_zone { Workload }
+import ./snapshot_account { Account, RecordingFile }
 
 // 100 refaults at 0.1 ms and 2 stalls at 5 ms cost 20 ms.
 const small_trace = "a 300 50 60 0\na 220 180 40 2\n"
@@ -496,7 +496,7 @@ fn numbers_in(line: Str) -> List<F64> {
 test "on any machine, the output agrees with a plain account of the rules" with scenarios {
   set_time_limit(120s)
   var rng = random.new(each(0..150))
-  machine = machines.random_machine(edit rng)
+  machine = report_account.random_machine(edit rng)
   var lines = machine.zones.flat_map(zone => zone.lines()) + ["", "# zone0 1 2 3 4"]
   for _ in 0..max(rng.between(-30, 30), 0) { lines.push("stray 1 2 3 {rng.below(9)}") }
   rng.shuffle(edit lines)
@@ -534,7 +534,7 @@ test "on any quiet machine, each zone keeps its margin, or the report says that 
     with scenarios {
   set_time_limit(120s)
   var rng = random.new(each(0..150))
-  machine = machines.quiet_machine(edit rng)
+  machine = report_account.quiet_machine(edit rng)
   trace = file_text(machine.zones.flat_map(zone => zone.lines()))
   with_tool(() => {
     outcome = run_command(machine.arguments(), input: trace)
@@ -767,26 +767,26 @@ test "with no interval, only the unread lines are printed" with scenarios {
 test "any recordings give the trace of a plain account, and that trace's advice" with scenarios {
   set_time_limit(120s)
   var rng = random.new(each(0..200))
-  files = recordings.random_files(edit rng)
-  expect_account("--snapshots", files, recordings.account_of(files, per_mille: 10), edit rng)
+  files = snapshot_account.random_files(edit rng)
+  expect_account("--snapshots", files, snapshot_account.account_of(files, per_mille: 10), edit rng)
 }
 
 test "so do recordings whose zones drift, whatever --max-drift is" with scenarios {
   set_time_limit(120s)
   var rng = random.new(each(0..200))
-  var files = recordings.random_files(edit rng)
+  var files = snapshot_account.random_files(edit rng)
   per_mille = [0, 1, 10, 250][rng.below(4)]
-  recordings.add_drift(edit files, per_mille, edit rng)
-  account = recordings.account_of(files, per_mille)
+  snapshot_account.add_drift(edit files, per_mille, edit rng)
+  account = snapshot_account.account_of(files, per_mille)
   expect_account("--snapshots --max-drift {per_mille}e-3", files, account, edit rng)
 }
 
 test "so do recordings that garble, repeat or lack any kind's counter" with scenarios {
   set_time_limit(120s)
   var rng = random.new(each(0..200))
-  var files = recordings.random_files(edit rng)
-  recordings.spoil_counters(edit files, edit rng)
-  expect_account("--snapshots", files, recordings.account_of(files, per_mille: 10), edit rng)
+  var files = snapshot_account.random_files(edit rng)
+  snapshot_account.spoil_counters(edit files, edit rng)
+  expect_account("--snapshots", files, snapshot_account.account_of(files, per_mille: 10), edit rng)
 }
 
 fn expect_account(options: Str, files: [RecordingFile], account: Account, edit rng: random.Rng) {

@@ -1,6 +1,6 @@
 import random
-import ./evidence
-import ./workloads { Workload, prices, recorded_cost }
+import ./prediction_account as account
+import ./simulated_zone { Workload, prices, recorded_cost }
 
 const normal = Workload {}.zone
 
@@ -183,9 +183,9 @@ fn ZoneModel.events(self, scale: Scale) -> F64 { @cost(scale) / 1e6 }
 test "no factor saves the stalls of a burst that left the zone above high" {
   var rng = random.new(each(0..200))
   sizes = if rng.chance(0.5) { [rng.between(1, 200)].list() } else { [rng.between(1, 9), 10, 10] }
-  recording = evidence.random_recording(edit rng, sizes)
+  recording = account.random_recording(edit rng, sizes)
   model = priced(recording, stalls_alone)
-  unsaved = F64(recording.samples.sum(sample => evidence.ample_stalls(sample)))
+  unsaved = F64(recording.samples.sum(sample => account.ample_stalls(sample)))
   for scale in [1, 10, 30, 100, 300, 1000, 3000] { expect model.events(scale) >= unsaved }
 }
 
@@ -201,16 +201,16 @@ fn is_same_count(count: F64, expected: F64) -> Bool { (count - expected).abs() <
 
 test "at a measured gap, every sample has the mean refaults that were recorded there" {
   var rng = random.new(each(0..300))
-  recording = evidence.measured_recording(edit rng)
+  recording = account.measured_recording(edit rng)
   model = priced(recording, refaults_alone)
-  for scale in evidence.measured_scales(recording) {
-    expect is_same_count(model.events(scale), evidence.refaults_at(recording, scale))
+  for scale in account.measured_scales(recording) {
+    expect is_same_count(model.events(scale), account.refaults_at(recording, scale))
   }
 }
 
 fn expect_between_measured_gaps(recording: Recording, charged: Prices, edit rng: random.Rng) {
   model = priced(recording, charged)
-  scales = evidence.measured_scales(recording)
+  scales = account.measured_scales(recording)
   for at in 1..scales.size {
     (narrow, wide) = (scales[at - 1], scales[at])
     (here, there) = (model.cost(narrow), model.cost(wide))
@@ -223,9 +223,9 @@ fn expect_between_measured_gaps(recording: Recording, charged: Prices, edit rng:
 // A jump would show as a change in cost over a billionth of a page.
 fn expect_no_jump(recording: Recording, charged: Prices) {
   model = priced(recording, charged)
-  for scale in evidence.measured_scales(recording) {
+  for scale in account.measured_scales(recording) {
     for nudge in [-1e-9, 1e-9] {
-      gap = F64(evidence.gap_at(scale)) + nudge
+      gap = F64(account.gap_at(scale)) + nudge
       expect (model.cost_of_gap(gap) / 1e6 - model.events(scale)).abs() < 0.01
     }
   }
@@ -233,12 +233,12 @@ fn expect_no_jump(recording: Recording, charged: Prices) {
 
 test "refaults go on from the measured gaps, and outside them never fall as the gap widens" {
   var rng = random.new(each(0..300))
-  recording = evidence.measured_recording(edit rng)
+  recording = account.measured_recording(edit rng)
   expect_between_measured_gaps(recording, refaults_alone, edit rng)
   expect_no_jump(recording, refaults_alone)
 
   model = priced(recording, refaults_alone)
-  scales = evidence.measured_scales(recording)
+  scales = account.measured_scales(recording)
   for scale in 1..3000 by 7 {
     if scale < scales[0] or scale >= scales[scales.size - 1] {
       expect model.cost(scale) <= model.cost(scale + 1)
@@ -272,11 +272,11 @@ test "the trend is that of all of the measured gaps, and one that falls counts a
 
 test "at a measured gap, a sample has the stalls of the nearest bursts, unless it's above them" {
   var rng = random.new(each(0..300))
-  recording = evidence.measured_recording(edit rng)
+  recording = account.measured_recording(edit rng)
   model = priced(recording, stalls_alone)
-  for scale in evidence.measured_scales(recording) {
-    there = evidence.samples_at(recording, scale)
-    known = recording.samples.filter_map(sample => evidence.nearest_stalls(sample, there))
+  for scale in account.measured_scales(recording) {
+    there = account.samples_at(recording, scale)
+    known = recording.samples.filter_map(sample => account.nearest_stalls(sample, there))
     expect model.events(scale) >= known.sum() - 2e-6
     if known.size == recording.samples.size {
       expect is_same_count(model.events(scale), known.sum())
@@ -287,11 +287,11 @@ test "at a measured gap, a sample has the stalls of the nearest bursts, unless i
 test "the same bursts at several measured gaps are each priced at what they cost per sample" {
   var rng = random.new(each(0..200))
   count = rng.between(30, 60)
-  bursts = evidence.random_bursts(edit rng, count)
-  scales = Set.of(List.filled_by(4, _ => max(evidence.random_scale(edit rng), 5))).keys()
+  bursts = account.random_bursts(edit rng, count)
+  scales = Set.of(List.filled_by(4, _ => max(account.random_scale(edit rng), 5))).keys()
   runs = scales.map(scale => {
     repeated = List.filled(rng.between(1, 3), bursts).flat_map(each => each)
-    evidence.random_run(edit rng, scale, repeated)
+    account.random_run(edit rng, scale, repeated)
   })
 
   samples = runs.flat_map(run => run)
@@ -304,21 +304,21 @@ test "the same bursts at several measured gaps are each priced at what they cost
 
 test "stalls go on from the measured gaps, and stay between those of two neighbours" {
   var rng = random.new(each(0..300))
-  recording = evidence.measured_recording(edit rng)
+  recording = account.measured_recording(edit rng)
   expect_between_measured_gaps(recording, stalls_alone, edit rng)
   expect_no_jump(recording, stalls_alone)
 }
 
 test "outside the measured gaps, a stall from above high is saved only as far as they show" {
   var rng = random.new(each(0..300))
-  recording = evidence.measured_recording(edit rng)
+  recording = account.measured_recording(edit rng)
   model = priced(recording, stalls_alone)
-  scales = evidence.measured_scales(recording)
+  scales = account.measured_scales(recording)
   for (nearest, scale) in [(scales[0], 1), (scales[scales.size - 1], 3000)] {
-    there = evidence.samples_at(recording, nearest)
+    there = account.samples_at(recording, nearest)
     unsaved = recording.samples.sum(sample => {
-      ample = F64(evidence.ample_stalls(sample))
-      min(ample, evidence.nearest_stalls(sample, there) else ample)
+      ample = F64(account.ample_stalls(sample))
+      min(ample, account.nearest_stalls(sample, there) else ample)
     })
 
     expect model.events(scale) >= unsaved - 2e-6
@@ -339,7 +339,7 @@ test "a burst that's only just above those at a measured gap doesn't bring cured
   samples = [10, 400].flat_map(scale => List.filled_by(100, _ => {
     burst = rng.between(100_000, 300_000)
     stalls = if scale == 10 { burst / 200 } else { 0 }
-    Sample { free: 2000 + 2 * evidence.gap_at(scale), burst, refaults: 0, stalls, scale }
+    Sample { free: 2000 + 2 * account.gap_at(scale), burst, refaults: 0, stalls, scale }
   }))
 
   largest = samples[100..].map(sample => sample.burst).max() else panic("there are samples")
@@ -360,8 +360,8 @@ test "between a gap that stalled and one that didn't, the stalls end where the b
 test "with one measured gap, refaults grow as if the other samples had been like its own" {
   var rng = random.new(each(0..100))
   (own, strays) =
-    (evidence.random_recording(edit rng, [30]), evidence.random_recording(edit rng, [9, 20]))
-  if not evidence.samples_at(strays, own.samples[0].scale).is_empty() { return }
+    (account.random_recording(edit rng, [30]), account.random_recording(edit rng, [9, 20]))
+  if not account.samples_at(strays, own.samples[0].scale).is_empty() { return }
 
   alone = priced(own, refaults_alone)
   model = priced(Recording { ..own, samples: own.samples + strays.samples }, refaults_alone)
@@ -373,9 +373,9 @@ test "with one measured gap, refaults grow as if the other samples had been like
 // A burst that's above all of a measured gap's, or that ends above high, has rules of its own.
 test "what stray samples counted makes no difference to any cost" {
   var rng = random.new(each(0..50))
-  bursts = evidence.random_bursts(edit rng, 30)
+  bursts = account.random_bursts(edit rng, 30)
   samples = [10, 50, 400].first_items(rng.between(1, 3))
-    .flat_map(scale => { evidence.random_run(edit rng, scale, bursts) })
+    .flat_map(scale => { account.random_run(edit rng, scale, bursts) })
 
   quiet = Sample { free: 2000, burst: bursts[0], refaults: 0, stalls: 0, scale: each(1, 30, 999) }
   stormy = Sample { ..quiet, free: 0, refaults: 1_000_000, stalls: 90_000 }

@@ -2,7 +2,7 @@ import random
 import ./descent { Candidate }
 import ./limits { ScaleRange }
 import ./trace { Sample }
-import ./workloads { Workload, prices }
+import ./simulated_zone { Workload, prices }
 
 const open = Limits { min_scale: 1, max_scale: 3000, min_gap: 0, max_gap: 1 }
 const dma = Zone { name: "DMA", size: 3840, min: 8 }
