@@ -1,5 +1,45 @@
 // Snapshots in the kernel's own layout, for the tests of the whole command.
 
+// `reserve` is the zone's MIN, which the kernel shows with the boost added.
+pub data KernelZone { name: Text = "Normal", free: Int, size: Int, reserve: Int, boost: Int = 0 }
+
+pub fn empty_zone(name: Str) -> KernelZone { KernelZone { name, free: 0, size: 0, reserve: 0 } }
+
+// `refaults` is a running total.
+pub data Node { refaults: Int, zones: List<KernelZone> }
+
+// An older kernel has no boost, and one counter of refaults.
+pub type Kernel = newer | older
+
+// Returns a snapshot with just the lines that are read. `counters` are those of /proc/vmstat.
+pub fn snapshot(scale: Int, nodes: [Node], counters: [Text], kernel: Kernel = :newer) -> Text {
+  var lines: List<Text> = ["snapshot {scale}"]
+  for number, node in nodes {
+    for at, zone in node.zones {
+      lines.push("Node {number}, zone {zone.name.pad_start(8)}")
+      if at == 0 {
+        lines.push("  per-node stats")
+        lines += refault_lines(node.refaults, kernel).map(line => "      {line}")
+      }
+
+      lines.push("  pages free     {zone.free}")
+      if kernel is :newer { lines.push("        boost    {zone.boost}") }
+      lines += ["        min      {zone.reserve + zone.boost}", "        managed  {zone.size}"]
+    }
+  }
+
+  lines += refault_lines(nodes.sum(node => node.refaults), kernel)
+  lines.extend(counters)
+  "{lines.join("\n")}\nend\n"
+}
+
+fn refault_lines(total: Int, kernel: Kernel) -> List<Text> {
+  match kernel {
+    :newer => ["workingset_refault_anon 0", "workingset_refault_file {total}"]
+    :older => ["workingset_refault {total}"]
+  }
+}
+
 // Returns the 14 lines of a snapshot of a machine with one zone. The counts are running totals.
 pub fn one_zone(
   scale: Int,
@@ -10,66 +50,8 @@ pub fn one_zone(
   reserve: Int = 16_000,
   boost: Int = 0,
 ) -> Text {
-  """
-    snapshot {scale}
-    Node 0, zone   Normal
-      per-node stats
-          workingset_refault_anon 0
-          workingset_refault_file {refaults}
-      pages free     {free}
-            boost    {boost}
-            min      {reserve + boost}
-            managed  4000000
-    workingset_refault_anon 0
-    workingset_refault_file {refaults}
-    pgalloc_normal {allocations}
-    allocstall_normal {stalls}
-    end
-
-    """
-}
-
-// Returns a snapshot of a machine whose Movable zone is empty. Its other numbers follow from the
-// time. It has 20 lines, and one for each of `movable_stalls`.
-pub fn with_empty_movable(second: Int, movable_stalls: [Text]) -> Text {
-  movable = "Node 0, zone  Movable\n  pages free     0\n        boost    0\n"
-    + "        min      0\n        managed  0\n"
-  counters = movable_stalls.map(total => "allocstall_movable {total}\n").join("")
-  one_zone(10, 22_000 + 100 * second, 9000 * second, 500 * second, second)
-    .replace("managed  4000000\n", "managed  4000000\n{movable}")
-    .replace("allocstall_normal", "pgalloc_movable 0\nallocstall_normal")
-    .replace("end\n", "{counters}end\n")
-}
-
-// One zone's numbers in a snapshot. `refaults` is its node's running total.
-pub data Normal { free: Int, size: Int, refaults: Int, reserve: Int = 4000, boost: Int = 0 }
-
-// Returns a snapshot at factor 50, with one zone on each node. With one node, it has 15 lines.
-pub fn of_nodes(zones: [Normal], allocations: Int, stalls: Int) -> Text {
-  var text = "snapshot 50\n"
-  for node, zone in zones {
-    text += """
-      Node {node}, zone   Normal
-        per-node stats
-            workingset_refault_anon 0
-            workingset_refault_file {zone.refaults}
-        pages free     {zone.free}
-              boost    {zone.boost}
-              min      {zone.reserve + zone.boost}
-              managed  {zone.size}
-
-      """
-  }
-
-  text + """
-    workingset_refault_anon 0
-    workingset_refault_file {zones.sum(zone => zone.refaults)}
-    pgalloc_normal {allocations}
-    allocstall_normal 0
-    allocstall_movable {stalls}
-    end
-
-    """
+  node = Node { refaults, zones: [KernelZone { free, size: 4_000_000, reserve, boost }] }
+  snapshot(scale, [node], ["pgalloc_normal {allocations}", "allocstall_normal {stalls}"])
 }
 
 // Returns three snapshots of a server whose Movable zone is empty, with all of a zone's lines.
@@ -164,36 +146,24 @@ pub fn two_node_recording() -> Text {
 }
 
 fn two_nodes(free: [Int; 3], refaults: [Int; 2], allocations: [Int; 2], stalls: [Int; 3]) -> Text {
-  """
-    snapshot 10
-    Node 0, zone      DMA
-      per-node stats
-          workingset_refault {refaults[0]}
-    {short_body(0, 0, 0)}
-    Node 0, zone    DMA32
-    {short_body(free[0], 2000, 500_000)}
-    Node 0, zone   Normal
-    {short_body(free[1], 8000, 2_000_000)}
-    Node 1, zone   Normal
-      per-node stats
-          workingset_refault {refaults[1]}
-    {short_body(free[2], 8000, 2_000_000)}
-    Node 1, zone  Movable
-    {short_body(0, 0, 0)}
-    workingset_refault {refaults.sum()}
-    pgalloc_dma 0
-    pgalloc_dma32 {allocations[0]}
-    pgalloc_normal {allocations[1]}
-    pgalloc_movable 0
-    allocstall_dma {stalls[0]}
-    allocstall_dma32 0
-    allocstall_normal {stalls[1]}
-    allocstall_movable {stalls[2]}
-    end
+  dma32 = KernelZone { name: "DMA32", free: free[0], size: 500_000, reserve: 2000 }
+  normal = KernelZone { free: free[1], size: 2_000_000, reserve: 8000 }
+  other_normal = KernelZone { ..normal, free: free[2] }
+  nodes = [
+    Node { refaults: refaults[0], zones: [empty_zone("DMA"), dma32, normal] },
+    Node { refaults: refaults[1], zones: [other_normal, empty_zone("Movable")] },
+  ]
 
-    """
-}
+  counters: List<Text> = [
+    "pgalloc_dma 0",
+    "pgalloc_dma32 {allocations[0]}",
+    "pgalloc_normal {allocations[1]}",
+    "pgalloc_movable 0",
+    "allocstall_dma {stalls[0]}",
+    "allocstall_dma32 0",
+    "allocstall_normal {stalls[1]}",
+    "allocstall_movable {stalls[2]}",
+  ]
 
-fn short_body(free: Int, reserve: Int, size: Int) -> Text {
-  "  pages free     {free}\n        min      {reserve}\n        managed  {size}"
+  snapshot(10, nodes, counters, :older)
 }

@@ -1,7 +1,7 @@
 // These tests run the real main on a simulated machine.
 import random
 import server/scenarios { CommandResult, run_command, write_file }
-import ./kernel_text { Normal, of_nodes, one_zone }
+import ./kernel_text { KernelZone, Node, empty_zone, one_zone }
 import ./report_account { Machine, MachineZone }
 import ./simulated_zone { Workload }
 import ./snapshot_account { Account, RecordingFile }
@@ -837,19 +837,35 @@ fn too_far(line_numbers: [Int]) -> List<Text> {
   line_numbers.map(number => "rec:{number}: the zones differ from the last snapshot's: snapshot 50")
 }
 
+// Returns a node that has one zone.
+fn node(free: Int, size: Int, refaults: Int, reserve: Int = 4000, boost: Int = 0) -> Node {
+  Node { refaults, zones: [KernelZone { free, size, reserve, boost }] }
+}
+
+// Returns a snapshot at factor 50. With one node, it has 15 lines.
+fn snapshot_of(nodes: [Node], allocations: Int, stalls: Int) -> Text {
+  counters: List<Text> = [
+    "pgalloc_normal {allocations}",
+    "allocstall_normal 0",
+    "allocstall_movable {stalls}",
+  ]
+
+  kernel_text.snapshot(50, nodes, counters)
+}
+
 // Returns a snapshot of one zone, whose free pages and counters follow from the time.
 fn at_second(second: Int, size: Int, reserve: Int = 4000, boost: Int = 0) -> Text {
-  zone = Normal { free: 9000 + 100 * second, size, refaults: 10 * second, reserve, boost }
-  of_nodes([zone], allocations: 1000 * second * second, stalls: second)
+  only = node(9000 + 100 * second, size, 10 * second, reserve, boost)
+  snapshot_of([only], allocations: 1000 * second * second, stalls: second)
 }
 
 test "a zone that gains a page keeps its recording, unless no drift is allowed" with scenarios {
   recording = [
-    of_nodes([Normal { free: 9500, size: 1_000_000, refaults: 0 }], 0, 0),
-    of_nodes([Normal { free: 9200, size: 1_000_000, refaults: 300 }], 8000, 40),
-    of_nodes([Normal { free: 11_000, size: 1_000_000, refaults: 700 }], 17_000, 100),
-    of_nodes([Normal { free: 10_000, size: 1_000_001, refaults: 900 }], 18_000, 100),
-    of_nodes([Normal { free: 12_000, size: 1_000_001, refaults: 1000 }], 18_500, 100),
+    snapshot_of([node(free: 9500, size: 1_000_000, refaults: 0)], 0, 0),
+    snapshot_of([node(free: 9200, size: 1_000_000, refaults: 300)], 8000, 40),
+    snapshot_of([node(free: 11_000, size: 1_000_000, refaults: 700)], 17_000, 100),
+    snapshot_of([node(free: 10_000, size: 1_000_001, refaults: 900)], 18_000, 100),
+    snapshot_of([node(free: 12_000, size: 1_000_001, refaults: 1000)], 18_500, 100),
   ]
 
   expected = """
@@ -923,9 +939,9 @@ test "a larger drift can be allowed" with scenarios {
 test "shares go by the earlier snapshot's sizes" with scenarios {
   sizes = [(1_005_000, 995_000), (996_000, 1_004_000), (1_000_000, 1_000_000)]
   recording = List.filled_by(3, second => {
-    first = Normal { free: 9000 + 100 * second, size: sizes[second].0, refaults: 10 * second }
-    other = Normal { ..first, free: first.free - 1000, size: sizes[second].1 }
-    of_nodes([first, other], allocations: 10_001 * second, stalls: 3 * second)
+    first = node(free: 9000 + 100 * second, size: sizes[second].0, refaults: 10 * second)
+    other = node(free: 8000 + 100 * second, size: sizes[second].1, refaults: 10 * second)
+    snapshot_of([first, other], allocations: 10_001 * second, stalls: 3 * second)
   })
 
   trace: List<Text> = [
@@ -941,10 +957,10 @@ test "shares go by the earlier snapshot's sizes" with scenarios {
 
 test "a reboot that changes a zone a little is listed as a fall" with scenarios {
   recording = [
-    of_nodes([Normal { free: 9000, size: 1_000_200, refaults: 700, reserve: 4001 }], 50_000, 20),
-    of_nodes([Normal { free: 9100, size: 1_000_200, refaults: 760, reserve: 4001 }], 53_000, 22),
-    of_nodes([Normal { free: 30_000, size: 1_000_000, refaults: 0 }], 400, 0),
-    of_nodes([Normal { free: 9300, size: 1_000_000, refaults: 90 }], 25_400, 7),
+    snapshot_of([node(free: 9000, size: 1_000_200, refaults: 700, reserve: 4001)], 50_000, 20),
+    snapshot_of([node(free: 9100, size: 1_000_200, refaults: 760, reserve: 4001)], 53_000, 22),
+    snapshot_of([node(free: 30_000, size: 1_000_000, refaults: 0)], 400, 0),
+    snapshot_of([node(free: 9300, size: 1_000_000, refaults: 90)], 25_400, 7),
   ]
 
   trace: List<Text> = [
@@ -969,7 +985,7 @@ test "--max-drift is refused without --snapshots, even if there are no zones" wi
 test "a wholly free zone that shrinks still gives a trace that can be read back" with scenarios {
   recording = List.filled_by(4, second => {
     size = 1_000_002 - second / 2 * 2
-    of_nodes([Normal { free: size - second % 2 * 3, size, refaults: 10 * second }], 900 * second, 0)
+    snapshot_of([node(size - second % 2 * 3, size, refaults: 10 * second)], 900 * second, 0)
   })
 
   options = "--zone 0/Normal=1000000:4000 --current 50"
@@ -988,6 +1004,21 @@ test "a wholly free zone that shrinks still gives a trace that can be read back"
   })
 }
 
+// Returns a snapshot of a machine whose Movable zone is empty. Its other numbers follow from the
+// time. It has 20 lines, and one for each of `movable_stalls`.
+fn with_empty_movable(second: Int, movable_stalls: [Text]) -> Text {
+  normal = KernelZone { free: 22_000 + 100 * second, size: 4_000_000, reserve: 16_000 }
+  only = Node { refaults: 500 * second, zones: [normal, empty_zone("Movable")] }
+  counters: List<Text> = [
+    "pgalloc_normal {9000 * second}",
+    "pgalloc_movable 0",
+    "allocstall_normal {second}",
+  ]
+
+  movable_counters = movable_stalls.map(total => "allocstall_movable {total}")
+  kernel_text.snapshot(10, [only], counters + movable_counters)
+}
+
 test "an empty zone's stalls aren't lost when a snapshot garbles or lacks their counter"
     with scenarios {
   missing = "a counter is missing, so no interval ends here: snapshot 10"
@@ -1000,10 +1031,10 @@ test "an empty zone's stalls aren't lost when a snapshot garbles or lacks their 
   }
 
   recording = [
-    kernel_text.with_empty_movable(0, ["0"]),
-    kernel_text.with_empty_movable(1, damaged),
-    kernel_text.with_empty_movable(2, ["200"]),
-    kernel_text.with_empty_movable(3, ["300"]),
+    with_empty_movable(0, ["0"]),
+    with_empty_movable(1, damaged),
+    with_empty_movable(2, ["200"]),
+    with_empty_movable(3, ["300"]),
   ]
 
   trace: List<Text> = [
