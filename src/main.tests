@@ -32,8 +32,56 @@ fn file_text(lines: [Text], ending: Str = "\n") -> Text {
   lines.map(line => line + ending).join("")
 }
 
-fn refused(message: Str) -> CommandResult {
-  CommandResult { exit_code: 2, stderr: "wmtune: {message}\n" }
+// Returns the list of unread lines that has these entries, which is nothing if there are none.
+fn listing(unread: [Text]) -> Text {
+  if unread.is_empty() { return "" }
+  "{unread.size.with_noun("trace line", "trace lines")} could not be read:\n{file_text(unread)}"
+}
+
+fn as_comments(text: Str) -> Text { file_text(text.lines().map(line => "# {line}")) }
+
+fn answered(report: Str, unread: [Text] = []) -> CommandResult {
+  if unread.is_empty() { return CommandResult { stdout: report } }
+  CommandResult { exit_code: 1, stdout: "{report}\n{listing(unread)}" }
+}
+
+fn refused(message: Str, stdout: Str = "") -> CommandResult {
+  CommandResult { exit_code: 2, stdout, stderr: "wmtune: {message}\n" }
+}
+
+fn no_samples(stdout: Str = "") -> CommandResult {
+  refused("the trace has no samples to fit", stdout)
+}
+
+// Runs the tool on one zone, whose gap is 400 pages for each factor, but at least 4,000.
+fn expect_advice(options: Str, trace: Str, report: Str, unread: [Text] = []) {
+  with_tool(() => {
+    expect run_command("-z Normal=4000000:16000 {options}", input: trace)
+      == answered(report, unread)
+  })
+}
+
+// Runs --print-trace on these snapshots, in a file that's named rec.
+fn expect_printed(options: Str, recording: [Text], trace: [Text], unread: [Text] = []) {
+  with_tool(() => {
+    write_file("rec", recording.join(""))
+    expect run_command("--snapshots --print-trace {options} rec") == CommandResult {
+      exit_code: if unread.is_empty() { 0 } else { 1 },
+      stdout: file_text(trace) + as_comments(listing(unread)),
+    }
+  })
+}
+
+fn expect_wrong_option(outcome: CommandResult, complaint: Str) {
+  expect outcome.exit_code == 2 and outcome.stdout == "" and outcome.stderr.contains(complaint)
+}
+
+fn numbers_in(line: Str) -> List<F64> {
+  line.words().filter_map(word => word.trim_suffix(".").to_float())
+}
+
+fn recommended_scale(report: [Str]) -> Int {
+  numbers_in(report[0]).last()?.to_int() else panic("the headline names a factor")
 }
 
 test "the whole report, for a factor that can't move" with scenarios {
@@ -141,10 +189,7 @@ test "a zone isn't told to narrow its gap below a burst that it holds now" with 
 
     """
 
-  with_tool(() => {
-    options = "-z Normal=4000000:16000 --current 400"
-    expect run_command(options, input: lucky_trace) == CommandResult { stdout: expected }
-  })
+  expect_advice("--current 400", lucky_trace, expected)
 }
 
 test "a burst that's larger than the gap keeps the gap from narrowing, but doesn't widen it"
@@ -163,10 +208,7 @@ test "a burst that's larger than the gap keeps the gap from narrowing, but doesn
 
     """
 
-  with_tool(() => {
-    options = "-z Normal=4000000:16000 --current 100"
-    expect run_command(options, input: trace) == CommandResult { stdout: expected }
-  })
+  expect_advice("--current 100", trace, expected)
 }
 
 test "recording under a lower factor lowers the margin" with scenarios {
@@ -183,10 +225,7 @@ test "recording under a lower factor lowers the margin" with scenarios {
 
     """
 
-  with_tool(() => {
-    options = "-z Normal=4000000:16000 --current 400"
-    expect run_command(options, input: trace) == CommandResult { stdout: expected }
-  })
+  expect_advice("--current 400", trace, expected)
 }
 
 test "the report says when the limits don't allow a margin" with scenarios {
@@ -204,10 +243,7 @@ test "the report says when the limits don't allow a margin" with scenarios {
 
     """
 
-  with_tool(() => {
-    options = "-z Normal=4000000:16000 --current 400 --max-scale 200"
-    expect run_command(options, input: lucky_trace) == CommandResult { stdout: expected }
-  })
+  expect_advice("--current 400 --max-scale 200", lucky_trace, expected)
 }
 
 test "the report names only the zone whose margin stopped the descent" with scenarios {
@@ -237,16 +273,12 @@ test "unread lines are listed by file and line, and don't change the advice" wit
   with_tool(() => {
     write_file("damaged", "# from the second run\r\n\r\nb 1 2 3 4\r\na 1 2")
     clean = run_command("-z a=100000:100 small").stdout
-    expect run_command("-z a=100000:100 small damaged") == CommandResult {
-      exit_code: 1,
-      stdout: clean + """
+    unread: List<Text> = [
+      "damaged:3: no --zone has this name: b 1 2 3 4",
+      "damaged:4: expected ZONE FREE BURST REFAULTS STALLS [SCALE]: a 1 2",
+    ]
 
-        2 trace lines could not be read:
-        damaged:3: no --zone has this name: b 1 2 3 4
-        damaged:4: expected ZONE FREE BURST REFAULTS STALLS [SCALE]: a 1 2
-
-        """,
-    }
+    expect run_command("-z a=100000:100 small damaged") == answered(clean, unread)
   })
 }
 
@@ -275,15 +307,10 @@ test "a line that was cut off inside its SCALE isn't a sample from another facto
     Watermarks are in pages. The limits allow factors from 1 to 1000.
     The trace is from factor 200 alone, so how refaults grow with the gap is assumed.
 
-    1 trace line could not be read:
-    -:4: the line has no ending, so it may be cut short: Normal 140000 2500 500 0 2
-
     """
 
-  with_tool(() => {
-    expect run_command("-z Normal=4000000:16000 --current 200", input: trace)
-      == CommandResult { exit_code: 1, stdout: expected }
-  })
+  unread = "-:4: the line has no ending, so it may be cut short: Normal 140000 2500 500 0 2"
+  expect_advice("--current 200", trace, expected, [unread])
 }
 
 test "each file's last line is judged by itself" with scenarios {
@@ -316,11 +343,8 @@ test "each file's last line is judged by itself" with scenarios {
 test "there's no advice if the only sample has no ending, however long its line is" with scenarios {
   line = " ".repeat(each(0, 200_000)) + "Normal 22000 9000 500 12"
   with_tool(() => {
-    expect run_command("-z Normal=4000000:16000 --current 10", input: line) == CommandResult {
-      ..refused("the trace has no samples to fit"),
-      stdout: "1 trace line could not be read:\n"
-        + "-:1: the line has no ending, so it may be cut short: {line}\n",
-    }
+    expect run_command("-z Normal=4000000:16000 --current 10", input: line)
+      == no_samples(listing(["-:1: the line has no ending, so it may be cut short: {line}"]))
   })
 }
 
@@ -385,11 +409,7 @@ test "wherever a trace is cut off, only its whole lines are used, and the rest i
     }
 
     shown = rest.replace("\t", " ").replace("\r", "\u{fffd}")
-    expect outcome == CommandResult {
-      exit_code: 1,
-      stdout: clean.stdout
-        + "\n1 trace line could not be read:\n{name}:{number}: {reason}: {shown}\n",
-    }
+    expect outcome == answered(clean.stdout, ["{name}:{number}: {reason}: {shown}"])
   })
 }
 
@@ -411,23 +431,18 @@ test "a line of any length is used, or listed in full" with scenarios {
   (operand, name) = each(("long", "long"), ("", "-"))
   with_tool(() => {
     write_file("long", trace)
-    expect run_command("-z a=100000:100 {operand}", input: trace) == CommandResult {
-      exit_code: 1,
-      stdout: run_command("-z a=100000:100 small").stdout
-        + "\n1 trace line could not be read:\n"
-        + "{name}:2: expected ZONE FREE BURST REFAULTS STALLS [SCALE]: {damage}\n",
-    }
+    clean = run_command("-z a=100000:100 small").stdout
+    unread = "{name}:2: expected ZONE FREE BURST REFAULTS STALLS [SCALE]: {damage}"
+    expect run_command("-z a=100000:100 {operand}", input: trace) == answered(clean, [unread])
   })
 }
 
 test "there's no advice without a trace, samples or an allowed factor" with scenarios {
   with_tool(() => {
     expect run_command("-z a=1000 small x") == refused("\"x\": no such file or folder")
-    expect run_command("-z a=1000", input: "") == refused("the trace has no samples to fit")
-    expect run_command("-z a=1000", input: "b 1 2 3 4") == CommandResult {
-      ..refused("the trace has no samples to fit"),
-      stdout: "1 trace line could not be read:\n-:1: no --zone has this name: b 1 2 3 4\n",
-    }
+    expect run_command("-z a=1000", input: "") == no_samples()
+    expect run_command("-z a=1000", input: "b 1 2 3 4")
+      == no_samples(listing(["-:1: no --zone has this name: b 1 2 3 4"]))
 
     expect run_command("-z a=1000:800 small") == refused(
       "no scale factor in the allowed range keeps every gap within its bounds (a allows none)"
@@ -452,11 +467,7 @@ table Mistake    | arguments: Str                         | complaint: Str {
 }
 
 test "a wrong option is refused" (mistake: Mistake) with scenarios {
-  with_tool(() => {
-    outcome = run_command("{mistake.arguments} small")
-    expect outcome.exit_code == 2 and outcome.stdout == ""
-    expect outcome.stderr.contains(mistake.complaint)
-  })
+  with_tool(() => expect_wrong_option(run_command("{mistake.arguments} small"), mistake.complaint))
 }
 
 // This checks the spec's rules on the printed numbers alone.
@@ -473,7 +484,7 @@ test "what's printed keeps to the options" with scenarios {
 
     expect outcome.exit_code == 0
     lines = outcome.stdout.lines()
-    scale = numbers_in(lines[0]).last() else panic("the headline names a factor")
+    scale = F64(recommended_scale(lines))
     expect F64(min_scale) <= scale <= F64(max_scale)
     if lines[0].starts_with("Improvement") {
       expect numbers_in(lines[1])[0] < numbers_in(lines[1])[1]
@@ -487,10 +498,6 @@ test "what's printed keeps to the options" with scenarios {
       }
     }
   })
-}
-
-fn numbers_in(line: Str) -> List<F64> {
-  line.words().filter_map(word => word.trim_suffix(".").to_float())
 }
 
 test "on any machine, the output agrees with a plain account of the rules" with scenarios {
@@ -509,7 +516,7 @@ test "on any machine, the output agrees with a plain account of the rules" with 
   for at, file in files {
     for index, line in file {
       if line.starts_with("stray") {
-        unread.push("{names[at]}:{index + 1}: no --zone has this name: {line}\n")
+        unread.push("{names[at]}:{index + 1}: no --zone has this name: {line}")
       }
     }
   }
@@ -517,15 +524,14 @@ test "on any machine, the output agrees with a plain account of the rules" with 
   with_tool(() => {
     for at in 1..files.size { write_file(names[at], file_text(files[at], "\r\n")) }
     outcome = run_command("{machine.arguments()} {names.join(" ")}", input: file_text(files[0]))
-    heading = "{unread.size.with_noun("trace line", "trace lines")} could not be read:\n"
-    listing = if unread.is_empty() { "" } else { heading + unread.join("") }
+    listed = listing(unread)
     if machine.allowed_scales().is_empty() or machine.zones.all(zone => zone.intervals.is_empty()) {
-      expect outcome.exit_code == 2 and outcome.stdout == listing and outcome.stderr != ""
+      expect outcome.exit_code == 2 and outcome.stdout == listed and outcome.stderr != ""
       return
     }
 
     expect outcome.exit_code == (if unread.is_empty() { 0 } else { 1 }) and outcome.stderr == ""
-    expect outcome.stdout.ends_with(if unread.is_empty() { "assumed.\n" } else { "\n\n{listing}" })
+    expect outcome.stdout.ends_with(if unread.is_empty() { "assumed.\n" } else { "\n\n{listed}" })
     expect_report(machine, outcome.stdout.lines())
   })
 }
@@ -543,7 +549,7 @@ test "on any quiet machine, each zone keeps its margin, or the report says that 
     if is_refused { return }
 
     lines = outcome.stdout.lines()
-    scale = numbers_in(lines[0]).last()?.to_int() else panic("the headline names a factor")
+    scale = recommended_scale(lines)
     expect machine.considered_scales().has(scale)
 
     // The remarks on margins follow the range, and all that comes after them is about the trace.
@@ -556,7 +562,7 @@ test "on any quiet machine, each zone keeps its margin, or the report says that 
 
 fn expect_report(machine: Machine, lines: [Str]) {
   allowed = machine.allowed_scales()
-  scale = numbers_in(lines[0]).last()?.to_int() else panic("the headline names a factor")
+  scale = recommended_scale(lines)
   expect machine.considered_scales().has(scale)
   expect lines[5 + machine.zones.size].ends_with(
     "from {allowed[0]} to {allowed[allowed.size - 1]}."
@@ -658,33 +664,27 @@ test "there's no advice from snapshots without an interval, or if a file is miss
     + one_zone(10, 21_000, 4000, 600, 0).trim_suffix("end\n")
     + one_zone(10, 22_000, 6000, 900, 0)
   with_tool(() => {
-    expect run_command("--snapshots", input: recording) == CommandResult {
-      ..refused("the trace has no samples to fit"),
-      stdout: "1 trace line could not be read:\n-:15: the snapshot is incomplete: snapshot 10\n",
-    }
+    expect run_command("--snapshots", input: recording)
+      == no_samples(listing(["-:15: the snapshot is incomplete: snapshot 10"]))
 
-    expect run_command("--snapshots", input: "") == refused("the trace has no samples to fit")
+    expect run_command("--snapshots", input: "") == no_samples()
     expect run_command("--snapshots - x", input: recording)
       == refused("\"x\": no such file or folder")
   })
 }
 
 test "the printed trace has the options, and then each interval's samples" with scenarios {
-  expected = """
-    # --zone 0/DMA=4000:16 --zone 0/DMA32=496000:1984 --zone 0/Normal=3500000:14000 --current 50
-    0/DMA 3900 0 2 0 50
-    0/DMA32 6500 1000 248 0 50
-    0/Normal 45000 9000 1750 0 50
-    0/DMA 3900 0 2 0 50
-    0/DMA32 5000 2500 310 0 50
-    0/Normal 33000 28000 2189 281 50
+  trace: List<Text> = [
+    "# --zone 0/DMA=4000:16 --zone 0/DMA32=496000:1984 --zone 0/Normal=3500000:14000 --current 50",
+    "0/DMA 3900 0 2 0 50",
+    "0/DMA32 6500 1000 248 0 50",
+    "0/Normal 45000 9000 1750 0 50",
+    "0/DMA 3900 0 2 0 50",
+    "0/DMA32 5000 2500 310 0 50",
+    "0/Normal 33000 28000 2189 281 50",
+  ]
 
-    """
-
-  with_tool(() => {
-    write_file("rec", kernel_text.server_recording())
-    expect run_command("--snapshots --print-trace rec") == CommandResult { stdout: expected }
-  })
+  expect_printed("", [kernel_text.server_recording()], trace)
 }
 
 test "an older kernel's counters are shared among the zones of two nodes" with scenarios {
@@ -727,38 +727,34 @@ test "the trace of several files is printed whatever the limits allow" with scen
 }
 
 test "the printed trace ends with the unread lines, as comments" with scenarios {
-  recording = "# web tier\nnohup: ignoring input\n"
-    + one_zone(10, 23_000, 1000, 100, 5)
-    + one_zone(10, 21_000, 4000, 600, 7)
-    + one_zone(10, 3_000_000, 90_000, 0, 0)
-    + one_zone(10, 2_900_000, 190_000, 20, 0)
-    + one_zone(200, 2_800_000, 290_000, 50, 0).trim_suffix("\n")
-  expected = """
-    # --zone 0/Normal=4000000:16000 --current 10
-    0/Normal 23000 3000 500 2 10
-    0/Normal 3000000 100000 20 0 10
-    # 3 trace lines could not be read:
-    # rec:2: the line is outside any snapshot: nohup: ignoring input
-    # rec:31: a counter fell, so no interval ends here: snapshot 10
-    # rec:59: the snapshot is incomplete: snapshot 200
+  recording: List<Text> = [
+    "# web tier\nnohup: ignoring input\n",
+    one_zone(10, 23_000, 1000, 100, 5),
+    one_zone(10, 21_000, 4000, 600, 7),
+    one_zone(10, 3_000_000, 90_000, 0, 0),
+    one_zone(10, 2_900_000, 190_000, 20, 0),
+    one_zone(200, 2_800_000, 290_000, 50, 0).trim_suffix("\n"),
+  ]
 
-    """
+  trace: List<Text> = [
+    "# --zone 0/Normal=4000000:16000 --current 10",
+    "0/Normal 23000 3000 500 2 10",
+    "0/Normal 3000000 100000 20 0 10",
+  ]
 
-  with_tool(() => {
-    write_file("rec", recording)
-    expect run_command("--snapshots --print-trace rec")
-      == CommandResult { exit_code: 1, stdout: expected }
-  })
+  unread: List<Text> = [
+    "rec:2: the line is outside any snapshot: nohup: ignoring input",
+    "rec:31: a counter fell, so no interval ends here: snapshot 10",
+    "rec:59: the snapshot is incomplete: snapshot 200",
+  ]
+
+  expect_printed("", recording, trace, unread)
 }
 
 test "with no interval, only the unread lines are printed" with scenarios {
   with_tool(() => {
     expect run_command("--snapshots --print-trace", input: one_zone(10, 1, 1, 1, 1) + "a\rb\n")
-      == CommandResult {
-        ..refused("the trace has no samples to fit"),
-        stdout: "# 1 trace line could not be read:\n"
-          + "# -:15: the line is outside any snapshot: a\u{fffd}b\n",
-      }
+      == no_samples(as_comments(listing(["-:15: the line is outside any snapshot: a\u{fffd}b"])))
 
     expect run_command("--snapshots --print-trace x") == refused("\"x\": no such file or folder")
   })
@@ -790,10 +786,9 @@ test "so do recordings that garble, repeat or lack any kind's counter" with scen
 }
 
 fn expect_account(options: Str, files: [RecordingFile], account: Account, edit rng: random.Rng) {
-  heading = "{account.unread.size.with_noun("trace line", "trace lines")} could not be read:"
-  listing = if account.unread.is_empty() { [] } else { [heading] + account.unread }
+  listed = listing(account.unread)
   trace = if account.samples.is_empty() { [] } else { ["# {account.options}"] + account.samples }
-  exit_code: u8 = if trace.is_empty() { 2 } else if listing.is_empty() { 0 } else { 1 }
+  exit_code: u8 = if trace.is_empty() { 2 } else if listed.is_empty() { 0 } else { 1 }
 
   operands = files.map(file => file.name).join(" ")
   input = file_text(files[0].lines())
@@ -801,12 +796,12 @@ fn expect_account(options: Str, files: [RecordingFile], account: Account, edit r
   with_tool(() => {
     for file in files[1..] { write_file(file.name, file_text(file.lines(), "\r\n")) }
     printed = run_command("{options} --print-trace {limits} {operands}", input: input)
-    expect printed.stdout == file_text(trace + listing.map(line => "# {line}"))
+    expect printed.stdout == file_text(trace) + as_comments(listed)
     expect printed.exit_code == exit_code
 
     direct = run_command("{options} {limits} {operands}", input: input)
     if trace.is_empty() {
-      expect direct.exit_code == 2 and direct.stdout == file_text(listing)
+      expect direct.exit_code == 2 and direct.stdout == listed
       return
     }
 
@@ -815,22 +810,10 @@ fn expect_account(options: Str, files: [RecordingFile], account: Account, edit r
     is_refused = replayed.exit_code == 2
     expect direct == CommandResult {
       exit_code: if is_refused { 2 } else { exit_code },
-      stdout: replayed.stdout
-        + (if is_refused or listing.is_empty() { "" } else { "\n" })
-        + file_text(listing),
+      stdout: replayed.stdout + (if is_refused or listed.is_empty() { "" } else { "\n" }) + listed,
       stderr: replayed.stderr,
     }
   })
-}
-
-fn expect_printed(options: Str, recording: [Text], trace: [Text], unread: [Text] = []) {
-  heading = "# {unread.size.with_noun("trace line", "trace lines")} could not be read:\n"
-  listing = if unread.is_empty() { "" } else { heading + file_text(unread.map(line => "# {line}")) }
-  write_file("rec", recording.join(""))
-  expect run_command("--snapshots --print-trace {options} rec") == CommandResult {
-    exit_code: if unread.is_empty() { 0 } else { 1 },
-    stdout: file_text(trace) + listing,
-  }
 }
 
 fn too_far(line_numbers: [Int]) -> List<Text> {
@@ -883,12 +866,10 @@ test "a zone that gains a page keeps its recording, unless no drift is allowed" 
   with_tool(() => {
     expect run_command("--snapshots", input: recording.join(""))
       == CommandResult { stdout: expected }
-    trace: List<Text> = [
-      "# --zone 0/Normal=1000001:4000 --current 50",
-      "0/Normal 10000 500 100 0 50",
-    ]
-    expect_printed("--max-drift 0", recording, trace, too_far([1, 16, 31]))
   })
+
+  trace: List<Text> = ["# --zone 0/Normal=1000001:4000 --current 50", "0/Normal 10000 500 100 0 50"]
+  expect_printed("--max-drift 0", recording, trace, too_far([1, 16, 31]))
 }
 
 test "by default, a size or a MIN may be off by exactly 1%" with scenarios {
@@ -910,13 +891,13 @@ test "by default, a size or a MIN may be off by exactly 1%" with scenarios {
     "0/Normal 9500 11000 10 1 50",
   ]
 
-  with_tool(() => expect_printed("", recording, trace, too_far([1, 46, 61, 106])))
+  expect_printed("", recording, trace, too_far([1, 46, 61, 106]))
 }
 
 test "slow drift doesn't add up" with scenarios {
   recording = List.filled_by(5, second => at_second(second, 976_000 + 6000 * second))
   trace: List<Text> = ["# --zone 0/Normal=1000000:4000 --current 50", "0/Normal 9300 7000 10 1 50"]
-  with_tool(() => expect_printed("", recording, trace, too_far([1, 16, 31])))
+  expect_printed("", recording, trace, too_far([1, 16, 31]))
 }
 
 test "a larger drift can be allowed" with scenarios {
@@ -933,7 +914,7 @@ test "a larger drift can be allowed" with scenarios {
     "0/Normal 9200 5000 10 1 50",
   ]
 
-  with_tool(() => expect_printed("--max-drift 0.1", recording, trace, too_far([1])))
+  expect_printed("--max-drift 0.1", recording, trace, too_far([1]))
 }
 
 test "shares go by the earlier snapshot's sizes" with scenarios {
@@ -952,7 +933,7 @@ test "shares go by the earlier snapshot's sizes" with scenarios {
     "1/Normal 8100 5021 10 2 50",
   ]
 
-  with_tool(() => expect_printed("", recording, trace))
+  expect_printed("", recording, trace)
 }
 
 test "a reboot that changes a zone a little is listed as a fall" with scenarios {
@@ -970,15 +951,14 @@ test "a reboot that changes a zone a little is listed as a fall" with scenarios 
   ]
 
   fall = "rec:31: a counter fell, so no interval ends here: snapshot 50"
-  with_tool(() => expect_printed("", recording, trace, [fall]))
+  expect_printed("", recording, trace, [fall])
 }
 
 test "--max-drift is refused without --snapshots, even if there are no zones" with scenarios {
   options = each("--zone Normal=1000000:4000 --max-drift 0.02", "--max-drift 0")
   with_tool(() => {
     outcome = run_command(options, input: "Normal 9500 8000 300 40\n")
-    expect outcome.exit_code == 2 and outcome.stdout == ""
-    expect outcome.stderr.contains("--max-drift needs --snapshots")
+    expect_wrong_option(outcome, "--max-drift needs --snapshots")
   })
 }
 
@@ -1000,8 +980,9 @@ test "a wholly free zone that shrinks still gives a trace that can be read back"
     direct = run_command("--snapshots", input: recording.join(""))
     printed = run_command("--snapshots --print-trace", input: recording.join(""))
     expect direct.exit_code == 0 and run_command(options, input: printed.stdout) == direct
-    expect_printed("", recording, trace)
   })
+
+  expect_printed("", recording, trace)
 }
 
 // Returns a snapshot of a machine whose Movable zone is empty. Its other numbers follow from the
@@ -1042,15 +1023,7 @@ test "an empty zone's stalls aren't lost when a snapshot garbles or lacks their 
     "0/Normal 22200 9000 500 101 10",
   ]
 
-  with_tool(() => expect_printed("", recording, trace, unread))
-}
-
-// Runs the tool on one zone, whose gap is 400 pages for each factor, but at least 4,000.
-fn expect_advice(options: Str, trace: Str, expected: Str) {
-  with_tool(() => {
-    expect run_command("-z Normal=4000000:16000 {options}", input: trace)
-      == CommandResult { stdout: expected }
-  })
+  expect_printed("", recording, trace, unread)
 }
 
 test "stalls with ample free pages aren't saved" with scenarios {
