@@ -8,6 +8,11 @@ pub fn empty_zone(name: Str) -> KernelZone { KernelZone { name, free: 0, size: 0
 // `refaults` is a running total.
 pub data Node { refaults: Int, zones: List<KernelZone> }
 
+// Returns a node that has one zone.
+pub fn node_of(free: Int, size: Int, refaults: Int, reserve: Int = 4000, boost: Int = 0) -> Node {
+  Node { refaults, zones: [KernelZone { free, size, reserve, boost }] }
+}
+
 // An older kernel has no boost, and one counter of refaults.
 pub type Kernel = newer | older
 
@@ -40,6 +45,10 @@ fn refault_lines(total: Int, kernel: Kernel) -> List<Text> {
   }
 }
 
+pub fn normal_counters(allocations: Int, stalls: Int) -> List<Text> {
+  ["pgalloc_normal {allocations}", "allocstall_normal {stalls}"]
+}
+
 // Returns the 14 lines of a snapshot of a machine with one zone. The counts are running totals.
 pub fn one_zone(
   scale: Int,
@@ -50,8 +59,8 @@ pub fn one_zone(
   reserve: Int = 16_000,
   boost: Int = 0,
 ) -> Text {
-  node = Node { refaults, zones: [KernelZone { free, size: 4_000_000, reserve, boost }] }
-  snapshot(scale, [node], ["pgalloc_normal {allocations}", "allocstall_normal {stalls}"])
+  only = node_of(free, 4_000_000, refaults, reserve, boost)
+  snapshot(scale, [only], normal_counters(allocations, stalls))
 }
 
 // Returns three snapshots of a server whose Movable zone is empty, with all of a zone's lines.

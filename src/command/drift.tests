@@ -1,27 +1,16 @@
 // Snapshots whose zones differ a little from the machine's.
 import server/scenarios { CommandResult, run_command }
-import ../kernel_text { KernelZone, Node }
+import ../kernel_text { Node, node_of, normal_counters, snapshot }
 import ../main { expect_printed, with_tool }
-
-// Returns a node that has one zone.
-fn node(free: Int, size: Int, refaults: Int, reserve: Int = 4000, boost: Int = 0) -> Node {
-  Node { refaults, zones: [KernelZone { free, size, reserve, boost }] }
-}
 
 // Returns a snapshot at factor 50. With one node, it has 15 lines.
 fn snapshot_of(nodes: [Node], allocations: Int, stalls: Int) -> Text {
-  counters: List<Text> = [
-    "pgalloc_normal {allocations}",
-    "allocstall_normal 0",
-    "allocstall_movable {stalls}",
-  ]
-
-  kernel_text.snapshot(50, nodes, counters)
+  snapshot(50, nodes, normal_counters(allocations, 0) + ["allocstall_movable {stalls}"])
 }
 
 // Returns a snapshot of one zone, whose free pages and counters follow from the time.
 fn at_second(second: Int, size: Int, reserve: Int = 4000, boost: Int = 0) -> Text {
-  only = node(9000 + 100 * second, size, 10 * second, reserve, boost)
+  only = node_of(9000 + 100 * second, size, 10 * second, reserve, boost)
   snapshot_of([only], allocations: 1000 * second * second, stalls: second)
 }
 
@@ -31,11 +20,11 @@ fn too_far(line_numbers: [Int]) -> List<Text> {
 
 test "a zone that gains a page keeps its recording, unless no drift is allowed" with scenarios {
   recording = [
-    snapshot_of([node(free: 9500, size: 1_000_000, refaults: 0)], 0, 0),
-    snapshot_of([node(free: 9200, size: 1_000_000, refaults: 300)], 8000, 40),
-    snapshot_of([node(free: 11_000, size: 1_000_000, refaults: 700)], 17_000, 100),
-    snapshot_of([node(free: 10_000, size: 1_000_001, refaults: 900)], 18_000, 100),
-    snapshot_of([node(free: 12_000, size: 1_000_001, refaults: 1000)], 18_500, 100),
+    snapshot_of([node_of(free: 9500, size: 1_000_000, refaults: 0)], 0, 0),
+    snapshot_of([node_of(free: 9200, size: 1_000_000, refaults: 300)], 8000, 40),
+    snapshot_of([node_of(free: 11_000, size: 1_000_000, refaults: 700)], 17_000, 100),
+    snapshot_of([node_of(free: 10_000, size: 1_000_001, refaults: 900)], 18_000, 100),
+    snapshot_of([node_of(free: 12_000, size: 1_000_001, refaults: 1000)], 18_500, 100),
   ]
 
   expected = """
@@ -107,8 +96,8 @@ test "a larger drift can be allowed" with scenarios {
 test "shares go by the earlier snapshot's sizes" with scenarios {
   sizes = [(1_005_000, 995_000), (996_000, 1_004_000), (1_000_000, 1_000_000)]
   recording = List.filled_by(3, second => {
-    first = node(free: 9000 + 100 * second, size: sizes[second].0, refaults: 10 * second)
-    other = node(free: 8000 + 100 * second, size: sizes[second].1, refaults: 10 * second)
+    first = node_of(free: 9000 + 100 * second, size: sizes[second].0, refaults: 10 * second)
+    other = node_of(free: 8000 + 100 * second, size: sizes[second].1, refaults: 10 * second)
     snapshot_of([first, other], allocations: 10_001 * second, stalls: 3 * second)
   })
 
@@ -125,10 +114,10 @@ test "shares go by the earlier snapshot's sizes" with scenarios {
 
 test "a reboot that changes a zone a little is listed as a fall" with scenarios {
   recording = [
-    snapshot_of([node(free: 9000, size: 1_000_200, refaults: 700, reserve: 4001)], 50_000, 20),
-    snapshot_of([node(free: 9100, size: 1_000_200, refaults: 760, reserve: 4001)], 53_000, 22),
-    snapshot_of([node(free: 30_000, size: 1_000_000, refaults: 0)], 400, 0),
-    snapshot_of([node(free: 9300, size: 1_000_000, refaults: 90)], 25_400, 7),
+    snapshot_of([node_of(free: 9000, size: 1_000_200, refaults: 700, reserve: 4001)], 50_000, 20),
+    snapshot_of([node_of(free: 9100, size: 1_000_200, refaults: 760, reserve: 4001)], 53_000, 22),
+    snapshot_of([node_of(free: 30_000, size: 1_000_000, refaults: 0)], 400, 0),
+    snapshot_of([node_of(free: 9300, size: 1_000_000, refaults: 90)], 25_400, 7),
   ]
 
   trace: List<Text> = [
@@ -144,7 +133,7 @@ test "a reboot that changes a zone a little is listed as a fall" with scenarios 
 test "a wholly free zone that shrinks still gives a trace that can be read back" with scenarios {
   recording = List.filled_by(4, second => {
     size = 1_000_002 - second / 2 * 2
-    snapshot_of([node(size - second % 2 * 3, size, refaults: 10 * second)], 900 * second, 0)
+    snapshot_of([node_of(size - second % 2 * 3, size, refaults: 10 * second)], 900 * second, 0)
   })
 
   options = "--zone 0/Normal=1000000:4000 --current 50"

@@ -1,6 +1,6 @@
 // The options, their defaults, and those that are refused.
 import server/scenarios { run_command, write_file }
-import ../main { expect_wrong_option, numbers_in, recommended_scale, with_tool }
+import ../main { answered, expect_wrong_option, numbers_in, recommended_scale, with_tool }
 import ../simulated_zone { Workload }
 import ../zones { Scale }
 
@@ -27,6 +27,30 @@ test "the prices, the current factor and the default min all reach the report" w
     expect output.contains("against 2100.000 ms now") and output.contains("from 77 to ")
     expect output.lines()[4].words().get(2) == "1024"
     expect output.ends_with("Where --zone gave no MIN, the kernel's default at boot is assumed.\n")
+  })
+}
+
+test "the limits may leave just the current factor, which is priced at the given costs"
+    with scenarios {
+  options = "-z Normal=262144 --current 77 --min-gap 0.0076 --max-scale 77 "
+    + "--refault-cost 1ms --stall-cost 1s"
+  expected = """
+    No change: keep vm.watermark_scale_factor at 77.
+    The predicted cost is 2100.000 ms, and no cheaper factor was found.
+
+    zone    samples   min   low  high  cost (ms)  cost now (ms)
+    Normal        2  1024  3042  5060   2100.000       2100.000
+
+    Watermarks are in pages. The limits allow factors from 77 to 77.
+    77 is at the end of that range.
+    The trace is from factor 77 alone, so how refaults grow with the gap is assumed.
+    Where --zone gave no MIN, the kernel's default at boot is assumed.
+
+    """
+
+  with_tool(() => {
+    expect run_command(options, input: "Normal 4000 900 60 0\nNormal 3100 2500 40 2\n")
+      == answered(expected)
   })
 }
 

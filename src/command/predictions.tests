@@ -1,6 +1,6 @@
 // Advice that rests on measured gaps, or on stalls that no factor can save.
 import server/scenarios { run_command }
-import ../main { expect_advice, with_tool }
+import ../main { answered, expect_advice, with_tool }
 
 test "stalls with ample free pages aren't saved" with scenarios {
   trace = "Normal 100000 2000 100 0\nNormal 100000 3000 100 2\n".repeat(30)
@@ -99,6 +99,52 @@ test "a sample has the stalls of the nearest bursts at a measured gap" with scen
     """
 
   expect_advice("--min-scale 50 --max-scale 50", trace, expected)
+}
+
+const rising_refaults =
+  "Normal 100000 2000 400 0 20\n".repeat(30) + "Normal 100000 2000 1600 0 40\n".repeat(30)
+
+test "the square root of the refaults goes evenly from one measured gap to the next"
+    with scenarios {
+  expected = """
+    Improvement: change vm.watermark_scale_factor from 30 to 20.
+    The predicted cost is 2400.000 ms, against 5400.000 ms now, which saves 55.6%.
+
+    zone    samples    min    low   high  cost (ms)  cost now (ms)
+    Normal       60  16000  24000  32000   2400.000       5400.000
+
+    Watermarks are in pages. The limits allow factors from 20 to 1000.
+    20 is at the end of that range.
+
+    """
+
+  expect_advice("--current 30 --min-scale 20", rising_refaults, expected)
+}
+
+test "beyond the measured gaps, refaults that rose go on rising, and those that fell stay level"
+    with scenarios {
+  falling_refaults =
+    "DMA32 30000 200 500 0 20\n".repeat(30) + "DMA32 30000 200 100 0 40\n".repeat(30)
+  options =
+    "-z DMA32=480000:1960 -z Normal=4000000:16000 --current 20 --min-scale 60 --max-scale 60"
+  expected = """
+    No saving: vm.watermark_scale_factor 20 breaks the limits, and 60 is the best found within them.
+    The predicted cost is 17400.000 ms, against 5400.000 ms now.
+
+    zone    samples    min    low   high  cost (ms)  cost now (ms)
+    DMA32        60   1960   4840   7720    600.000       3000.000
+    Normal       60  16000  40000  64000  16800.000       2400.000
+
+    Watermarks are in pages. The limits allow factors from 60 to 60.
+    60 is at the end of that range.
+    Zone DMA32 was traced at factors 20 to 40, so its cost at 60 is extrapolated.
+    Zone Normal was traced at factors 20 to 40, so its cost at 60 is extrapolated.
+
+    """
+
+  with_tool(() => {
+    expect run_command(options, input: falling_refaults + rising_refaults) == answered(expected)
+  })
 }
 
 const steady_load = "Normal 22000 2000 400 0\nNormal 22000 12000 400 20\n"

@@ -1,6 +1,6 @@
 // The advice and the printed trace from the kernel's own snapshots.
 import server/scenarios { CommandResult, run_command, write_file }
-import ../kernel_text { KernelZone, Node, empty_zone, one_zone }
+import ../kernel_text { KernelZone, Node, empty_zone, node_of, normal_counters, one_zone, snapshot }
 import ../main { as_comments, expect_printed, listing, no_samples, refused, with_tool }
 
 test "the advice from snapshots is for the zones and the factor that they give" with scenarios {
@@ -107,6 +107,35 @@ test "an older kernel's counters are shared among the zones of two nodes" with s
   })
 }
 
+test "a Device zone shares the refaults, and so do all zones for a node with no memory"
+    with scenarios {
+  normal = KernelZone { free: 17_000, size: 3_000_000, reserve: 12_000 }
+  device = KernelZone { name: "Device", free: 700, size: 1_000_000, reserve: 0 }
+  before = [
+    Node { refaults: 100, zones: [normal, device] },
+    Node { refaults: 5, zones: [empty_zone("Normal")] },
+  ]
+
+  after = [
+    Node { refaults: 501, zones: [KernelZone { ..normal, free: 16_000 }, device] },
+    Node { refaults: 15, zones: [empty_zone("Normal")] },
+  ]
+
+  recording =
+    snapshot(10, before, normal_counters(1000, 0)) + snapshot(10, after, normal_counters(8000, 9))
+  expected = """
+    # --zone 0/Normal=3000000:12000 --zone 0/Device=1000000:0 --current 10
+    0/Normal 17000 7000 309 9 10
+    0/Device 700 0 102 0 10
+
+    """
+
+  with_tool(() => {
+    expect run_command("--snapshots --print-trace", input: recording)
+      == CommandResult { stdout: expected }
+  })
+}
+
 test "the trace of several files is printed whatever the limits allow" with scenarios {
   monday = one_zone(10, 23_000, 1000, 100, 0)
     + one_zone(10, 21_000, 4000, 600, 0, boost: 5000)
@@ -162,6 +191,49 @@ test "with no interval, only the unread lines are printed" with scenarios {
   })
 }
 
+test "the last snapshot of one file makes no interval with the first of the next" with scenarios {
+  (monday, tuesday) = (
+    snapshot(50, [node_of(9000, 1_000_000, 0)], normal_counters(100, 0)),
+    snapshot(50, [node_of(9100, 1_000_000, 10)], normal_counters(900, 1)),
+  )
+
+  with_tool(() => {
+    write_file("mon", monday + "Terminated\n")
+    write_file("tue", tuesday)
+    expect run_command("--snapshots --print-trace mon tue")
+      == no_samples(as_comments(listing(["mon:15: the line is outside any snapshot: Terminated"])))
+  })
+}
+
+test "a fall is listed before a missing counter, and an older kernel's counter is another one"
+    with scenarios {
+  wholly_free = node_of(free: 1_000_150, size: 1_000_200, refaults: 0)
+  recording = [
+    snapshot(50, [wholly_free], normal_counters(100, 0) + ["allocstall_movable 0"]),
+    snapshot(
+      50,
+      [node_of(900_000, 1_000_000, 10)],
+      normal_counters(1000, 0) + ["allocstall_movable 3"],
+    ),
+    snapshot(50, [node_of(9000, 1_000_000, 20)], normal_counters(50, 0)),
+    snapshot(50, [node_of(9100, 1_000_000, 30)], normal_counters(950, 0), :older),
+    snapshot(50, [node_of(9200, 1_000_000, 70)], normal_counters(2950, 4), :older),
+  ]
+
+  trace: List<Text> = [
+    "# --zone 0/Normal=1000000:4000 --current 50",
+    "0/Normal 1000000 900 10 3 50",
+    "0/Normal 9100 2000 40 4 50",
+  ]
+
+  unread: List<Text> = [
+    "rec:31: a counter fell, so no interval ends here: snapshot 50",
+    "rec:45: a counter is missing, so no interval ends here: snapshot 50",
+  ]
+
+  expect_printed("", recording, trace, unread)
+}
+
 // Returns a snapshot of a machine whose Movable zone is empty. Its other numbers follow from the
 // time. It has 20 lines, and one for each of `movable_stalls`.
 fn with_empty_movable(second: Int, movable_stalls: [Text]) -> Text {
@@ -174,7 +246,7 @@ fn with_empty_movable(second: Int, movable_stalls: [Text]) -> Text {
   ]
 
   movable_counters = movable_stalls.map(total => "allocstall_movable {total}")
-  kernel_text.snapshot(10, [only], counters + movable_counters)
+  snapshot(10, [only], counters + movable_counters)
 }
 
 test "an empty zone's stalls aren't lost when a snapshot garbles or lacks their counter"

@@ -1,6 +1,9 @@
 // How a trace is split into lines, and how those that can't be read are listed.
 import server/scenarios { CommandResult, run_command, write_file }
-import ../main { answered, expect_advice, listing, lucky_trace, no_samples, small_trace, with_tool }
+import ../main {
+  answered, expect_advice, file_text, listing, lucky_trace, no_samples, refused, small_trace,
+  with_tool,
+}
 
 test "unread lines are listed by file and line, and don't change the advice" with scenarios {
   with_tool(() => {
@@ -12,6 +15,54 @@ test "unread lines are listed by file and line, and don't change the advice" wit
     ]
 
     expect run_command("-z a=100000:100 small damaged") == answered(clean, unread)
+  })
+}
+
+test "a line is listed for the field that's wrong, and is made safe to show" with scenarios {
+  damaged: List<Text> = [
+    "\u{feff}Normal\t22000 9000 500 12",
+    "Normal 4000001 1 1 1",
+    "Normal 1 2.5 1 1",
+    "Normal 1 1\t-3 1",
+    "Normal 1 1 1 \u{1b}[2J",
+    "Normal 1 1 1 1 3001",
+  ]
+
+  expected = """
+    No change: keep vm.watermark_scale_factor at 10.
+    The predicted cost is 140.000 ms, and no cheaper factor was found.
+
+    zone    samples    min    low   high  cost (ms)  cost now (ms)
+    Normal        2  16000  20000  24000    140.000        140.000
+
+    Watermarks are in pages. The limits allow factors from 10 to 10.
+    10 is at the end of that range.
+    The trace is from factor 10 alone, so how refaults grow with the gap is assumed.
+
+    5 trace lines could not be read:
+    a.txt:2: FREE isn't a whole number from 0 to the zone's size: Normal 4000001 1 1 1
+    a.txt:3: BURST isn't a count: Normal 1 2.5 1 1
+    a.txt:4: REFAULTS isn't a count: Normal 1 1 -3 1
+    a.txt:5: STALLS isn't a count: Normal 1 1 1 \u{fffd}[2J
+    a.txt:6: SCALE isn't a whole number from 1 to 3000: Normal 1 1 1 1 3001
+
+    """
+
+  with_tool(() => {
+    write_file("a.txt", file_text(damaged, "\r\n"))
+    arguments = "-z Normal=4000000:16000 --min-scale 10 --max-scale 10 a.txt -"
+    expect run_command(arguments, input: "\u{feff}Normal 23000 100 300 0\n")
+      == CommandResult { exit_code: 1, stdout: expected }
+  })
+}
+
+test "unread lines are listed even if the limits allow no factor" with scenarios {
+  options = "-z DMA=3840:15 -z Normal=4000000:16000 --min-gap 0.001 --max-gap 0.00103"
+  complaint = "no scale factor in the allowed range keeps every gap within its bounds "
+    + "(DMA allows none, Normal allows 1 to 10)"
+  with_tool(() => {
+    expect run_command(options, input: "Normal 22000 9000 500 12\nMovable 1 2 3 4\n")
+      == refused(complaint, listing(["-:2: no --zone has this name: Movable 1 2 3 4"]))
   })
 }
 
