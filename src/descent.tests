@@ -1,12 +1,12 @@
 import random
-import ./trace { Recording, Sample }
-import ./simulated_zone { Workload, prices, recorded_cost }
+import ./model { fitted, with_refaults }
+import ./simulated_zone { Workload, recorded_cost }
 import ./zones { Zone }
 
 const everything = ScaleRange { first: 1, last: 3000 }
 
 fn model_of(workload: Workload, intervals: Int = 300) -> ZoneModel {
-  ZoneModel.fit(workload.record(10, intervals), prices) else panic("it has samples")
+  fitted(workload.record(10, intervals))
 }
 
 fn descend_from(models: [ZoneModel], range: ScaleRange, start: Scale) -> Candidate {
@@ -129,22 +129,11 @@ test "zones that cost nothing don't keep the descent from the cheapest factor" {
 
 test "the descent finds a measured gap that's cheaper than those around it" {
   cheap = each(101, 110, 777)
-  samples = [10, cheap - 1, cheap, cheap + 1].flat_map(scale => {
-    refaults = if scale == cheap { 900 } else { 1000 }
-    List.filled(30, Sample { free: 900_000, burst: 0, refaults, stalls: 0, scale })
-  })
-
-  model = ZoneModel.fit(Recording { zone: Workload {}.zone, samples }, prices)
-    else panic("it has samples")
+  model = fitted(with_refaults([(10, 1000), (cheap - 1, 1000), (cheap, 900), (cheap + 1, 1000)]))
   expect descend_from([model], everything, 10).scale == cheap
 }
 
 test "of the factors that give the narrowest gap, the lowest is found, whichever was measured" {
-  samples = [(4, 900), (50, 1000)].flat_map(((scale, refaults)) => {
-    List.filled(30, Sample { free: 900_000, burst: 0, refaults, stalls: 0, scale })
-  })
-
-  model = ZoneModel.fit(Recording { zone: Workload {}.zone, samples }, prices)
-    else panic("it has samples")
+  model = fitted(with_refaults([(4, 900), (50, 1000)]))
   expect descend_from([model], everything, 50).scale == 1
 }

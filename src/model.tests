@@ -4,8 +4,17 @@ import ./simulated_zone { Workload, prices, recorded_cost }
 
 const normal = Workload {}.zone
 
-fn fitted(recording: Recording) -> ZoneModel {
-  ZoneModel.fit(recording, prices) else panic("the recording has samples")
+pub fn fitted(recording: Recording, charged: Prices = prices) -> ZoneModel {
+  ZoneModel.fit(recording, charged) else panic("the recording has samples")
+}
+
+// Returns 30 samples at each factor, with these refaults, which never stall.
+pub fn with_refaults(runs: [(Scale, Int)]) -> Recording {
+  samples = runs.flat_map(((scale, refaults)) => {
+    List.filled(30, Sample { free: 900_000, burst: 0, refaults, stalls: 0, scale })
+  })
+
+  Recording { zone: normal, samples }
 }
 
 fn is_near(value: F64, expected: F64, tolerance: F64) -> Bool {
@@ -45,8 +54,7 @@ test "a trace from two factors shows how fast refaults grow" {
 }
 
 test "with one factor, widening the gap by 1% of the zone adds about 1.5% to the refaults" {
-  model = ZoneModel.fit(Workload {}.record(10, 300), Prices { ..prices, stall: 0s })
-    else panic("the recording has samples")
+  model = fitted(Workload {}.record(10, 300), Prices { ..prices, stall: 0s })
   expect is_near(model.cost(110) / model.cost(10) - 1.0, 0.015, 0.05)
 }
 
@@ -113,15 +121,14 @@ test "events that never happened cost nothing at any factor that was traced" (se
   }
 
   charged = Prices { refault: if has_refaults { 0s } else { 1s }, stall: 1s }
-  model = ZoneModel.fit(Recording { zone: normal, samples }, charged) else panic("it has samples")
+  model = fitted(Recording { zone: normal, samples }, charged)
   for scale in scales { expect model.cost(scale) == 0.0 }
 }
 
 test "a zone that stalls but never refaults has no refaults to save" {
   quiet = Workload { base_refaults: 0.0 }
   samples = quiet.record(10, 100).samples + quiet.record(each(11, 900), 100).samples
-  model = ZoneModel.fit(Recording { zone: normal, samples }, Prices { refault: 1s, stall: 0s })
-    else panic("it has samples")
+  model = fitted(Recording { zone: normal, samples }, Prices { refault: 1s, stall: 0s })
   expect model.cost(each(1, 11, 900, 3000)) == 0.0
 }
 
@@ -173,10 +180,6 @@ test "the order of the samples doesn't change a cost" {
 const stalls_alone = Prices { refault: 0s, stall: 1s }
 const refaults_alone = Prices { refault: 1s, stall: 0s }
 
-fn priced(recording: Recording, charged: Prices) -> ZoneModel {
-  ZoneModel.fit(recording, charged) else panic("the recording has samples")
-}
-
 fn ZoneModel.events(self, scale: Scale) -> F64 { @cost(scale) / 1e6 }
 
 // The zone has one gap alone, or too few samples to measure any.
@@ -184,7 +187,7 @@ test "no factor saves the stalls of a burst that left the zone above high" {
   var rng = random.new(each(0..200))
   sizes = if rng.chance(0.5) { [rng.between(1, 200)].list() } else { [rng.between(1, 9), 10, 10] }
   recording = account.random_recording(edit rng, sizes)
-  model = priced(recording, stalls_alone)
+  model = fitted(recording, stalls_alone)
   unsaved = F64(recording.samples.sum(sample => account.ample_stalls(sample)))
   for scale in [1, 10, 30, 100, 300, 1000, 3000] { expect model.events(scale) >= unsaved }
 }
@@ -192,7 +195,7 @@ test "no factor saves the stalls of a burst that left the zone above high" {
 test "a burst that ends just at high may have its stalls saved" {
   (free, stalls) = each((5000, 0.0), (5001, 7.0))
   samples = [Sample { free, burst: 1000, refaults: 0, stalls: 7, scale: 10 }]
-  model = priced(Recording { zone: normal, samples }, stalls_alone)
+  model = fitted(Recording { zone: normal, samples }, stalls_alone)
   expect model.events(10) == 7.0 and model.events(3000) == stalls
 }
 
@@ -202,14 +205,14 @@ fn is_same_count(count: F64, expected: F64) -> Bool { (count - expected).abs() <
 test "at a measured gap, every sample has the mean refaults that were recorded there" {
   var rng = random.new(each(0..300))
   recording = account.measured_recording(edit rng)
-  model = priced(recording, refaults_alone)
+  model = fitted(recording, refaults_alone)
   for scale in account.measured_scales(recording) {
     expect is_same_count(model.events(scale), account.refaults_at(recording, scale))
   }
 }
 
 fn expect_between_measured_gaps(recording: Recording, charged: Prices, edit rng: random.Rng) {
-  model = priced(recording, charged)
+  model = fitted(recording, charged)
   scales = account.measured_scales(recording)
   for at in 1..scales.size {
     (narrow, wide) = (scales[at - 1], scales[at])
@@ -222,7 +225,7 @@ fn expect_between_measured_gaps(recording: Recording, charged: Prices, edit rng:
 
 // A jump would show as a change in cost over a billionth of a page.
 fn expect_no_jump(recording: Recording, charged: Prices) {
-  model = priced(recording, charged)
+  model = fitted(recording, charged)
   for scale in account.measured_scales(recording) {
     for nudge in [-1e-9, 1e-9] {
       gap = F64(account.gap_at(scale)) + nudge
@@ -237,7 +240,7 @@ test "refaults go on from the measured gaps, and outside them never fall as the 
   expect_between_measured_gaps(recording, refaults_alone, edit rng)
   expect_no_jump(recording, refaults_alone)
 
-  model = priced(recording, refaults_alone)
+  model = fitted(recording, refaults_alone)
   scales = account.measured_scales(recording)
   for scale in 1..3000 by 7 {
     if scale < scales[0] or scale >= scales[scales.size - 1] {
@@ -246,34 +249,25 @@ test "refaults go on from the measured gaps, and outside them never fall as the 
   }
 }
 
-// Returns 30 samples at each factor, which never stall.
-fn with_refaults(runs: [(Scale, Int)]) -> Recording {
-  samples = runs.flat_map(((scale, refaults)) => {
-    List.filled(30, Sample { free: 900_000, burst: 0, refaults, stalls: 0, scale })
-  })
-
-  Recording { zone: normal, samples }
-}
-
 test "beyond the measured gaps, refaults grow by the trend, however steep it is" {
   rise = each(0, 10, 9000)
-  model = priced(with_refaults([(50, 1000), (60, 1000 + rise)]), refaults_alone)
+  model = fitted(with_refaults([(50, 1000), (60, 1000 + rise)]), refaults_alone)
   expect is_same_count(model.events(80), 60.0 * F64(1000 + 3 * rise))
   expect 0.0 < model.events(40) <= 60_000.0 and (model.events(40) == 60_000.0) == (rise == 0)
 }
 
 test "the trend is that of all of the measured gaps, and one that falls counts as level" {
-  uneven = priced(with_refaults([(10, 100), (20, 600), (30, 500)]), refaults_alone)
+  uneven = fitted(with_refaults([(10, 100), (20, 600), (30, 500)]), refaults_alone)
   expect is_same_count(uneven.events(40), 90.0 * 700.0)
 
-  falling = priced(with_refaults([(10, 500), (20, 100)]), refaults_alone)
+  falling = fitted(with_refaults([(10, 500), (20, 100)]), refaults_alone)
   expect falling.events(6) == 60.0 * 500.0 and falling.events(3000) == 60.0 * 100.0
 }
 
 test "at a measured gap, a sample has the stalls of the nearest bursts, unless it's above them" {
   var rng = random.new(each(0..300))
   recording = account.measured_recording(edit rng)
-  model = priced(recording, stalls_alone)
+  model = fitted(recording, stalls_alone)
   for scale in account.measured_scales(recording) {
     there = account.samples_at(recording, scale)
     known = recording.samples.filter_map(sample => account.nearest_stalls(sample, there))
@@ -312,7 +306,7 @@ test "stalls go on from the measured gaps, and stay between those of two neighbo
 test "outside the measured gaps, a stall from above high is saved only as far as they show" {
   var rng = random.new(each(0..300))
   recording = account.measured_recording(edit rng)
-  model = priced(recording, stalls_alone)
+  model = fitted(recording, stalls_alone)
   scales = account.measured_scales(recording)
   for (nearest, scale) in [(scales[0], 1), (scales[scales.size - 1], 3000)] {
     there = account.samples_at(recording, nearest)
@@ -328,7 +322,7 @@ test "outside the measured gaps, a stall from above high is saved only as far as
 test "bursts that are above all of those at a measured gap still stall there" {
   (small, large) = (Workload { mean_burst: 200.0 }, Workload { mean_burst: 3000.0 })
   samples = large.record(10, 500).samples + small.record(30, 500).samples
-  model = priced(Recording { zone: normal, samples }, stalls_alone)
+  model = fitted(Recording { zone: normal, samples }, stalls_alone)
   truth = F64(large.record(30, 500).samples.sum(sample => sample.stalls))
   expect is_near(model.events(30), truth, 0.25)
 }
@@ -344,7 +338,7 @@ test "a burst that's only just above those at a measured gap doesn't bring cured
 
   largest = samples[100..].map(sample => sample.burst).max() else panic("there are samples")
   pages_above = samples.sum(sample => max(sample.burst - largest, 0))
-  stalls = priced(Recording { zone: normal, samples }, stalls_alone).events(400)
+  stalls = fitted(Recording { zone: normal, samples }, stalls_alone).events(400)
 
   // The largest had none, and each stall frees 32 pages.
   expect stalls <= F64(pages_above) / 32.0 and (stalls > 0.0) == (pages_above > 0)
@@ -353,7 +347,7 @@ test "a burst that's only just above those at a measured gap doesn't bring cured
 test "between a gap that stalled and one that didn't, the stalls end where the bursts fit" {
   workload = Workload { bursts: :even }
   samples = workload.record(10, 300).samples + workload.record(400, 300).samples
-  model = priced(Recording { zone: normal, samples }, stalls_alone)
+  model = fitted(Recording { zone: normal, samples }, stalls_alone)
   expect model.events(400) == 0.0 and model.events(60) < model.events(10) / 100.0
 }
 
@@ -363,8 +357,8 @@ test "with one measured gap, refaults grow as if the other samples had been like
     (account.random_recording(edit rng, [30]), account.random_recording(edit rng, [9, 20]))
   if not account.samples_at(strays, own.samples[0].scale).is_empty() { return }
 
-  alone = priced(own, refaults_alone)
-  model = priced(Recording { ..own, samples: own.samples + strays.samples }, refaults_alone)
+  alone = fitted(own, refaults_alone)
+  model = fitted(Recording { ..own, samples: own.samples + strays.samples }, refaults_alone)
   for scale in [1, 30, 300, 3000] {
     expect is_near(model.cost(scale), alone.cost(scale) * 59.0 / 30.0, 1e-6)
   }
