@@ -2,7 +2,7 @@
 import ./descent { Candidate }
 import ./limits { Limits, ScaleRange }
 import ./model { Prices, ZoneModel }
-import ./trace { Recording }
+import ./trace { ZoneTrace }
 import ./zones { Pages, Scale, Zone }
 
 pub table Refusal  | message: Str {
@@ -28,56 +28,62 @@ pub fn Advice.verdict(self) -> Verdict {
   if @best.scale == @current.scale { :keep } else { :forced }
 }
 
-pub fn zones_of(recordings: [Recording]) -> List<Zone> {
+pub fn zones_of(zone_traces: [ZoneTrace]) -> List<Zone> {
   // Other claims use this list, so they wouldn't notice if it left a zone out.
-  claim result.size == recordings.size
-  claim every at, recording in recordings { result[at] == recording.zone }
+  claim result.size == zone_traces.size
+  claim every at, zone_trace in zone_traces { result[at] == zone_trace.zone }
 
-  recordings.map(recording => recording.zone)
+  zone_traces.map(each => each.zone)
 }
 
 // A gap is safe to advise if it holds every burst that was recorded, or is no narrower than one
 // that the zone has already run with.
-spec fn is_safe_gap(recording: Recording, current_scale: Scale, gap: Int) -> Bool {
-  (every sample in recording.samples { sample.burst <= gap })
-    or recording.zone.gap(current_scale) <= gap
-    or any sample in recording.samples { recording.zone.gap(sample.scale) <= gap }
+spec fn is_safe_gap(zone_trace: ZoneTrace, current_scale: Scale, gap: Int) -> Bool {
+  (every sample in zone_trace.samples { sample.burst <= gap })
+    or zone_trace.zone.gap(current_scale) <= gap
+    or any sample in zone_trace.samples { zone_trace.zone.gap(sample.scale) <= gap }
 }
 
-spec fn is_safe_scale(recordings: [Recording], current_scale: Scale, scale: Scale) -> Bool {
-  every recording in recordings {
-    is_safe_gap(recording, current_scale, recording.zone.gap(scale))
+spec fn is_safe_scale(zone_traces: [ZoneTrace], current_scale: Scale, scale: Scale) -> Bool {
+  every zone_trace in zone_traces {
+    is_safe_gap(zone_trace, current_scale, zone_trace.zone.gap(scale))
   }
 }
 
 // Returns the narrowest gap that's safe to advise, or none if the zone has no samples. The model
 // can't be trusted below it, since it takes each burst to come at the same point in kswapd's cycle
 // under any factor.
-pub fn margin(recording: Recording, current_scale: Scale) -> Pages? {
-  claim (result is none) == recording.samples.is_empty()
+pub fn margin(zone_trace: ZoneTrace, current_scale: Scale) -> Pages? {
+  claim (result is none) == zone_trace.samples.is_empty()
   claim if result is some(pages) {
-    every gap: Int { is_safe_gap(recording, current_scale, gap) == (gap >= pages) }
+    every gap: Int {
+      is_safe_gap(zone_trace, current_scale, gap) == (gap >= pages)
+    }
   }
 
-  Recording { zone, samples } = recording
+  ZoneTrace { zone, samples } = zone_trace
   largest_burst = try samples.map(sample => sample.burst).max()
   narrowest_traced = try samples.map(sample => zone.gap(sample.scale)).min()
   min(largest_burst, min(zone.gap(current_scale), narrowest_traced))
 }
 
 // Returns the allowed factors that give every zone its margin, or else just the highest.
-fn scales_to_try(recordings: [Recording], current_scale: Scale, allowed: ScaleRange) -> ScaleRange {
+fn scales_to_try(
+  zone_traces: [ZoneTrace],
+  current_scale: Scale,
+  allowed: ScaleRange,
+) -> ScaleRange {
   // No more is ruled out than the margins call for.
   claim every scale: Scale {
     result.has(scale)
       == (scale == allowed.last
-        or (allowed.has(scale) and is_safe_scale(recordings, current_scale, scale)))
+        or (allowed.has(scale) and is_safe_scale(zone_traces, current_scale, scale)))
   }
 
   var first: Int = allowed.first
-  for recording in recordings {
-    pages = margin(recording, current_scale) else continue
-    first = max(first, recording.zone.first_scale_reaching(pages))
+  for zone_trace in zone_traces {
+    pages = margin(zone_trace, current_scale) else continue
+    first = max(first, zone_trace.zone.first_scale_reaching(pages))
   }
 
   ScaleRange { first: min(first, allowed.last), last: allowed.last }
@@ -85,12 +91,12 @@ fn scales_to_try(recordings: [Recording], current_scale: Scale, allowed: ScaleRa
 
 // A zone that has no samples adds nothing to the cost, but its gaps are still kept within bounds.
 pub fn advise(
-  recordings: [Recording],
+  zone_traces: [ZoneTrace],
   limits: Limits,
   prices: Prices,
   current_scale: Scale,
 ) -> Advice {
-  spec zones = zones_of(recordings)
+  spec zones = zones_of(zone_traces)
   claim if succeeds { limits.allows(zones, result.best.scale) }
   claim if succeeds {
     result.current.scale == current_scale
@@ -100,12 +106,12 @@ pub fn advise(
 
   // Both costs are of the whole machine. Each zone that has samples counts once, by its own model.
   claim if succeeds {
-    identical(result.models, recordings.filter_map(recording => ZoneModel.fit(recording, prices)))
+    identical(result.models, zone_traces.filter_map(each => ZoneModel.fit(each, prices)))
   }
 
   claim if succeeds {
     result.models.map(model => model.zone)
-      == recordings.filter(recording => not recording.samples.is_empty()).map(each => each.zone)
+      == zone_traces.filter(each => not each.samples.is_empty()).map(each => each.zone)
   }
 
   // The range that's reported is exactly what the limits allow.
@@ -115,22 +121,22 @@ pub fn advise(
 
   // A zone is left short of room only at the highest factor that the limits allow.
   claim if succeeds {
-    is_safe_scale(recordings, current_scale, result.best.scale)
+    is_safe_scale(zone_traces, current_scale, result.best.scale)
       or result.best.scale == result.allowed.last
   }
 
   // The descent is only ever given factors that the limits allow.
   claim before descent.descend(_, range, _) {
     every scale: Scale {
-      if range.has(scale) { limits.allows(zones_of(recordings), scale) }
+      if range.has(scale) { limits.allows(zones_of(zone_traces), scale) }
     }
   }
 
   // It's given all of those that are safe.
   claim before descent.descend(_, range, _) {
     every scale: Scale {
-      if limits.allows(zones_of(recordings), scale)
-          and is_safe_scale(recordings, current_scale, scale) {
+      if limits.allows(zones_of(zone_traces), scale)
+          and is_safe_scale(zone_traces, current_scale, scale) {
         range.has(scale)
       }
     }
@@ -138,25 +144,25 @@ pub fn advise(
 
   // Apart from the current factor, which is there to compare with, no other is even priced.
   claim before ZoneModel.cost(_, scale) {
-    scale == current_scale or limits.allows(zones_of(recordings), scale)
+    scale == current_scale or limits.allows(zones_of(zone_traces), scale)
   }
 
-  claim before ZoneModel.derivatives(_, scale) { limits.allows(zones_of(recordings), scale) }
+  claim before ZoneModel.derivatives(_, scale) { limits.allows(zones_of(zone_traces), scale) }
 
   // Nobody whose setting is within the limits is told to change it for nothing.
   claim if succeeds and limits.allows(zones, current_scale) { result.verdict() != :forced }
 
   // It's refused only if there's nothing to choose from, or nothing to go on.
   claim fails
-    == (recordings.all(recording => recording.samples.is_empty())
+    == (zone_traces.all(each => each.samples.is_empty())
       or every scale: Scale { not limits.allows(zones, scale) })
 
-  allowed = limits.allowed_scales(zones_of(recordings)) else fail Refusal.no_allowed_scale
-  if recordings.all(recording => recording.samples.is_empty()) { fail Refusal.no_samples }
-  models = recordings.filter_map(recording => ZoneModel.fit(recording, prices))
+  allowed = limits.allowed_scales(zones_of(zone_traces)) else fail Refusal.no_allowed_scale
+  if zone_traces.all(each => each.samples.is_empty()) { fail Refusal.no_samples }
+  models = zone_traces.filter_map(each => ZoneModel.fit(each, prices))
 
   current = descent.price(models, current_scale)
-  range = scales_to_try(recordings, current_scale, allowed)
+  range = scales_to_try(zone_traces, current_scale, allowed)
   start = descent.price(models, current_scale.clamp(range.first, range.last))
   Advice { best: descent.descend(models, range, start), models, allowed, current }
 }

@@ -2,9 +2,9 @@ import ./trace { Sample }
 import ./simulated_zone { Workload, prices, recorded_cost }
 
 const open = Limits { min_scale: 1, max_scale: 3000, min_gap: 0, max_gap: 1 }
-const unsampled = Recording { zone: Zone { name: "DMA", size: 10_000, min: 80 } }
+const unsampled = ZoneTrace { zone: Zone { name: "DMA", size: 10_000, min: 80 } }
 
-fn busy() -> Recording { Workload {}.record(10, 300) }
+fn busy() -> ZoneTrace { Workload {}.record(10, 300) }
 
 test "a stalling zone gets a wider gap, and is then told to keep it" {
   first = advise([busy()], open, prices, 10)
@@ -21,8 +21,8 @@ test "a zone that keeps too much free gets a narrower gap" {
 
 test "free stalls make the narrowest gap that was traced the best, and free refaults a wide one" {
   traced = each(1, 8, 10)
-  recording = Workload {}.record(traced, 300)
-  expect advise([recording], open, Prices { ..prices, stall: 0s }, 10).best.scale == traced
+  zone_trace = Workload {}.record(traced, 300)
+  expect advise([zone_trace], open, Prices { ..prices, stall: 0s }, 10).best.scale == traced
   expect advise([busy()], open, Prices { ..prices, refault: 0s }, 10).best.cost == 0.0
 }
 
@@ -66,28 +66,28 @@ test "any samples give advice within the range" (
   })
 
   limits = Limits { ..open, min_scale: range.first, max_scale: range.last }
-  advice = advise([Recording { zone, samples }], limits, prices, current)
+  advice = advise([ZoneTrace { zone, samples }], limits, prices, current)
   expect range.has(advice.best.scale) and advice.best.cost < F64.infinity()
 }
 
 test "a dear zone counts wherever it comes among quiet ones" {
   quiet = Workload { zone: Zone { name: "quiet", size: 100_000, min: 100 }, mean_burst: 0.0 }
-  var recordings = List.filled(each(2, 3, 40), quiet.record(10, 3))
-  recordings.insert(each(0, 1, recordings.size), unsampled)
-  recordings.insert(each(0, 2, recordings.size), busy())
+  var zone_traces = List.filled(each(2, 3, 40), quiet.record(10, 3))
+  zone_traces.insert(each(0, 1, zone_traces.size), unsampled)
+  zone_traces.insert(each(0, 2, zone_traces.size), busy())
 
-  advice = advise(recordings, open, prices, 10)
-  expect advice.current.cost == recordings.sum(recording => recorded_cost(recording))
+  advice = advise(zone_traces, open, prices, 10)
+  expect advice.current.cost == zone_traces.sum(zone_trace => recorded_cost(zone_trace))
   expect advice.verdict() == :improvement and advice.best.scale > 20
 }
 
 test "a zone whose gap just holds its bursts isn't told to narrow it until they stall" {
   workload = Workload { mean_burst: 5000.0, bursts: :even, base_refaults: 50.0 }
-  recording = workload.record(100, 2000)
-  expect recording.samples.all(sample => sample.stalls == 0)
+  zone_trace = workload.record(100, 2000)
+  expect zone_trace.samples.all(sample => sample.stalls == 0)
 
-  advice = advise([recording], open, prices, 100)
-  expect recorded_cost(workload.record(advice.best.scale, 2000)) <= recorded_cost(recording)
+  advice = advise([zone_trace], open, prices, 100)
+  expect recorded_cost(workload.record(advice.best.scale, 2000)) <= recorded_cost(zone_trace)
 }
 
 test "advice costs no more than the setting that it replaces, when even bursts are run again" {
@@ -99,23 +99,23 @@ test "advice costs no more than the setting that it replaces, when even bursts a
     base_refaults: each(50.0, 3000.0),
   }
 
-  recording = workload.record(scale, 600)
-  advice = advise([recording], open, prices, scale)
-  expect recorded_cost(workload.record(advice.best.scale, 600)) <= recorded_cost(recording)
+  zone_trace = workload.record(scale, 600)
+  advice = advise([zone_trace], open, prices, scale)
+  expect recorded_cost(workload.record(advice.best.scale, 600)) <= recorded_cost(zone_trace)
 }
 
 test "a trace from two factors with no refaults or stalls has nothing to save" {
   quiet = Workload { mean_burst: 100.0, bursts: :even, base_refaults: 0.0 }
   samples = quiet.record(10, 300).samples + quiet.record(400, 300).samples
-  recording = Recording { zone: quiet.zone, samples }
-  expect recorded_cost(recording) == 0.0
+  zone_trace = ZoneTrace { zone: quiet.zone, samples }
+  expect recorded_cost(zone_trace) == 0.0
 
-  advice = advise([recording], open, prices, 400)
+  advice = advise([zone_trace], open, prices, 400)
   expect advice.current.cost == 0.0 and advice.verdict() == :keep
 }
 
 // Each factor gives this zone a gap of 100 pages, but never less than 500 in all.
-fn traced(bursts: [(Int, Scale)]) -> Recording {
+fn traced(bursts: [(Int, Scale)]) -> ZoneTrace {
   samples = bursts.map(((burst, scale)) => Sample {
     free: 900_000,
     burst,
@@ -124,7 +124,7 @@ fn traced(bursts: [(Int, Scale)]) -> Recording {
     scale,
   })
 
-  Recording { zone: Workload {}.zone, samples }
+  ZoneTrace { zone: Workload {}.zone, samples }
 }
 
 test "a margin is the least of the largest burst, the current gap and the narrowest traced" {
@@ -143,9 +143,9 @@ test "a gap that's just as large as the burst is enough" {
 }
 
 test "the limits outrank a margin, which never causes a refusal" {
-  recordings = [traced([(3000, 50)])]
-  expect advise(recordings, open, prices, 50).best.scale == 30
-  expect advise(recordings, Limits { ..open, min_scale: 60 }, prices, 50).best.scale == 60
-  expect advise(recordings, Limits { ..open, max_scale: 20 }, prices, 50).best.scale == 20
-  expect advise(recordings, Limits { ..open, max_gap: 0.0029 }, prices, 50).best.scale == 29
+  zone_traces = [traced([(3000, 50)])]
+  expect advise(zone_traces, open, prices, 50).best.scale == 30
+  expect advise(zone_traces, Limits { ..open, min_scale: 60 }, prices, 50).best.scale == 60
+  expect advise(zone_traces, Limits { ..open, max_scale: 20 }, prices, 50).best.scale == 20
+  expect advise(zone_traces, Limits { ..open, max_gap: 0.0029 }, prices, 50).best.scale == 29
 }

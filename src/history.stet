@@ -192,9 +192,9 @@ pub fn History.to_trace(self, current: Scale) -> Trace {
   claim if @machine is some(machine) { result.zones() == machine.zones.value }
 
   // Each zone has its own sample from every interval, in order, and no others.
-  claim every at, recording in result.recordings {
-    recording.samples == @entries.filter_map(entry => {
-      entry.samples_for(result.zones(), @max_drift)?.get(at)?.as_kept_for(recording.zone)
+  claim every at, zone_trace in result.zone_traces {
+    zone_trace.samples == @entries.filter_map(entry => {
+      entry.samples_for(result.zones(), @max_drift)?.get(at)?.as_kept_for(zone_trace.zone)
     })
   }
 
@@ -204,8 +204,8 @@ pub fn History.to_trace(self, current: Scale) -> Trace {
   var trace = Trace(machine_zones, current)
   for done, entry in @entries {
     invariant trace.zones() == machine_zones
-    invariant every at, recording in trace.recordings {
-      recording.samples == @entries[..done].filter_map(each => {
+    invariant every at, zone_trace in trace.zone_traces {
+      zone_trace.samples == @entries[..done].filter_map(each => {
         each.samples_for(machine_zones, @max_drift)?.get(at)?.as_kept_for(machine_zones[at])
       })
     }

@@ -38,8 +38,8 @@ fn read_files(files: [Text], max_drift: Fraction = 0.01) -> History {
 }
 
 fn bursts(files: [Text], max_drift: Fraction = 0.01) -> List<Int> {
-  recordings = read_files(files, max_drift).to_trace(10).recordings
-  recordings.flat_map(recording => recording.samples.map(sample => Int(sample.burst)))
+  zone_traces = read_files(files, max_drift).to_trace(10).zone_traces
+  zone_traces.flat_map(zone_trace => zone_trace.samples.map(sample => Int(sample.burst)))
 }
 
 fn listed(files: [Text], max_drift: Fraction = 0.01) -> List<Text> {
@@ -122,7 +122,7 @@ test "growth that no sample could hold is an impossible number" {
 
 test "with no complete snapshot there are no zones" {
   history = read_files(["snapshot 10\nend\n"])
-  expect history.to_trace(10).recordings.is_empty() and history.last_scale() is none
+  expect history.to_trace(10).zone_traces.is_empty() and history.last_scale() is none
 }
 
 test "a snapshot that's too far off begins no interval, however near its neighbour is" {

@@ -190,7 +190,7 @@ spec fn Options.limits(self) -> Limits {
 fn run(options: Options) -> Outcome {
   // The advice is for just what the operator gave.
   claim before read_input(asked) { identical(asked, options) }
-  claim before advice.advise(recordings, bounds, prices, current) {
+  claim before advice.advise(zone_traces, bounds, prices, current) {
     bounds == options.limits()
       and prices.refault == options.refault_cost
       and prices.stall == options.stall_cost
@@ -198,20 +198,20 @@ fn run(options: Options) -> Outcome {
       and (options.current is none or options.current == current)
       and last read_input returned recorded
       and current == recorded.current_scale
-      and recordings == recorded.recordings
+      and zone_traces == recorded.zone_traces
   }
 
   // Whatever comes between, no report is made for a factor that breaks the operator's limits.
-  claim before report.recommendation(given, recordings) {
-    zones = advice.zones_of(recordings)
+  claim before report.recommendation(given, zone_traces) {
+    zones = advice.zones_of(zone_traces)
     (options.snapshots or zones == zone_argument.to_zones(options.zones))
       and options.limits().allows(zones, given.best.scale)
   }
 
-  claim before report.recommendation(given, recordings) {
+  claim before report.recommendation(given, zone_traces) {
     last advice.advise(advised_on) returned advised
       and identical(given, advised)
-      and recordings == advised_on
+      and zone_traces == advised_on
   }
 
   // The output begins with that report, unless a file couldn't be read or the advice was refused.
@@ -241,16 +241,16 @@ fn run(options: Options) -> Outcome {
   bounds = Limits { min_scale, max_scale, min_gap, max_gap }
   prices = Prices { refault: options.refault_cost, stall: options.stall_cost }
 
-  given = advice.advise(recorded.recordings, bounds, prices, recorded.current_scale) catch reason {
+  given = advice.advise(recorded.zone_traces, bounds, prices, recorded.current_scale) catch reason {
     // The unread lines may be why there are no samples.
     if not recorded.unread.is_empty() { io.write_stdout(report.unread_lines(recorded.unread)) }
     return complain(
       :not_advised,
-      report.refusal(reason, bounds, advice.zones_of(recorded.recordings)),
+      report.refusal(reason, bounds, advice.zones_of(recorded.zone_traces)),
     )
   }
 
-  io.write_stdout(report.recommendation(given, recorded.recordings))
+  io.write_stdout(report.recommendation(given, recorded.zone_traces))
   if options.zones.any(zone => zone.min is none) {
     io.write_stdout("Where --zone gave no MIN, the kernel's default at boot is assumed.\n")
   }
@@ -279,7 +279,7 @@ fn print_trace(options: Options) -> Outcome {
   }
 
   recorded = read_input(options) catch e { return complain(:not_advised, "{e}") }
-  has_samples = recorded.recordings.any(recording => not recording.samples.is_empty())
+  has_samples = recorded.zone_traces.any(zone_trace => not zone_trace.samples.is_empty())
   if has_samples { io.write_stdout(printed_trace.options_and_samples(recorded)) }
   if not recorded.unread.is_empty() { io.write_stdout(printed_trace.unread_lines(recorded.unread)) }
 

@@ -2,7 +2,7 @@
 import extra/dual { Elementary }
 import ./fits { Fit }
 import ./nearest { Tally }
-import ./trace { Recording, Sample }
+import ./trace { Sample, ZoneTrace }
 import ./zones { Pages, Scale, Zone }
 
 const samples_to_measure = 30
@@ -26,8 +26,8 @@ fn measured_gaps(zone: Zone, samples: [Sample]) -> List<Pages> {
 }
 
 // Returns the factor of each sample that counts as traced. They all do if no gap is measured.
-pub fn traced_scales(recording: Recording) -> List<Scale> {
-  Recording { zone, samples } = recording
+pub fn traced_scales(zone_trace: ZoneTrace) -> List<Scale> {
+  ZoneTrace { zone, samples } = zone_trace
   gaps = Set.of(measured_gaps(zone, samples))
   samples.map(sample => sample.scale).filter(scale => gaps.is_empty() or gaps.has(zone.gap(scale)))
 }

@@ -2,7 +2,7 @@
 import extra/dual { Dual, Elementary }
 import ./fits { Fit }
 import ./measured { Measurements }
-import ./trace { Recording, Sample }
+import ./trace { Sample, ZoneTrace }
 import ./zones { Scale, Zone, scale_unit }
 
 // Microseconds of waiting. It's rounded to a whole number, so costs that print alike are equal.
@@ -27,18 +27,18 @@ spec fn Basis.size(self) -> Int {
 pub type ZoneModel { pub readonly zone: Zone, prices: Prices, basis: Basis }
 
 // Returns none if there are no samples to fit.
-pub fn ZoneModel.fit(recording: Recording, prices: Prices) -> ZoneModel? {
-  claim (result is none) == recording.samples.is_empty()
-  claim if result is some(model) { model.zone == recording.zone and model.prices == prices }
-  claim if result is some(model) { model.basis.size() == recording.samples.size }
+pub fn ZoneModel.fit(zone_trace: ZoneTrace, prices: Prices) -> ZoneModel? {
+  claim (result is none) == zone_trace.samples.is_empty()
+  claim if result is some(model) { model.zone == zone_trace.zone and model.prices == prices }
+  claim if result is some(model) { model.basis.size() == zone_trace.samples.size }
 
-  if recording.samples.is_empty() { return none }
+  if zone_trace.samples.is_empty() { return none }
 
   // A sum of floats depends on their order, and the fit can magnify the difference.
-  fit_in_order(recording.zone, recording.samples.sorted(), prices)
+  fit_in_order(zone_trace.zone, zone_trace.samples.sorted(), prices)
 }
 
-pub proof fn order_is_ignored(a: Recording, b: Recording, prices: Prices) {
+pub proof fn order_is_ignored(a: ZoneTrace, b: ZoneTrace, prices: Prices) {
   require a.zone == b.zone, is_permutation(a.samples, b.samples)
   claim identical(ZoneModel.fit(a, prices), ZoneModel.fit(b, prices))
 }

@@ -4,17 +4,17 @@ import ./simulated_zone { Workload, prices, recorded_cost }
 
 const normal = Workload {}.zone
 
-pub fn fitted(recording: Recording, charged: Prices = prices) -> ZoneModel {
-  ZoneModel.fit(recording, charged) else panic("the recording has samples")
+pub fn fitted(zone_trace: ZoneTrace, charged: Prices = prices) -> ZoneModel {
+  ZoneModel.fit(zone_trace, charged) else panic("the trace has samples")
 }
 
 // Returns 30 samples at each factor, with these refaults, which never stall.
-pub fn with_refaults(runs: [(Scale, Int)]) -> Recording {
+pub fn with_refaults(runs: [(Scale, Int)]) -> ZoneTrace {
   samples = runs.flat_map(((scale, refaults)) => {
     List.filled(30, Sample { free: 900_000, burst: 0, refaults, stalls: 0, scale })
   })
 
-  Recording { zone: normal, samples }
+  ZoneTrace { zone: normal, samples }
 }
 
 fn is_near(value: F64, expected: F64, tolerance: F64) -> Bool {
@@ -22,13 +22,13 @@ fn is_near(value: F64, expected: F64, tolerance: F64) -> Bool {
 }
 
 test "a zone with no samples has no model" {
-  expect ZoneModel.fit(Recording { zone: normal }, prices) is none
+  expect ZoneModel.fit(ZoneTrace { zone: normal }, prices) is none
 }
 
 test "the cost at the recorded factor is the recorded cost" {
   scale = each(10, 60, 2000)
-  recording = Workload {}.record(scale, 1000)
-  expect fitted(recording).cost(scale) == recorded_cost(recording)
+  zone_trace = Workload {}.record(scale, 1000)
+  expect fitted(zone_trace).cost(scale) == recorded_cost(zone_trace)
 }
 
 test "a trace from one factor predicts the cost of others" {
@@ -49,7 +49,7 @@ test "a gap that's far smaller than the bursts doesn't make wider ones look too 
 test "a trace from two factors shows how fast refaults grow" {
   workload = Workload { refault_growth: 10.0 }
   samples = workload.record(10, 2000).samples + workload.record(400, 2000).samples
-  model = fitted(Recording { zone: normal, samples })
+  model = fitted(ZoneTrace { zone: normal, samples })
   expect is_near(model.cost(200), recorded_cost(workload.record(200, 4000)), 0.05)
 }
 
@@ -59,9 +59,9 @@ test "with one factor, widening the gap by 1% of the zone adds about 1.5% to the
 }
 
 test "a trace with no stalls has none to save, but a narrower gap would bring some" {
-  recording = Workload { base_refaults: 0.0 }.record(300, 1000)
-  expect recorded_cost(recording) == 0.0
-  model = fitted(recording)
+  zone_trace = Workload { base_refaults: 0.0 }.record(300, 1000)
+  expect recorded_cost(zone_trace) == 0.0
+  model = fitted(zone_trace)
   expect model.cost(300) == 0.0
   expect model.cost(10) > recorded_cost(Workload { base_refaults: 0.0 }.record(10, 1000)) / 4.0
 }
@@ -90,7 +90,7 @@ test "a trace with no stalls doesn't excuse bursts that go deeper than any in it
   pages = samples.sum(sample => max(sample.burst - 2 * normal.gap(scale) - excused, 0))
 
   // Each stall frees 32 pages. One stall is allowed for the smoothing.
-  stalls = fitted(Recording { zone: normal, samples }).cost(scale) / 5000.0
+  stalls = fitted(ZoneTrace { zone: normal, samples }).cost(scale) / 5000.0
   expect stalls >= F64(pages) / 32.0 - 1.0
 }
 
@@ -121,14 +121,14 @@ test "events that never happened cost nothing at any factor that was traced" (se
   }
 
   charged = Prices { refault: if has_refaults { 0s } else { 1s }, stall: 1s }
-  model = fitted(Recording { zone: normal, samples }, charged)
+  model = fitted(ZoneTrace { zone: normal, samples }, charged)
   for scale in scales { expect model.cost(scale) == 0.0 }
 }
 
 test "a zone that stalls but never refaults has no refaults to save" {
   quiet = Workload { base_refaults: 0.0 }
   samples = quiet.record(10, 100).samples + quiet.record(each(11, 900), 100).samples
-  model = fitted(Recording { zone: normal, samples }, Prices { refault: 1s, stall: 0s })
+  model = fitted(ZoneTrace { zone: normal, samples }, Prices { refault: 1s, stall: 0s })
   expect model.cost(each(1, 11, 900, 3000)) == 0.0
 }
 
@@ -158,7 +158,7 @@ test "any samples at all give a finite cost" (
   scale: Scale,
 ) {
   samples = ([first] + rest).map(sample => Sample { ..sample, free: sample.free % (zone.size + 1) })
-  expect fitted(Recording { zone, samples }).cost(scale) < F64.infinity()
+  expect fitted(ZoneTrace { zone, samples }).cost(scale) < F64.infinity()
 }
 
 // Floats that are added in another order round differently, and here the fit magnified that.
@@ -170,10 +170,10 @@ test "the order of the samples doesn't change a cost" {
     Sample { free: 5_730_482, burst: 100_457_070_454_542_515, refaults: 0, stalls: 0, scale: 3000 },
   ]
 
-  cost = fitted(Recording { zone, samples }).cost(10)
+  cost = fitted(ZoneTrace { zone, samples }).cost(10)
   samples.swap(0, each(0..3))
   samples.swap(1, each(1..3))
-  expect fitted(Recording { zone, samples }).cost(10) == cost
+  expect fitted(ZoneTrace { zone, samples }).cost(10) == cost
 }
 
 // At these prices, a cost is a count in millionths.
@@ -186,16 +186,16 @@ fn ZoneModel.events(self, scale: Scale) -> F64 { @cost(scale) / 1e6 }
 test "no factor saves the stalls of a burst that left the zone above high" {
   var rng = random.new(each(0..200))
   sizes = if rng.chance(0.5) { [rng.between(1, 200)].list() } else { [rng.between(1, 9), 10, 10] }
-  recording = account.random_recording(edit rng, sizes)
-  model = fitted(recording, stalls_alone)
-  unsaved = F64(recording.samples.sum(sample => account.ample_stalls(sample)))
+  zone_trace = account.random_trace(edit rng, sizes)
+  model = fitted(zone_trace, stalls_alone)
+  unsaved = F64(zone_trace.samples.sum(sample => account.ample_stalls(sample)))
   for scale in [1, 10, 30, 100, 300, 1000, 3000] { expect model.events(scale) >= unsaved }
 }
 
 test "a burst that ends just at high may have its stalls saved" {
   (free, stalls) = each((5000, 0.0), (5001, 7.0))
   samples = [Sample { free, burst: 1000, refaults: 0, stalls: 7, scale: 10 }]
-  model = fitted(Recording { zone: normal, samples }, stalls_alone)
+  model = fitted(ZoneTrace { zone: normal, samples }, stalls_alone)
   expect model.events(10) == 7.0 and model.events(3000) == stalls
 }
 
@@ -204,16 +204,16 @@ fn is_same_count(count: F64, expected: F64) -> Bool { (count - expected).abs() <
 
 test "at a measured gap, every sample has the mean refaults that were recorded there" {
   var rng = random.new(each(0..300))
-  recording = account.measured_recording(edit rng)
-  model = fitted(recording, refaults_alone)
-  for scale in account.measured_scales(recording) {
-    expect is_same_count(model.events(scale), account.refaults_at(recording, scale))
+  zone_trace = account.measured_trace(edit rng)
+  model = fitted(zone_trace, refaults_alone)
+  for scale in account.measured_scales(zone_trace) {
+    expect is_same_count(model.events(scale), account.refaults_at(zone_trace, scale))
   }
 }
 
-fn expect_between_measured_gaps(recording: Recording, charged: Prices, edit rng: random.Rng) {
-  model = fitted(recording, charged)
-  scales = account.measured_scales(recording)
+fn expect_between_measured_gaps(zone_trace: ZoneTrace, charged: Prices, edit rng: random.Rng) {
+  model = fitted(zone_trace, charged)
+  scales = account.measured_scales(zone_trace)
   for at in 1..scales.size {
     (narrow, wide) = (scales[at - 1], scales[at])
     (here, there) = (model.cost(narrow), model.cost(wide))
@@ -224,9 +224,9 @@ fn expect_between_measured_gaps(recording: Recording, charged: Prices, edit rng:
 }
 
 // A jump would show as a change in cost over a billionth of a page.
-fn expect_no_jump(recording: Recording, charged: Prices) {
-  model = fitted(recording, charged)
-  for scale in account.measured_scales(recording) {
+fn expect_no_jump(zone_trace: ZoneTrace, charged: Prices) {
+  model = fitted(zone_trace, charged)
+  for scale in account.measured_scales(zone_trace) {
     for nudge in [-1e-9, 1e-9] {
       gap = F64(account.gap_at(scale)) + nudge
       expect (model.cost_of_gap(gap) / 1e6 - model.events(scale)).abs() < 0.01
@@ -236,12 +236,12 @@ fn expect_no_jump(recording: Recording, charged: Prices) {
 
 test "refaults go on from the measured gaps, and outside them never fall as the gap widens" {
   var rng = random.new(each(0..300))
-  recording = account.measured_recording(edit rng)
-  expect_between_measured_gaps(recording, refaults_alone, edit rng)
-  expect_no_jump(recording, refaults_alone)
+  zone_trace = account.measured_trace(edit rng)
+  expect_between_measured_gaps(zone_trace, refaults_alone, edit rng)
+  expect_no_jump(zone_trace, refaults_alone)
 
-  model = fitted(recording, refaults_alone)
-  scales = account.measured_scales(recording)
+  model = fitted(zone_trace, refaults_alone)
+  scales = account.measured_scales(zone_trace)
   for scale in 1..3000 by 7 {
     if scale < scales[0] or scale >= scales[scales.size - 1] {
       expect model.cost(scale) <= model.cost(scale + 1)
@@ -266,13 +266,13 @@ test "the trend is that of all of the measured gaps, and one that falls counts a
 
 test "at a measured gap, a sample has the stalls of the nearest bursts, unless it's above them" {
   var rng = random.new(each(0..300))
-  recording = account.measured_recording(edit rng)
-  model = fitted(recording, stalls_alone)
-  for scale in account.measured_scales(recording) {
-    there = account.samples_at(recording, scale)
-    known = recording.samples.filter_map(sample => account.nearest_stalls(sample, there))
+  zone_trace = account.measured_trace(edit rng)
+  model = fitted(zone_trace, stalls_alone)
+  for scale in account.measured_scales(zone_trace) {
+    there = account.samples_at(zone_trace, scale)
+    known = zone_trace.samples.filter_map(sample => account.nearest_stalls(sample, there))
     expect model.events(scale) >= known.sum() - 2e-6
-    if known.size == recording.samples.size {
+    if known.size == zone_trace.samples.size {
       expect is_same_count(model.events(scale), known.sum())
     }
   }
@@ -289,28 +289,28 @@ test "the same bursts at several measured gaps are each priced at what they cost
   })
 
   samples = runs.flat_map(run => run)
-  model = fitted(Recording { zone: normal, samples })
+  model = fitted(ZoneTrace { zone: normal, samples })
   for run in runs {
-    per_sample = recorded_cost(Recording { zone: normal, samples: run }) / F64(run.size)
+    per_sample = recorded_cost(ZoneTrace { zone: normal, samples: run }) / F64(run.size)
     expect (model.cost(run[0].scale) - per_sample * F64(samples.size)).abs() <= 0.501
   }
 }
 
 test "stalls go on from the measured gaps, and stay between those of two neighbours" {
   var rng = random.new(each(0..300))
-  recording = account.measured_recording(edit rng)
-  expect_between_measured_gaps(recording, stalls_alone, edit rng)
-  expect_no_jump(recording, stalls_alone)
+  zone_trace = account.measured_trace(edit rng)
+  expect_between_measured_gaps(zone_trace, stalls_alone, edit rng)
+  expect_no_jump(zone_trace, stalls_alone)
 }
 
 test "outside the measured gaps, a stall from above high is saved only as far as they show" {
   var rng = random.new(each(0..300))
-  recording = account.measured_recording(edit rng)
-  model = fitted(recording, stalls_alone)
-  scales = account.measured_scales(recording)
+  zone_trace = account.measured_trace(edit rng)
+  model = fitted(zone_trace, stalls_alone)
+  scales = account.measured_scales(zone_trace)
   for (nearest, scale) in [(scales[0], 1), (scales[scales.size - 1], 3000)] {
-    there = account.samples_at(recording, nearest)
-    unsaved = recording.samples.sum(sample => {
+    there = account.samples_at(zone_trace, nearest)
+    unsaved = zone_trace.samples.sum(sample => {
       ample = F64(account.ample_stalls(sample))
       min(ample, account.nearest_stalls(sample, there) else ample)
     })
@@ -322,7 +322,7 @@ test "outside the measured gaps, a stall from above high is saved only as far as
 test "bursts that are above all of those at a measured gap still stall there" {
   (small, large) = (Workload { mean_burst: 200.0 }, Workload { mean_burst: 3000.0 })
   samples = large.record(10, 500).samples + small.record(30, 500).samples
-  model = fitted(Recording { zone: normal, samples }, stalls_alone)
+  model = fitted(ZoneTrace { zone: normal, samples }, stalls_alone)
   truth = F64(large.record(30, 500).samples.sum(sample => sample.stalls))
   expect is_near(model.events(30), truth, 0.25)
 }
@@ -338,7 +338,7 @@ test "a burst that's only just above those at a measured gap doesn't bring cured
 
   largest = samples[100..].map(sample => sample.burst).max() else panic("there are samples")
   pages_above = samples.sum(sample => max(sample.burst - largest, 0))
-  stalls = fitted(Recording { zone: normal, samples }, stalls_alone).events(400)
+  stalls = fitted(ZoneTrace { zone: normal, samples }, stalls_alone).events(400)
 
   // The largest had none, and each stall frees 32 pages.
   expect stalls <= F64(pages_above) / 32.0 and (stalls > 0.0) == (pages_above > 0)
@@ -347,18 +347,17 @@ test "a burst that's only just above those at a measured gap doesn't bring cured
 test "between a gap that stalled and one that didn't, the stalls end where the bursts fit" {
   workload = Workload { bursts: :even }
   samples = workload.record(10, 300).samples + workload.record(400, 300).samples
-  model = fitted(Recording { zone: normal, samples }, stalls_alone)
+  model = fitted(ZoneTrace { zone: normal, samples }, stalls_alone)
   expect model.events(400) == 0.0 and model.events(60) < model.events(10) / 100.0
 }
 
 test "with one measured gap, refaults grow as if the other samples had been like its own" {
   var rng = random.new(each(0..100))
-  (own, strays) =
-    (account.random_recording(edit rng, [30]), account.random_recording(edit rng, [9, 20]))
+  (own, strays) = (account.random_trace(edit rng, [30]), account.random_trace(edit rng, [9, 20]))
   if not account.samples_at(strays, own.samples[0].scale).is_empty() { return }
 
   alone = fitted(own, refaults_alone)
-  model = fitted(Recording { ..own, samples: own.samples + strays.samples }, refaults_alone)
+  model = fitted(ZoneTrace { ..own, samples: own.samples + strays.samples }, refaults_alone)
   for scale in [1, 30, 300, 3000] {
     expect is_near(model.cost(scale), alone.cost(scale) * 59.0 / 30.0, 1e-6)
   }
@@ -373,7 +372,7 @@ test "what stray samples counted makes no difference to any cost" {
 
   quiet = Sample { free: 2000, burst: bursts[0], refaults: 0, stalls: 0, scale: each(1, 30, 999) }
   stormy = Sample { ..quiet, free: 0, refaults: 1_000_000, stalls: 90_000 }
-  with_quiet = fitted(Recording { zone: normal, samples: samples + List.filled(29, quiet) })
-  with_stormy = fitted(Recording { zone: normal, samples: samples + List.filled(29, stormy) })
+  with_quiet = fitted(ZoneTrace { zone: normal, samples: samples + List.filled(29, quiet) })
+  with_stormy = fitted(ZoneTrace { zone: normal, samples: samples + List.filled(29, stormy) })
   for scale in [1, 10, 30, 300, 3000] { expect with_quiet.cost(scale) == with_stormy.cost(scale) }
 }

@@ -1,7 +1,7 @@
 // Random traces of one zone, with a plain account of what they show. That's taken from README.md,
 // and shares no code with the model.
 import random
-import ./trace { Recording, Sample }
+import ./trace { Sample, ZoneTrace }
 import ./zones { Scale, Zone }
 
 // Each factor gives this zone a gap of 100 pages, but never less than 500 in all.
@@ -43,14 +43,14 @@ pub fn random_run(edit rng: random.Rng, scale: Scale, bursts: [Int]) -> List<Sam
 }
 
 // Returns a run of each size, under any factor and with any bursts.
-pub fn random_recording(edit rng: random.Rng, sizes: [Int]) -> Recording {
+pub fn random_trace(edit rng: random.Rng, sizes: [Int]) -> ZoneTrace {
   samples = sizes.flat_map(size => {
     scale = random_scale(edit rng)
     bursts = random_bursts(edit rng, size)
     random_run(edit rng, scale, bursts)
   })
 
-  Recording { zone, samples }
+  ZoneTrace { zone, samples }
 }
 
 // Returns the sample's stalls if its burst left the zone above high, and otherwise 0.
@@ -58,29 +58,29 @@ pub fn ample_stalls(sample: Sample) -> Int {
   if sample.free - sample.burst > zone.min + 2 * gap_at(sample.scale) { sample.stalls } else { 0 }
 }
 
-// Returns a recording with one or more measured gaps, and often some that aren't quite.
-pub fn measured_recording(edit rng: random.Rng) -> Recording {
+// Returns a trace with one or more measured gaps, and often some that aren't quite.
+pub fn measured_trace(edit rng: random.Rng) -> ZoneTrace {
   loop {
     sizes = List.filled_by(rng.between(2, 5), _ => [1, 29, 30, 30, 70][rng.below(5)])
-    recording = random_recording(edit rng, sizes)
-    if not measured_scales(recording).is_empty() { return recording }
+    zone_trace = random_trace(edit rng, sizes)
+    if not measured_scales(zone_trace).is_empty() { return zone_trace }
   }
 }
 
-pub fn samples_at(recording: Recording, scale: Scale) -> List<Sample> {
-  recording.samples.filter(sample => gap_at(sample.scale) == gap_at(scale))
+pub fn samples_at(zone_trace: ZoneTrace, scale: Scale) -> List<Sample> {
+  zone_trace.samples.filter(sample => gap_at(sample.scale) == gap_at(scale))
 }
 
 // Returns the highest factor that gives each measured gap, in order.
-pub fn measured_scales(recording: Recording) -> List<Scale> {
-  scales = Set.of(recording.samples.map(sample => Scale(gap_at(sample.scale) / 100)))
-  scales.keys().filter(scale => samples_at(recording, scale).size >= 30).sorted()
+pub fn measured_scales(zone_trace: ZoneTrace) -> List<Scale> {
+  scales = Set.of(zone_trace.samples.map(sample => Scale(gap_at(sample.scale) / 100)))
+  scales.keys().filter(scale => samples_at(zone_trace, scale).size >= 30).sorted()
 }
 
 // Returns the refaults of all of the samples, at a measured gap.
-pub fn refaults_at(recording: Recording, scale: Scale) -> F64 {
-  there = samples_at(recording, scale)
-  F64(there.sum(sample => sample.refaults) * recording.samples.size) / F64(there.size)
+pub fn refaults_at(zone_trace: ZoneTrace, scale: Scale) -> F64 {
+  there = samples_at(zone_trace, scale)
+  F64(there.sum(sample => sample.refaults) * zone_trace.samples.size) / F64(there.size)
 }
 
 // Returns the stalls that a sample gets at a measured gap, or none if its burst is above them all.

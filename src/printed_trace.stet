@@ -6,15 +6,17 @@ import ./zones { Zone }
 // Every zone has to have a sample for each interval.
 pub fn options_and_samples(trace: Trace) -> Text {
   var text = "#"
-  for recording in trace.recordings {
-    Zone { name, size, min: reserve } = recording.zone
+  for zone_trace in trace.zone_traces {
+    Zone { name, size, min: reserve } = zone_trace.zone
     text += " --zone {name}={size}:{reserve}"
   }
 
   text += " --current {trace.current_scale}\n"
-  intervals = trace.recordings.first()?.samples.size else 0
+  intervals = trace.zone_traces.first()?.samples.size else 0
   for at in 0..intervals {
-    for recording in trace.recordings { text += sample_line(recording.zone, recording.samples[at]) }
+    for zone_trace in trace.zone_traces {
+      text += sample_line(zone_trace.zone, zone_trace.samples[at])
+    }
   }
 
   text

@@ -5,31 +5,31 @@ import ./advice { Advice, Refusal, margin }
 import ./limits { Limits }
 import ./measured { traced_scales }
 import ./model { Cost, ZoneModel }
-import ./trace { Recording, UnreadLine }
+import ./trace { UnreadLine, ZoneTrace }
 import ./zones { Scale, Zone }
 
 const setting = "vm.watermark_scale_factor"
 
-pub fn recommendation(advice: Advice, recordings: [Recording]) -> Text {
+pub fn recommendation(advice: Advice, zone_traces: [ZoneTrace]) -> Text {
   claim result.starts_with("Improvement") == (advice.best.cost < advice.current.cost)
 
   // The table has a row for each zone, in order.
   claim before unicode.format_table(rows, _) {
-    rows.size == recordings.size + 1
-      and every at, recording in recordings { is_row_of(rows[at + 1], recording.zone, advice) }
+    rows.size == zone_traces.size + 1
+      and every at, zone_trace in zone_traces { is_row_of(rows[at + 1], zone_trace.zone, advice) }
   }
 
   claim any unicode.format_table returned table_text { result.contains(table_text) }
 
   // A zone that's left short of its margin is always named.
-  claim every recording in recordings {
-    if margin(recording, advice.current.scale) is some(pages)
-        and recording.zone.gap(advice.best.scale) < pages {
-      result.contains(unmet_margin(recording.zone, pages))
+  claim every zone_trace in zone_traces {
+    if margin(zone_trace, advice.current.scale) is some(pages)
+        and zone_trace.zone.gap(advice.best.scale) < pages {
+      result.contains(unmet_margin(zone_trace.zone, pages))
     }
   }
 
-  "{headline(advice)}\n\n{zone_table(advice, recordings)}\n{cautions(advice, recordings)}"
+  "{headline(advice)}\n\n{zone_table(advice, zone_traces)}\n{cautions(advice, zone_traces)}"
 }
 
 spec fn is_row_of(row: [Text], zone: Zone, advice: Advice) -> Bool {
@@ -76,16 +76,16 @@ fn saving(advice: Advice) -> Text {
   if percent < 0.1 { "under 0.1%" } else { "{percent.to_fixed(1)}%" }
 }
 
-fn zone_table(advice: Advice, recordings: [Recording]) -> Text {
+fn zone_table(advice: Advice, zone_traces: [ZoneTrace]) -> Text {
   var rows: List<List<Text>> = [
     ["zone", "samples", "min", "low", "high", "cost (ms)", "cost now (ms)"],
   ]
-  for recording in recordings {
-    zone = recording.zone
+  for zone_trace in zone_traces {
+    zone = zone_trace.zone
     marks = zone.watermarks(advice.best.scale)
     rows.push([
       zone.name,
-      "{recording.samples.size}",
+      "{zone_trace.samples.size}",
       "{marks.min}",
       "{marks.low}",
       "{marks.high}",
@@ -111,29 +111,29 @@ fn zone_cost(advice: Advice, zone: Zone, scale: Scale) -> Text {
 }
 
 // Says what the advice rests on.
-fn cautions(advice: Advice, recordings: [Recording]) -> Text {
-  claim every recording in recordings { result.contains(margin_remark(advice, recording)) }
+fn cautions(advice: Advice, zone_traces: [ZoneTrace]) -> Text {
+  claim every zone_trace in zone_traces { result.contains(margin_remark(advice, zone_trace)) }
 
   (first, last, best) = (advice.allowed.first, advice.allowed.last, advice.best.scale)
   var text = "Watermarks are in pages. The limits allow factors from {first} to {last}.\n"
   if best == first or best == last { text += "{best} is at the end of that range.\n" }
-  for recording in recordings { text += margin_remark(advice, recording) }
+  for zone_trace in zone_traces { text += margin_remark(advice, zone_trace) }
 
-  scales = recordings.flat_map(recording => recording.samples.map(sample => sample.scale))
+  scales = zone_traces.flat_map(zone_trace => zone_trace.samples.map(sample => sample.scale))
   (some(lowest), some(highest)) = (scales.min(), scales.max()) else panic("advice needs samples")
   if lowest == highest {
     text += "The trace is from factor {lowest} alone, so how refaults grow with the gap is assumed.\n"
   } else {
-    for recording in recordings { text += zone_cautions(advice, recording) }
+    for zone_trace in zone_traces { text += zone_cautions(advice, zone_trace) }
   }
 
   text
 }
 
 // Says if the zone's margin isn't met, or is what rules out the next factor down.
-fn margin_remark(advice: Advice, recording: Recording) -> Text {
-  (zone, best) = (recording.zone, advice.best.scale)
-  pages = margin(recording, advice.current.scale) else return ""
+fn margin_remark(advice: Advice, zone_trace: ZoneTrace) -> Text {
+  (zone, best) = (zone_trace.zone, advice.best.scale)
+  pages = margin(zone_trace, advice.current.scale) else return ""
   if zone.gap(best) < pages { return unmet_margin(zone, pages) }
   if advice.allowed.has(best - 1) and zone.gap(best - 1) < pages {
     return "Zone {zone.name} keeps a margin of {pages} pages, so no lower factor was tried.\n"
@@ -148,9 +148,9 @@ fn unmet_margin(zone: Zone, pages: Int) -> Text {
 
 // Each zone is fitted to its own samples, and learns nothing from factors that give it the same
 // gap.
-fn zone_cautions(advice: Advice, recording: Recording) -> Text {
-  zone = recording.zone
-  scales = traced_scales(recording)
+fn zone_cautions(advice: Advice, zone_trace: ZoneTrace) -> Text {
+  zone = zone_trace.zone
+  scales = traced_scales(zone_trace)
   (some(lowest), some(highest)) = (scales.min(), scales.max()) else return ""
   if zone.gap(lowest) == zone.gap(highest) {
     return "Zone {zone.name} was traced at one gap alone, so how its refaults grow is assumed.\n"

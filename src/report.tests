@@ -14,9 +14,9 @@ fn advice_for(
   Advice { models: [], allowed: ScaleRange { first: 5, last: 500 }, current, best }
 }
 
-fn recorded_at(scales: [Scale]) -> List<Recording> {
+fn recorded_at(scales: [Scale]) -> List<ZoneTrace> {
   samples = scales.map(scale => Sample { free: 0, burst: 0, refaults: 0, stalls: 0, scale })
-  [Recording { zone: dma, samples }]
+  [ZoneTrace { zone: dma, samples }]
 }
 
 test "the headline sets the two costs side by side" {
@@ -37,9 +37,9 @@ test "the headline sets the two costs side by side" {
 }
 
 test "the table has every zone, and its costs add up to the headline's" {
-  recordings = [Workload {}.record(10, 300), Recording { zone: dma }]
-  given = advice.advise(recordings, Limits { ..open, max_scale: 50 }, prices, 10)
-  rows = zone_table(given, recordings).lines().map(line => line.words().list().join(" "))
+  zone_traces = [Workload {}.record(10, 300), ZoneTrace { zone: dma }]
+  given = advice.advise(zone_traces, Limits { ..open, max_scale: 50 }, prices, 10)
+  rows = zone_table(given, zone_traces).lines().map(line => line.words().list().join(" "))
   expect rows == [
     "zone samples min low high cost (ms) cost now (ms)",
     "Normal 300 2000 7000 12000 {milliseconds(given.best.cost)} {milliseconds(given.current.cost)}",
@@ -69,15 +69,15 @@ test "the cautions say where the advice goes beyond the trace, or meets a limit"
 
 test "each zone gets at most one line on its margin, between the range and the trace's cautions" {
   // At factors 499, 500 and 900, the gaps are 49,900, 50,000 and 90,000 pages.
-  recordings = [("a", 50_000), ("b", 49_900), ("c", 95_000), ("d", 49_901), ("e", 50_001)].map(
-    ((name, burst)) => Recording {
+  zone_traces = [("a", 50_000), ("b", 49_900), ("c", 95_000), ("d", 49_901), ("e", 50_001)].map(
+    ((name, burst)) => ZoneTrace {
       zone: Zone { name, size: 1_000_000, min: 0 },
       samples: [Sample { free: 0, burst, refaults: 0, stalls: 0, scale: 900 }],
     }
   )
 
   advice = advice_for(Candidate { scale: 500, cost: 0.0 }, Candidate { scale: 900, cost: 0.0 })
-  expect cautions(advice, recordings + recorded_at([])) == """
+  expect cautions(advice, zone_traces + recorded_at([])) == """
     Watermarks are in pages. The limits allow factors from 5 to 500.
     500 is at the end of that range.
     Zone a keeps a margin of 50000 pages, so no lower factor was tried.
@@ -90,8 +90,8 @@ test "each zone gets at most one line on its margin, between the range and the t
 
   // If the limits rule out the next factor down, no margin is what stopped the descent.
   only_one = Advice { ..advice, allowed: ScaleRange { first: 500, last: 500 } }
-  expect not cautions(only_one, recordings).contains("keeps")
-  expect cautions(only_one, recordings).count("needs") == 2
+  expect not cautions(only_one, zone_traces).contains("keeps")
+  expect cautions(only_one, zone_traces).count("needs") == 2
 }
 
 test "the cautions name just the zones and costs that the trace doesn't cover" (seed: u64) {
@@ -100,7 +100,7 @@ test "the cautions name just the zones and costs that the trace doesn't cover" (
   (best, current) = (factors[rng.below(5)], factors[rng.below(5)])
 
   // The floor holds a zone's gap level up to a factor of 0, 10, 20 or 50.
-  recordings = List.filled_by(rng.between(1, 4), at => Recording {
+  zone_traces = List.filled_by(rng.between(1, 4), at => ZoneTrace {
     zone: Zone { name: "z{at}", size: 1_000_000, min: [0, 4000, 8000, 20_000][rng.below(4)] },
     samples: List.filled_by(rng.below(4), _ => factors[rng.below(5)]).flat_map(scale => {
       recorded_at(List.filled([1, 1, 15, 29, 30][rng.below(5)], scale))[0].samples
@@ -109,12 +109,12 @@ test "the cautions name just the zones and costs that the trace doesn't cover" (
 
   // The last zone makes it a trace from several factors, and needs no caution itself.
   advice = advice_for(Candidate { scale: best, cost: 0.0 }, Candidate { scale: current, cost: 0.0 })
-  text = cautions(advice, recordings + recorded_at([1, 900]))
+  text = cautions(advice, zone_traces + recorded_at([1, 900]))
   expect not text.contains("DMA")
-  for recording in recordings {
-    zone = recording.zone
+  for zone_trace in zone_traces {
+    zone = zone_trace.zone
     remarks = text.lines().filter(line => line.contains(" {zone.name} "))
-    all_gaps = recording.samples.map(sample => max(zone.min / 4, 100 * sample.scale))
+    all_gaps = zone_trace.samples.map(sample => max(zone.min / 4, 100 * sample.scale))
     measured = all_gaps.filter(gap => all_gaps.count(each => each == gap) >= 30)
     gaps = Set.of(if measured.is_empty() { all_gaps } else { measured })
     expect remarks.count(line => line.ends_with("is assumed."))
@@ -151,7 +151,7 @@ test "a refusal names the zones that the limits don't suit" {
 }
 
 test "zones that differ only in their names each show their own costs" {
-  recordings = [("a", 1), ("b", 0), ("c", 3)].map(((name, refaults)) => Recording {
+  zone_traces = [("a", 1), ("b", 0), ("c", 3)].map(((name, refaults)) => ZoneTrace {
     zone: Zone { ..dma, name },
     samples: List.filled(refaults, Sample {
       free: 100,
@@ -162,8 +162,8 @@ test "zones that differ only in their names each show their own costs" {
     }),
   })
 
-  given = advice.advise(recordings, Limits { ..open, min_scale: 10, max_scale: 10 }, prices, 10)
-  rows = zone_table(given, recordings).lines().map(line => line.words().list().join(" "))
+  given = advice.advise(zone_traces, Limits { ..open, min_scale: 10, max_scale: 10 }, prices, 10)
+  rows = zone_table(given, zone_traces).lines().map(line => line.words().list().join(" "))
   expect rows[1..]
     == ["a 1 8 11 14 0.100 0.100", "b 0 8 11 14 unknown unknown", "c 3 8 11 14 0.300 0.300"]
 }

@@ -2,8 +2,8 @@
 // print. That's taken from SPEC.md and README.md, and shares no code with the program.
 import random
 
-pub data Interval { free: Int, burst: Int, refaults: Int, stalls: Int, scale: Int? = none }
-pub data MachineZone { name: Text, size: Int, min: Int, intervals: List<Interval> }
+pub data ZoneSample { free: Int, burst: Int, refaults: Int, stalls: Int, scale: Int? = none }
+pub data MachineZone { name: Text, size: Int, min: Int, samples: List<ZoneSample> }
 
 // Gaps are in millionths of a zone, and prices in microseconds. The defaults are README.md's.
 pub data Machine {
@@ -32,14 +32,14 @@ pub fn random_machine(edit rng: random.Rng) -> Machine {
     }
 
     count = if rng.chance(0.2) { 0 } else { any_size(edit rng, 12) }
-    intervals = List.filled_by(count, _ => Interval {
+    samples = List.filled_by(count, _ => ZoneSample {
       free: reserve / 2 + any_size(edit rng, size / 10),
       burst: any_size(edit rng, size / 10),
       refaults: rng.below(5000),
       stalls: if rng.chance(0.5) { 0 } else { any_size(edit rng, 5000) },
     })
 
-    machine.zones.push(MachineZone { name: "zone{at}", size, min: reserve, intervals })
+    machine.zones.push(MachineZone { name: "zone{at}", size, min: reserve, samples })
   }
 
   if rng.chance(0.6) { machine.current = any_size(edit rng, 3000) }
@@ -62,11 +62,11 @@ pub fn quiet_machine(edit rng: random.Rng) -> Machine {
   machine.current = rng.between(1, 600)
   for edit zone in machine.zones {
     gap = zone.gap(machine.current)
-    for edit interval in zone.intervals {
-      interval.free = zone.min + 2 * gap
-      interval.burst = rng.between(0, gap + gap / 4) / any_size(edit rng, 4)
-      interval.stalls = 0
-      if rng.chance(0.2) { interval.scale = rng.between(1, 600) }
+    for edit sample in zone.samples {
+      sample.free = zone.min + 2 * gap
+      sample.burst = rng.between(0, gap + gap / 4) / any_size(edit rng, 4)
+      sample.stalls = 0
+      if rng.chance(0.2) { sample.scale = rng.between(1, 600) }
     }
   }
 
@@ -88,7 +88,7 @@ pub fn Machine.arguments(self) -> Text {
 }
 
 pub fn MachineZone.lines(self) -> List<Text> {
-  @intervals.map(each => {
+  @samples.map(each => {
     ending = if each.scale is some(scale) { " {scale}" } else { "" }
     "{@name} {each.free} {each.burst} {each.refaults} {each.stalls}{ending}"
   })
@@ -112,8 +112,8 @@ pub fn Machine.allowed_scales(self) -> List<Int> {
 }
 
 pub fn Machine.margin(self, zone: MachineZone) -> Int? {
-  largest_burst = try zone.intervals.map(each => each.burst).max()
-  traced_gaps = zone.intervals.map(each => zone.gap(each.scale else @current))
+  largest_burst = try zone.samples.map(each => each.burst).max()
+  traced_gaps = zone.samples.map(each => zone.gap(each.scale else @current))
   ([largest_burst, zone.gap(@current)] + traced_gaps).min()
 }
 
@@ -148,5 +148,5 @@ pub fn Machine.range_remarks(self, scale: Int) -> List<Text> {
 }
 
 pub fn Machine.recorded_cost(self, zone: MachineZone) -> Int {
-  zone.intervals.sum(each => each.refaults * @refault_cost + each.stalls * @stall_cost)
+  zone.samples.sum(each => each.refaults * @refault_cost + each.stalls * @stall_cost)
 }

@@ -2,7 +2,7 @@
 // It shares no formula with the model.
 import random
 import ./model { Prices }
-import ./trace { Recording, Sample }
+import ./trace { Sample, ZoneTrace }
 import ./zones { Scale, Zone }
 
 pub const prices = Prices { refault: 100us, stall: 5ms }
@@ -20,7 +20,7 @@ pub data Workload {
 }
 
 // The same seed gives the same bursts under every factor.
-pub fn Workload.record(self, scale: Scale, intervals: Int) -> Recording {
+pub fn Workload.record(self, scale: Scale, intervals: Int) -> ZoneTrace {
   marks = @zone.watermarks(scale)
   var rng = random.new(@seed), samples = List<Sample>()
   var free = (marks.low + marks.high) / 2, is_kswapd_awake = false
@@ -46,10 +46,10 @@ pub fn Workload.record(self, scale: Scale, intervals: Int) -> Recording {
     if free == marks.high { is_kswapd_awake = false }
   }
 
-  Recording { zone: @zone, samples }
+  ZoneTrace { zone: @zone, samples }
 }
 
 // In microseconds.
-pub fn recorded_cost(recording: Recording) -> F64 {
-  recording.samples.sum(sample => 100.0 * F64(sample.refaults) + 5000.0 * F64(sample.stalls))
+pub fn recorded_cost(zone_trace: ZoneTrace) -> F64 {
+  zone_trace.samples.sum(sample => 100.0 * F64(sample.refaults) + 5000.0 * F64(sample.stalls))
 }

@@ -8,7 +8,8 @@ pub data Sample { free: Pages, burst: Count, refaults: Count, stalls: Count, sca
 
 pub Sample is Ordered
 
-pub data Recording { zone: Zone, samples: List<Sample> = [] }
+// One zone's part of a trace.
+pub data ZoneTrace { zone: Zone, samples: List<Sample> = [] }
 
 pub table Problem  | message: Str {
   field_count      | "expected ZONE FREE BURST REFAULTS STALLS [SCALE]"
@@ -36,13 +37,13 @@ pub fn Line.unread(self, problem: Problem) -> UnreadLine {
 }
 
 pub type Trace {
-  pub readonly recordings: List<Recording>,
+  pub readonly zone_traces: List<ZoneTrace>,
   pub readonly unread: List<UnreadLine> = [],
   pub readonly current_scale: Scale,
 }
   // A sample that broke this couldn't be read back from a printed trace.
-  claim every recording in @recordings {
-    every sample in recording.samples { sample.free <= recording.zone.size }
+  claim every zone_trace in @zone_traces {
+    every sample in zone_trace.samples { sample.free <= zone_trace.zone.size }
   }
 
 // A line that has no SCALE is taken to have been recorded at `current_scale`.
@@ -50,7 +51,7 @@ pub fn Trace.new(zones: [Zone], current_scale: Scale) -> Trace {
   claim result.zones() == zones and result.current_scale == current_scale
   claim result.sample_count() == 0 and result.unread.is_empty()
 
-  Trace { recordings: zones.map(zone => Recording { zone }), current_scale }
+  Trace { zone_traces: zones.map(zone => ZoneTrace { zone }), current_scale }
 }
 
 pub fn Trace.add(edit self, line: Line) {
@@ -65,19 +66,19 @@ pub fn Trace.add(edit self, line: Line) {
   claim if is_blank_or_comment(line.bytes) {
     identical(self, old self)
   } else if (old self).parse(line) returns (place, sample) {
-    @unread == old @unread and every at, earlier in old @recordings {
-      @recordings[at].samples
+    @unread == old @unread and every at, earlier in old @zone_traces {
+      @zone_traces[at].samples
         == if at == place { earlier.samples + [sample] } else { earlier.samples }
     }
   } else {
-    @recordings == old @recordings
+    @zone_traces == old @zone_traces
       and (old @unread).is_prefix_of(@unread)
       and @unread.last() is some(entry)
       and entry.shows(line)
   }
 
   // A line that may have been cut short is never used, however whole it looks.
-  claim line.has_ending or @recordings == old @recordings
+  claim line.has_ending or @zone_traces == old @zone_traces
 
   if is_blank_or_comment(line.bytes) { return }
   (at, sample) = @parse(line) catch problem {
@@ -85,21 +86,21 @@ pub fn Trace.add(edit self, line: Line) {
     return
   }
 
-  @recordings[at].samples.push(sample)
+  @zone_traces[at].samples.push(sample)
 }
 
 // Takes a sample for each zone, in the zones' order. A zone that has since shrunk may have had more
 // pages free than it now has in all, and then it counts as wholly free.
 pub fn Trace.add_interval(edit self, samples: [Sample]) {
-  require samples.size == @recordings.size
+  require samples.size == @zone_traces.size
   claim @zones() == (old self).zones() and @current_scale == old @current_scale
-  claim @unread == old @unread and every at, earlier in old @recordings {
-    @recordings[at].samples == earlier.samples + [samples[at].as_kept_for(earlier.zone)]
+  claim @unread == old @unread and every at, earlier in old @zone_traces {
+    @zone_traces[at].samples == earlier.samples + [samples[at].as_kept_for(earlier.zone)]
   }
 
   for at, sample in samples {
-    free = min(sample.free, @recordings[at].zone.size)
-    @recordings[at].samples.push(Sample { ..sample, free })
+    free = min(sample.free, @zone_traces[at].zone.size)
+    @zone_traces[at].samples.push(Sample { ..sample, free })
   }
 }
 
@@ -109,9 +110,9 @@ pub spec fn Sample.as_kept_for(self, zone: Zone) -> Sample {
 
 pub fn Trace.add_unread(edit self, take line: UnreadLine) { @unread.push(line) }
 
-spec fn Trace.sample_count(self) -> Int { @recordings.sum(recording => recording.samples.size) }
+spec fn Trace.sample_count(self) -> Int { @zone_traces.sum(zone_trace => zone_trace.samples.size) }
 
-pub spec fn Trace.zones(self) -> [Zone] { @recordings.map(recording => recording.zone) }
+pub spec fn Trace.zones(self) -> [Zone] { @zone_traces.map(zone_trace => zone_trace.zone) }
 
 spec fn UnreadLine.shows(self, line: Line) -> Bool {
   @file == line.file and @number == line.number and @text == line.bytes.utf8_lossy()
@@ -141,8 +142,8 @@ fn Trace.parse(self, line: Line) -> (Int, Sample) {
   spec words = line.bytes.word_list()
   claim if succeeds {
     (at, sample) = result
-    0 <= at < @recordings.size
-      and is_line_of(@recordings[at].zone, words)
+    0 <= at < @zone_traces.size
+      and is_line_of(@zone_traces[at].zone, words)
       and sample.free == words[1].parse_digits(10)
       and sample.burst == words[2].parse_digits(10)
       and sample.refaults == words[3].parse_digits(10)
@@ -158,11 +159,11 @@ fn Trace.parse(self, line: Line) -> (Int, Sample) {
 
   fields = line.bytes.words().list()
   if fields.size is not 5 | 6 { fail Problem.field_count }
-  at = @recordings.find_where(recording => recording.zone.name.bytes == fields[0])
+  at = @zone_traces.find_where(zone_trace => zone_trace.zone.name.bytes == fields[0])
     else fail Problem.unknown_zone
 
   sample = Sample {
-    free: parse_free(fields[1], @recordings[at].zone) else fail Problem.bad_free,
+    free: parse_free(fields[1], @zone_traces[at].zone) else fail Problem.bad_free,
     burst: fields[2].parse_digits(10) else fail Problem.bad_burst,
     refaults: fields[3].parse_digits(10) else fail Problem.bad_refaults,
     stalls: fields[4].parse_digits(10) else fail Problem.bad_stalls,

@@ -19,9 +19,9 @@ fn problem_in(line: Str) -> Problem? { read_text(line).unread.first()?.problem }
 test "each sample goes to its zone, and has the default factor unless it gives one" {
   trace = read_text("Normal 1 2 3 4\n\tDMA  4000\t6 7 8 3000 \nNormal 0 0 0 0")
   expect trace.unread.is_empty()
-  expect trace.recordings[0].samples
+  expect trace.zone_traces[0].samples
     == [Sample { free: 4000, burst: 6, refaults: 7, stalls: 8, scale: 3000 }]
-  expect trace.recordings[1].samples == [
+  expect trace.zone_traces[1].samples == [
     Sample { free: 1, burst: 2, refaults: 3, stalls: 4, scale: 10 },
     Sample { free: 0, burst: 0, refaults: 0, stalls: 0, scale: 10 },
   ]
@@ -29,7 +29,7 @@ test "each sample goes to its zone, and has the default factor unless it gives o
 
 test "blank lines and comments are passed over" {
   trace = read_text("\n  \n# DMA 1 2 3 4\n  #\n")
-  expect trace.unread.is_empty() and trace.recordings.all(each => each.samples.is_empty())
+  expect trace.unread.is_empty() and trace.zone_traces.all(each => each.samples.is_empty())
 }
 
 test "a line that can't be read says why" {
@@ -55,24 +55,24 @@ test "a line with no ending is listed for that only if it would have been a samp
 
   var trace = Trace.new(two_zones, current_scale: 10)
   trace.add(Line { file: "t", number: 1, bytes: text, has_ending: false })
-  expect trace.unread.first()?.problem == problem and trace.recordings[0].samples.is_empty()
+  expect trace.unread.first()?.problem == problem and trace.zone_traces[0].samples.is_empty()
 }
 
 test "reading goes on after a line that can't be read" {
   trace = read_lines([[0xff, 'x'], copy "DMA 1 2 3 4".bytes])
   expect trace.unread
     == [UnreadLine { file: "t", number: 1, text: "\u{fffd}x", problem: :field_count }]
-  expect trace.recordings[0].samples.size == 1
+  expect trace.zone_traces[0].samples.size == 1
 }
 
 test "any sample reads back as it was written" (sample: Sample) {
   line = "Normal {sample.free} {sample.burst} {sample.refaults} {sample.stalls} {sample.scale}"
-  expect read_text(line).recordings[1].samples == [sample]
+  expect read_text(line).zone_traces[1].samples == [sample]
 }
 
 test "a damaged line is used or listed" (position: u8, byte: u8) {
   var line = copy "DMA 100 20 3 4 50".bytes
   line[1 + Int(position) % (line.size - 1)] = byte
   trace = read_lines([line])
-  expect trace.recordings[0].samples.size + trace.unread.size == 1
+  expect trace.zone_traces[0].samples.size + trace.unread.size == 1
 }

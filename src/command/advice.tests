@@ -90,7 +90,7 @@ test "on any machine, the output agrees with a plain account of the rules" with 
     for at in 1..files.size { write_file(names[at], file_text(files[at], "\r\n")) }
     outcome = run_command("{machine.arguments()} {names.join(" ")}", input: file_text(files[0]))
     listed = listing(unread)
-    if machine.allowed_scales().is_empty() or machine.zones.all(zone => zone.intervals.is_empty()) {
+    if machine.allowed_scales().is_empty() or machine.zones.all(zone => zone.samples.is_empty()) {
       expect outcome.exit_code == 2 and outcome.stdout == listed and outcome.stderr != ""
       return
     }
@@ -113,8 +113,8 @@ fn expect_report(machine: Machine, lines: [Str]) {
   for at, zone in machine.zones {
     row = lines[4 + at].words().list()
     (low, high) = (zone.min + zone.gap(scale), zone.min + 2 * zone.gap(scale))
-    expect row[..5].join(" ") == "{zone.name} {zone.intervals.size} {zone.min} {low} {high}"
-    if zone.intervals.is_empty() {
+    expect row[..5].join(" ") == "{zone.name} {zone.samples.size} {zone.min} {low} {high}"
+    if zone.samples.is_empty() {
       expect row[5..].join(" ") == "unknown unknown"
     } else {
       expect row[5..].join(" ")
