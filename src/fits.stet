@@ -1,26 +1,21 @@
-// Fits a curve to the refaults in a zone's samples, and another to their stalls.
+// Fits a curve to the refaults in a zone's samples, and another to their savable stalls.
 //
 // A wider gap leaves more pages free when a burst arrives, so fewer allocations stall. It takes
 // those pages from the cache, so more of them are faulted back in.
 import extra/dual { Elementary }
 import ./curve { Curve, Point, Prior }
+import ./stalls { savable_stalls, total_unsavable }
 import ./trace { Count, Sample }
 import ./zones { Pages, Zone }
 
 // Direct reclaim frees this many pages at a time (the kernel's SWAP_CLUSTER_MAX).
 const pages_per_stall = 32.0
 
-// A sample in the model's terms. `headroom` is the pages that were free above min, under `gap`.
-data Interval { headroom: F64, burst: F64, gap: F64 }
-
-// Returns the stalls of a sample whose burst left the zone above high. The watermarks didn't cause
-// those, which may have been for a huge page in fragmented memory, so no curve is fitted to them.
-pub fn ample_stalls(zone: Zone, sample: Sample) -> Count {
-  if sample.free - sample.burst > zone.watermarks(sample.scale).high { sample.stalls } else { 0 }
-}
+// What one sample asked of its zone. `headroom` is the pages that were free above min, under `gap`.
+data Demand { headroom: F64, burst: F64, gap: F64 }
 
 // Returns what the headroom would have been under another gap.
-fn Interval.headroom_under<T: Elementary>(self, gap: T) -> T {
+fn Demand.headroom_under<T: Elementary>(self, gap: T) -> T {
   // Below low, the zone had fallen some way since kswapd woke, and would fall as far from any low.
   if @headroom <= @gap { return gap + (@headroom - @gap) }
 
@@ -54,38 +49,38 @@ fn Forecast.fit(points: [Point], prior: Prior) -> Forecast? {
 // A trace with no stalls shows how far bursts can go without one, and nothing of what lies beyond.
 // A fit would explain it by moving the whole curve away, and so make a narrower gap look safe. This
 // keeps the usual slope, starts it where the evidence ends, and only sharpens the bend.
-fn Forecast.without_stalls(intervals: [Interval], axes: Axes, narrowest: F64) -> Forecast {
+fn Forecast.without_stalls(demands: [Demand], axes: Axes, narrowest: F64) -> Forecast {
   var shape = stall_prior(axes).center
-  for interval in intervals {
-    shape.knee = max(shape.knee, axes.shortfall(interval, interval.gap))
+  for demand in demands {
+    shape.knee = max(shape.knee, axes.shortfall(demand, demand.gap))
   }
 
   // Under any gap that was traced, only what goes past the knee counts as a stall.
-  harmless = intervals.map(interval => min(axes.shortfall(interval, narrowest), shape.knee))
+  harmless = demands.map(demand => min(axes.shortfall(demand, narrowest), shape.knee))
   while shape.total(harmless, x => x) > 1.0 { shape = shape.sharpened() }
   Forecast { curve: shape, excess: shape.total(harmless, x => x) }
 }
 
-fn Forecast.total<T: Elementary>(self, intervals: [Interval], position: fn(Interval) -> T) -> T {
-  (@curve.total(intervals, position) - @excess).max(T(0))
+fn Forecast.total<T: Elementary>(self, demands: [Demand], position: fn(Demand) -> T) -> T {
+  (@curve.total(demands, position) - @excess).max(T(0))
 }
 
 // What a zone's curves are functions of, in units that make one prior suit zones of any size.
 data Axes { zone_size: F64, mean_gap: F64, typical_burst: F64 }
 
-fn Axes.new(zone: Zone, intervals: [Interval]) -> Axes {
-  count = F64(intervals.size)
-  mean_square_burst = intervals.sum(interval => interval.burst.powi(2)) / count
+fn Axes.new(zone: Zone, demands: [Demand]) -> Axes {
+  count = F64(demands.size)
+  mean_square_burst = demands.sum(demand => demand.burst.powi(2)) / count
   Axes {
     zone_size: F64(zone.size),
-    mean_gap: intervals.sum(interval => interval.gap) / count,
+    mean_gap: demands.sum(demand => demand.gap) / count,
     typical_burst: max(mean_square_burst.sqrt(), pages_per_stall),
   }
 }
 
 // Stalls follow how far a burst would take the zone below min.
-fn Axes.shortfall<T: Elementary>(self, interval: Interval, gap: T) -> T {
-  (interval.burst - interval.headroom_under(gap)) / @typical_burst
+fn Axes.shortfall<T: Elementary>(self, demand: Demand, gap: T) -> T {
+  (demand.burst - demand.headroom_under(gap)) / @typical_burst
 }
 
 // Refaults follow the share of the zone that the gap keeps from the cache. They aren't fitted to
@@ -114,64 +109,69 @@ fn refault_prior(points: [Point]) -> Prior {
 }
 
 pub type Fit {
-  intervals: List<Interval>,
+  demands: List<Demand>,
   axes: Axes,
   refaults: Forecast?,  // They grow in proportion, so a zone that had none gets none.
-  stalls: Forecast,
-  ample_stalls: F64,
+  savable_stalls: Forecast,
+  unsavable_stalls: F64,
 }
 
 // These may be only some of the zone's samples. `narrowest` is the narrowest gap of any.
 pub fn Fit.new(zone: Zone, samples: [Sample], narrowest: Pages) -> Fit {
   // Each curve is fitted to as many points as there are samples.
   claim before curve.fit(points, _) { points.size == samples.size }
-  claim result.size() == samples.size
+  claim result.sample_count() == samples.size
 
-  intervals = samples.map(sample => Interval {
+  demands = samples.map(sample => Demand {
     headroom: F64(sample.free - zone.min),
     burst: F64(sample.burst),
     gap: F64(zone.gap(sample.scale)),
   })
 
-  axes = Axes(zone, intervals)
+  axes = Axes(zone, demands)
   var refault_points = List<Point>(), stall_points = List<Point>()
-  for at, interval in intervals {
+  for at, demand in demands {
     refault_points.push(Point {
-      x: axes.extra_reserve(interval.gap),
+      x: axes.extra_reserve(demand.gap),
       count: F64(samples[at].refaults),
     })
 
     stall_points.push(Point {
-      x: axes.shortfall(interval, interval.gap),
-      count: F64(samples[at].stalls - ample_stalls(zone, samples[at])),
+      x: axes.shortfall(demand, demand.gap),
+      count: F64(savable_stalls(zone, samples[at])),
     })
   }
 
   refaults = Forecast.fit(refault_points, refault_prior(refault_points))
   stalls = Forecast.fit(stall_points, stall_prior(axes))
-    else Forecast.without_stalls(intervals, axes, F64(narrowest))
-  ample = samples.sum(sample => F64(ample_stalls(zone, sample)))
-  Fit { intervals, axes, refaults, stalls, ample_stalls: ample }
+    else Forecast.without_stalls(demands, axes, F64(narrowest))
+  Fit {
+    demands,
+    axes,
+    refaults,
+    savable_stalls: stalls,
+    unsavable_stalls: total_unsavable(zone, samples),
+  }
 }
 
-pub fn Fit.size(self) -> Int { @intervals.size }
+pub fn Fit.sample_count(self) -> Int { @demands.size }
 
 pub fn Fit.refaults_under<T: Elementary>(self, gap: T) -> T {
-  @refaults?.total(@intervals, _ => @axes.extra_reserve(gap)) else T(0)
+  @refaults?.total(@demands, _ => @axes.extra_reserve(gap)) else T(0)
 }
 
 pub fn Fit.stalls_under<T: Elementary>(self, gap: T) -> T {
-  @savable_stalls_under(gap) + @ample_stalls
+  @savable_stalls_under(gap) + @unsavable_stalls
 }
 
 // This leaves out the first `skipped` samples.
 pub fn Fit.savable_stalls_under<T: Elementary>(self, gap: T, skipped: Int = 0) -> T {
-  @stalls.total(@intervals[skipped..], interval => @axes.shortfall(interval, gap))
+  @savable_stalls.total(@demands[skipped..], demand => @axes.shortfall(demand, gap))
 }
 
 // Returns what that would be if each of those samples had this burst.
 pub fn Fit.savable_stalls_of_burst(self, burst: Count, gap: F64, skipped: Int) -> F64 {
-  @stalls.total(@intervals[skipped..], interval => {
-    @axes.shortfall(Interval { ..interval, burst: F64(burst) }, gap)
+  @savable_stalls.total(@demands[skipped..], demand => {
+    @axes.shortfall(Demand { ..demand, burst: F64(burst) }, gap)
   })
 }

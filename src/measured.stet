@@ -49,13 +49,21 @@ fn Onward.stalls_under<T: Elementary>(self, gap: T, whole: Fit) -> T {
 // without those.
 fn trust_in(whole: Fit, tally: Tally, gap: F64) -> F64 {
   overcharge = whole.savable_stalls_of_burst(tally.largest_burst, gap, skipped: tally.covered)
-    - tally.stalls_of_largest * F64(whole.size() - tally.covered)
+    - tally.stalls_of_largest * F64(whole.sample_count() - tally.covered)
   if overcharge <= 0.0 { return 1.0 }
   1.0 - overcharge / max(whole.savable_stalls_under(gap, skipped: tally.covered), overcharge)
 }
 
-// `size` is how many samples were recorded at this gap. The events are for all of the zone's.
-data MeasuredGap { scale: Scale, gap: F64, size: F64, refaults: F64, stalls: F64, onward: Onward }
+// `sample_count` is how many samples were recorded at this gap. The events are for all of the
+// zone's.
+data MeasuredGap {
+  scale: Scale,
+  gap: F64,
+  sample_count: F64,
+  refaults: F64,
+  stalls: F64,
+  onward: Onward,
+}
 
 fn MeasuredGap.new(
   zone: Zone,
@@ -64,7 +72,7 @@ fn MeasuredGap.new(
   whole: Fit,
   narrowest: Pages,
 ) -> MeasuredGap {
-  (scale, size) = (own[0].scale, F64(own.size))
+  (scale, sample_count) = (own[0].scale, F64(own.size))
   gap = zone.gap(scale)
   tally = nearest.tally(zone, gap, own, all)
   curves = Fit(zone, own, narrowest)
@@ -73,15 +81,15 @@ fn MeasuredGap.new(
   weight = if tally.savable > 0.0 {
     tally.savable / curves.savable_stalls_under(F64(gap))
   } else {
-    F64(tally.covered) / size
+    F64(tally.covered) / sample_count
   }
 
   onward = Onward { tally, own: curves, weight, trust: trust_in(whole, tally, F64(gap)) }
   MeasuredGap {
     scale,
     gap: F64(gap),
-    size,
-    refaults: own.sum(sample => F64(sample.refaults)) / size * F64(all.size),
+    sample_count,
+    refaults: own.sum(sample => F64(sample.refaults)) / sample_count * F64(all.size),
     stalls: onward.stalls_under(F64(gap), whole),
     onward,
   }
@@ -93,14 +101,15 @@ data Trend { mean: F64, per_page: F64 }
 fn Trend.fit(gaps: [MeasuredGap]) -> Trend? {
   if gaps.size < 2 { return none }
 
-  size = gaps.sum(each => each.size)
-  mean_gap = gaps.sum(each => each.size * each.gap) / size
+  sample_count = gaps.sum(each => each.sample_count)
+  mean_gap = gaps.sum(each => each.sample_count * each.gap) / sample_count
 
   // Taking the counts from one of them leaves a level trend at exactly 0.
-  rise = gaps.sum(each => each.size * (each.gap - mean_gap) * (each.refaults - gaps[0].refaults))
-  spread = gaps.sum(each => each.size * (each.gap - mean_gap).powi(2))
+  rise =
+    gaps.sum(each => each.sample_count * (each.gap - mean_gap) * (each.refaults - gaps[0].refaults))
+  spread = gaps.sum(each => each.sample_count * (each.gap - mean_gap).powi(2))
   Trend {
-    mean: gaps.sum(each => each.size * each.refaults) / size,
+    mean: gaps.sum(each => each.sample_count * each.refaults) / sample_count,
     per_page: max(rise / spread, 0.0),
   }
 }
@@ -117,7 +126,7 @@ pub type Measurements { gaps: List<MeasuredGap>, trend: Trend?, whole: Fit }
 // Returns none if no gap is measured, or if all of the samples are at one, since the zone's curves
 // then give what was recorded there. `narrowest` is the narrowest gap of any sample.
 pub fn Measurements.of(zone: Zone, samples: [Sample], narrowest: Pages) -> Measurements? {
-  claim if result is some(measurements) { measurements.size() == samples.size }
+  claim if result is some(measurements) { measurements.sample_count() == samples.size }
 
   widths = measured_gaps(zone, samples)
   if widths.is_empty() or samples.all(sample => zone.gap(sample.scale) == narrowest) { return none }
@@ -129,7 +138,7 @@ pub fn Measurements.of(zone: Zone, samples: [Sample], narrowest: Pages) -> Measu
   Measurements { trend: Trend.fit(gaps), gaps, whole }
 }
 
-pub spec fn Measurements.size(self) -> Int { @whole.size() }
+pub spec fn Measurements.sample_count(self) -> Int { @whole.sample_count() }
 
 pub fn Measurements.scales(self) -> List<Scale> { @gaps.map(each => each.scale) }
 
@@ -161,7 +170,7 @@ pub fn Measurements.refaults_under<T: Elementary>(self, gap: T) -> T {
       some(trend) => trend.refaults_beyond(end, gap)
 
       // A curve that's fitted to one gap has the growth that's assumed.
-      none => end.onward.own.refaults_under(gap) * (F64(@whole.size()) / end.size)
+      none => end.onward.own.refaults_under(gap) * (F64(@whole.sample_count()) / end.sample_count)
     }
     :between(narrow, wide) => {
       // Refaults grow faster as the cache shrinks, so it's their square root that grows evenly.

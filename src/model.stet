@@ -17,10 +17,10 @@ pub data Derivatives { slope: F64, curvature: F64 }
 // What a zone's predictions rest on.
 type Basis = curves(Fit) | measurements(Measurements)
 
-spec fn Basis.size(self) -> Int {
+spec fn Basis.sample_count(self) -> Int {
   match self {
-    :curves(curves) => curves.size()
-    :measurements(measurements) => measurements.size()
+    :curves(curves) => curves.sample_count()
+    :measurements(measurements) => measurements.sample_count()
   }
 }
 
@@ -30,7 +30,7 @@ pub type ZoneModel { pub readonly zone: Zone, prices: Prices, basis: Basis }
 pub fn ZoneModel.fit(zone_trace: ZoneTrace, prices: Prices) -> ZoneModel? {
   claim (result is none) == zone_trace.samples.is_empty()
   claim if result is some(model) { model.zone == zone_trace.zone and model.prices == prices }
-  claim if result is some(model) { model.basis.size() == zone_trace.samples.size }
+  claim if result is some(model) { model.basis.sample_count() == zone_trace.samples.size }
 
   if zone_trace.samples.is_empty() { return none }
 

@@ -188,7 +188,7 @@ test "no factor saves the stalls of a burst that left the zone above high" {
   sizes = if rng.chance(0.5) { [rng.between(1, 200)].list() } else { [rng.between(1, 9), 10, 10] }
   zone_trace = account.random_trace(edit rng, sizes)
   model = fitted(zone_trace, stalls_alone)
-  unsaved = F64(zone_trace.samples.sum(sample => account.ample_stalls(sample)))
+  unsaved = F64(zone_trace.samples.sum(sample => account.unsavable_stalls(sample)))
   for scale in [1, 10, 30, 100, 300, 1000, 3000] { expect model.events(scale) >= unsaved }
 }
 
@@ -311,8 +311,8 @@ test "outside the measured gaps, a stall from above high is saved only as far as
   for (nearest, scale) in [(scales[0], 1), (scales[scales.size - 1], 3000)] {
     there = account.samples_at(zone_trace, nearest)
     unsaved = zone_trace.samples.sum(sample => {
-      ample = F64(account.ample_stalls(sample))
-      min(ample, account.nearest_stalls(sample, there) else ample)
+      recorded = F64(account.unsavable_stalls(sample))
+      min(recorded, account.nearest_stalls(sample, there) else recorded)
     })
 
     expect model.events(scale) >= unsaved - 2e-6

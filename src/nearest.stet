@@ -1,10 +1,10 @@
 // Gives each of a zone's samples the stalls that bursts like its own had at one measured gap.
-import ./fits { ample_stalls }
+import ./stalls { total_unsavable, unsavable_stalls }
 import ./trace { Count, Sample }
 import ./zones { Pages, Zone }
 
-// Totals over some samples at the measured gap. `ample` is part of `stalls`.
-data Counts { size: F64, stalls: F64, ample: F64 }
+// Totals over some samples at the measured gap. `unsavable` is part of `stalls`.
+data Counts { samples: F64, stalls: F64, unsavable: F64 }
 
 Counts is vector
 
@@ -12,9 +12,9 @@ data Group { burst: Count, counts: Counts }
 
 fn Group.new(zone: Zone, samples: [Sample]) -> Group {
   counts = Counts {
-    size: F64(samples.size),
+    samples: F64(samples.size),
     stalls: samples.sum(sample => F64(sample.stalls)),
-    ample: samples.sum(sample => F64(ample_stalls(zone, sample))),
+    unsavable: total_unsavable(zone, samples),
   }
 
   Group { burst: samples[0].burst, counts }
@@ -30,7 +30,7 @@ fn counts_nearest(burst: Count, groups: [Group], next: Int) -> Counts {
 }
 
 // The first `covered` samples get their stalls from the gap, and the rest have larger bursts than
-// any there. `unsavable` is what no other gap is to save, and includes the rest's ample stalls.
+// any there. `unsavable` is what no other gap is to save, and includes the rest's.
 pub data Tally {
   covered: Int,
   largest_burst: Count,
@@ -46,26 +46,26 @@ pub fn tally(zone: Zone, gap: Pages, own: [Sample], all: [Sample]) -> Tally {
   var total = Tally {
     covered: all.partition_point(sample => sample.burst <= largest.burst),
     largest_burst: largest.burst,
-    stalls_of_largest: largest.counts.stalls / largest.counts.size,
+    stalls_of_largest: largest.counts.stalls / largest.counts.samples,
   }
 
   var next = 0
   for sample in all[..total.covered] {
     while groups[next].burst < sample.burst { next += 1 }
     near = counts_nearest(sample.burst, groups, next)
-    stalls = near.stalls / near.size
-    var unsavable = near.ample / near.size
+    stalls = near.stalls / near.samples
+    var unsavable = near.unsavable / near.samples
 
-    // Ample stalls from another gap are saved only as far as this one shows.
-    ample = ample_stalls(zone, sample)
-    if ample > 0 and zone.gap(sample.scale) != gap {
-      unsavable = max(unsavable, min(F64(ample), stalls))
+    // A sample's own unsavable stalls, from another gap, are saved only as far as this one shows.
+    recorded = unsavable_stalls(zone, sample)
+    if recorded > 0 and zone.gap(sample.scale) != gap {
+      unsavable = max(unsavable, min(F64(recorded), stalls))
     }
 
     total.savable += stalls - unsavable
     total.unsavable += unsavable
   }
 
-  total.unsavable += all[total.covered..].sum(sample => F64(ample_stalls(zone, sample)))
+  total.unsavable += total_unsavable(zone, all[total.covered..])
   total
 }

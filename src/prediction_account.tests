@@ -22,10 +22,10 @@ pub fn random_bursts(edit rng: random.Rng, count: Int) -> List<Int> {
 // the bursts often end just at high, or just above it.
 pub fn random_run(edit rng: random.Rng, scale: Scale, bursts: [Int]) -> List<Sample> {
   high = zone.min + 2 * gap_at(scale)
-  (ample_share, stray_share) = ([0.0, 0.3, 1.0][rng.below(3)], [0.0, 0.1, 1.0][rng.below(3)])
+  (above_high_share, stray_share) = ([0.0, 0.3, 1.0][rng.below(3)], [0.0, 0.1, 1.0][rng.below(3)])
   (refaults, pages_per_stall) = ([0, 50, 1000, 20_000][rng.below(4)], rng.between(8, 300))
   bursts.map(burst => {
-    free = if rng.chance(ample_share) {
+    free = if rng.chance(above_high_share) {
       high + burst + [0, 1, rng.below(300_000)][rng.below(3)]
     } else {
       rng.between(zone.min, high)
@@ -54,7 +54,7 @@ pub fn random_trace(edit rng: random.Rng, sizes: [Int]) -> ZoneTrace {
 }
 
 // Returns the sample's stalls if its burst left the zone above high, and otherwise 0.
-pub fn ample_stalls(sample: Sample) -> Int {
+pub fn unsavable_stalls(sample: Sample) -> Int {
   if sample.free - sample.burst > zone.min + 2 * gap_at(sample.scale) { sample.stalls } else { 0 }
 }
 
