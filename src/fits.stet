@@ -49,14 +49,14 @@ fn Forecast.fit(points: [Point], prior: Prior) -> Forecast? {
 // A trace with no stalls shows how far bursts can go without one, and nothing of what lies beyond.
 // A fit would explain it by moving the whole curve away, and so make a narrower gap look safe. This
 // keeps the usual slope, starts it where the evidence ends, and only sharpens the bend.
-fn Forecast.without_stalls(demands: [Demand], axes: Axes, narrowest: F64) -> Forecast {
+fn Forecast.without_stalls(demands: [Demand], axes: Axes, narrowest_gap: F64) -> Forecast {
   var shape = stall_prior(axes).center
   for demand in demands {
     shape.knee = max(shape.knee, axes.shortfall(demand, demand.gap))
   }
 
   // Under any gap that was traced, only what goes past the knee counts as a stall.
-  harmless = demands.map(demand => min(axes.shortfall(demand, narrowest), shape.knee))
+  harmless = demands.map(demand => min(axes.shortfall(demand, narrowest_gap), shape.knee))
   while shape.total(harmless, x => x) > 1.0 { shape = shape.sharpened() }
   Forecast { curve: shape, excess: shape.total(harmless, x => x) }
 }
@@ -111,13 +111,28 @@ fn refault_prior(points: [Point]) -> Prior {
 pub type Fit {
   demands: List<Demand>,
   axes: Axes,
-  refaults: Forecast?,  // They grow in proportion, so a zone that had none gets none.
+  narrowest_gap: Pages,  // at which the zone has a sample, whether or not it was fitted
+  refaults: Forecast?,   // They grow in proportion, so a zone that had none gets none.
   savable_stalls: Forecast,
   unsavable_stalls: F64,
 }
 
-// These may be only some of the zone's samples. `narrowest` is the narrowest gap of any.
-pub fn Fit.new(zone: Zone, samples: [Sample], narrowest: Pages) -> Fit {
+// Fits all of a zone's samples.
+pub fn Fit.new(zone: Zone, samples: [Sample]) -> Fit {
+  claim result.sample_count() == samples.size
+
+  lowest = samples.min_by(sample => sample.scale) else panic("there are samples")
+  fit_curves(zone, samples, zone.gap(lowest.scale))
+}
+
+// Fits new curves to just some of the same samples.
+pub fn Fit.refit(self, zone: Zone, samples: [Sample]) -> Fit {
+  claim result.sample_count() == samples.size
+
+  fit_curves(zone, samples, @narrowest_gap)
+}
+
+fn fit_curves(zone: Zone, samples: [Sample], narrowest_gap: Pages) -> Fit {
   // Each curve is fitted to as many points as there are samples.
   claim before curve.fit(points, _) { points.size == samples.size }
   claim result.sample_count() == samples.size
@@ -144,10 +159,11 @@ pub fn Fit.new(zone: Zone, samples: [Sample], narrowest: Pages) -> Fit {
 
   refaults = Forecast.fit(refault_points, refault_prior(refault_points))
   stalls = Forecast.fit(stall_points, stall_prior(axes))
-    else Forecast.without_stalls(demands, axes, F64(narrowest))
+    else Forecast.without_stalls(demands, axes, F64(narrowest_gap))
   Fit {
     demands,
     axes,
+    narrowest_gap,
     refaults,
     savable_stalls: stalls,
     unsavable_stalls: total_unsavable(zone, samples),

@@ -65,17 +65,11 @@ data MeasuredGap {
   onward: Onward,
 }
 
-fn MeasuredGap.new(
-  zone: Zone,
-  own: [Sample],
-  all: [Sample],
-  whole: Fit,
-  narrowest: Pages,
-) -> MeasuredGap {
+fn MeasuredGap.new(zone: Zone, own: [Sample], all: [Sample], whole: Fit) -> MeasuredGap {
   (scale, sample_count) = (own[0].scale, F64(own.size))
   gap = zone.gap(scale)
   tally = nearest.tally(zone, gap, own, all)
-  curves = Fit(zone, own, narrowest)
+  curves = whole.refit(zone, own)
 
   // With no stalls to match, the curve still says how many a narrower gap would bring.
   weight = if tally.savable > 0.0 {
@@ -124,17 +118,18 @@ fn Trend.refaults_beyond<T: Elementary>(self, end: MeasuredGap, gap: T) -> T {
 pub type Measurements { gaps: List<MeasuredGap>, trend: Trend?, whole: Fit }
 
 // Returns none if no gap is measured, or if all of the samples are at one, since the zone's curves
-// then give what was recorded there. `narrowest` is the narrowest gap of any sample.
-pub fn Measurements.of(zone: Zone, samples: [Sample], narrowest: Pages) -> Measurements? {
+// then give what was recorded there.
+pub fn Measurements.of(zone: Zone, samples: [Sample]) -> Measurements? {
   claim if result is some(measurements) { measurements.sample_count() == samples.size }
 
   widths = measured_gaps(zone, samples)
-  if widths.is_empty() or samples.all(sample => zone.gap(sample.scale) == narrowest) { return none }
+  first = try widths.first()
+  if samples.all(sample => zone.gap(sample.scale) == first) { return none }
 
   all = samples.sorted_by(sample => sample.burst)
-  whole = Fit(zone, all, narrowest)
+  whole = Fit(zone, all)
   by_gap = all.group_by(sample => zone.gap(sample.scale))
-  gaps = widths.map(gap => MeasuredGap(zone, by_gap[gap], all, whole, narrowest))
+  gaps = widths.map(gap => MeasuredGap(zone, by_gap[gap], all, whole))
   Measurements { trend: Trend.fit(gaps), gaps, whole }
 }
 

@@ -44,11 +44,9 @@ pub proof fn order_is_ignored(a: ZoneTrace, b: ZoneTrace, prices: Prices) {
 }
 
 fn fit_in_order(zone: Zone, samples: [Sample], prices: Prices) -> ZoneModel {
-  lowest = samples.min_by(sample => sample.scale) else panic("there are samples")
-  narrowest = zone.gap(lowest.scale)
-  basis: Basis = match Measurements.of(zone, samples, narrowest) {
+  basis: Basis = match Measurements.of(zone, samples) {
     some(measurements) => :measurements(measurements)
-    none => :curves(Fit(zone, samples, narrowest))
+    none => :curves(Fit(zone, samples))
   }
 
   ZoneModel { zone, prices, basis }
