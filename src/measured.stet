@@ -1,7 +1,8 @@
-// Predicts a zone's events from what its trace measured, which outranks any curve.
+// Predicts a zone's events from what its trace measured, which outranks any curve. Each measured
+// gap has its own prediction, and this module joins them up.
 import extra/dual { Elementary }
-import ./fits { Fit }
-import ./nearest { Tally }
+import ./by_burst { SortedFit, SortedSamples }
+import ./projection { Projection }
 import ./trace { Sample, ZoneTrace }
 import ./zones { Pages, Scale, Zone }
 
@@ -32,60 +33,34 @@ pub fn traced_scales(zone_trace: ZoneTrace) -> List<Scale> {
   samples.map(sample => sample.scale).filter(scale => gaps.is_empty() or gaps.has(zone.gap(scale)))
 }
 
-// Predicts the stalls of all of a zone's samples, going on from those at one measured gap. `own` is
-// fitted to that gap's samples alone, and `weight` scales it up to the samples that they cover. The
-// stalls of larger bursts are modelled, and scaled by `trust`.
-data Onward { tally: Tally, own: Fit, weight: F64, trust: F64 }
-
-// `whole` is fitted to all of the zone's samples, in order of their bursts.
-fn Onward.stalls_under<T: Elementary>(self, gap: T, whole: Fit) -> T {
-  @own.savable_stalls_under(gap) * @weight
-    + whole.savable_stalls_under(gap, skipped: @tally.covered) * @trust
-    + @tally.unsavable
-}
-
-// The zone's curve also has to fit other gaps, and may charge even the largest burst at this one
-// for stalls that it didn't have. Returns the share of the larger bursts' stalls that's left
-// without those.
-fn trust_in(whole: Fit, tally: Tally, gap: F64) -> F64 {
-  overcharge = whole.savable_stalls_of_burst(tally.largest_burst, gap, skipped: tally.covered)
-    - tally.stalls_of_largest * F64(whole.sample_count() - tally.covered)
-  if overcharge <= 0.0 { return 1.0 }
-  1.0 - overcharge / max(whole.savable_stalls_under(gap, skipped: tally.covered), overcharge)
-}
-
-// `sample_count` is how many samples were recorded at this gap. The events are for all of the
-// zone's.
+// `sample_count` is how many samples were recorded at this gap. `refaults` and `stalls` are what
+// all of the zone's samples would have there.
 data MeasuredGap {
   scale: Scale,
   gap: F64,
   sample_count: F64,
   refaults: F64,
   stalls: F64,
-  onward: Onward,
+  projection: Projection,
 }
 
-fn MeasuredGap.new(zone: Zone, own: [Sample], all: [Sample], whole: Fit) -> MeasuredGap {
-  (scale, sample_count) = (own[0].scale, F64(own.size))
+fn MeasuredGap.new(
+  zone: Zone,
+  at_gap: SortedSamples,
+  all: SortedSamples,
+  zone_fit: Frozen<SortedFit>,
+) -> MeasuredGap {
+  (scale, sample_count) = (at_gap.samples[0].scale, F64(at_gap.samples.size))
   gap = zone.gap(scale)
-  tally = nearest.tally(zone, gap, own, all)
-  curves = whole.refit(zone, own)
-
-  // With no stalls to match, the curve still says how many a narrower gap would bring.
-  weight = if tally.savable > 0.0 {
-    tally.savable / curves.savable_stalls_under(F64(gap))
-  } else {
-    F64(tally.covered) / sample_count
-  }
-
-  onward = Onward { tally, own: curves, weight, trust: trust_in(whole, tally, F64(gap)) }
+  mean_refaults = at_gap.samples.sum(sample => F64(sample.refaults)) / sample_count
+  projection = Projection(zone, gap, at_gap, all, zone_fit)
   MeasuredGap {
     scale,
     gap: F64(gap),
     sample_count,
-    refaults: own.sum(sample => F64(sample.refaults)) / sample_count * F64(all.size),
-    stalls: onward.stalls_under(F64(gap), whole),
-    onward,
+    refaults: mean_refaults * F64(all.samples.size),
+    stalls: projection.stalls_under(F64(gap)),
+    projection,
   }
 }
 
@@ -115,7 +90,7 @@ fn Trend.refaults_beyond<T: Elementary>(self, end: MeasuredGap, gap: T) -> T {
   (change / @mean).exp() * end.refaults
 }
 
-pub type Measurements { gaps: List<MeasuredGap>, trend: Trend?, whole: Fit }
+pub type Measurements { gaps: List<MeasuredGap>, trend: Trend?, zone_fit: Frozen<SortedFit> }
 
 // Returns none if no gap is measured, or if all of the samples are at one, since the zone's curves
 // then give what was recorded there.
@@ -126,14 +101,14 @@ pub fn Measurements.of(zone: Zone, samples: [Sample]) -> Measurements? {
   first = try widths.first()
   if samples.all(sample => zone.gap(sample.scale) == first) { return none }
 
-  all = samples.sorted_by(sample => sample.burst)
-  whole = Fit(zone, all)
-  by_gap = all.group_by(sample => zone.gap(sample.scale))
-  gaps = widths.map(gap => MeasuredGap(zone, by_gap[gap], all, whole))
-  Measurements { trend: Trend.fit(gaps), gaps, whole }
+  all = SortedSamples(samples)
+  zone_fit = Frozen.of(SortedFit(zone, all))
+  by_gap = all.by_gap(zone)
+  gaps = widths.map(gap => MeasuredGap(zone, by_gap[gap], all, zone_fit))
+  Measurements { trend: Trend.fit(gaps), gaps, zone_fit }
 }
 
-pub spec fn Measurements.sample_count(self) -> Int { @whole.sample_count() }
+pub spec fn Measurements.sample_count(self) -> Int { @zone_fit.fit.sample_count() }
 
 pub fn Measurements.scales(self) -> List<Scale> { @gaps.map(each => each.scale) }
 
@@ -163,9 +138,7 @@ pub fn Measurements.refaults_under<T: Elementary>(self, gap: T) -> T {
   match @place_of(gap.real()) {
     :outside(end) => match @trend {
       some(trend) => trend.refaults_beyond(end, gap)
-
-      // A curve that's fitted to one gap has the growth that's assumed.
-      none => end.onward.own.refaults_under(gap) * (F64(@whole.sample_count()) / end.sample_count)
+      none => end.projection.refaults_under(gap)
     }
     :between(narrow, wide) => {
       // Refaults grow faster as the cache shrinks, so it's their square root that grows evenly.
@@ -178,27 +151,21 @@ pub fn Measurements.refaults_under<T: Elementary>(self, gap: T) -> T {
 
 pub fn Measurements.stalls_under<T: Elementary>(self, gap: T) -> T {
   match @place_of(gap.real()) {
-    :outside(end) => end.onward.stalls_under(gap, @whole)
-    :between(narrow, wide) => @stalls_between(narrow, wide, gap)
+    :outside(end) => end.projection.stalls_under(gap)
+    :between(narrow, wide) => stalls_between(narrow, wide, gap)
   }
 }
 
 // The stalls follow the narrower gap's curve for as much of the measured fall as that explains. Any
 // other change is spread evenly, since nothing shows where it comes.
-fn Measurements.stalls_between<T: Elementary>(
-  self,
-  narrow: MeasuredGap,
-  wide: MeasuredGap,
-  gap: T,
-) -> T {
+fn stalls_between<T: Elementary>(narrow: MeasuredGap, wide: MeasuredGap, gap: T) -> T {
   fall = narrow.stalls - wide.stalls
-  expected_fall = narrow.stalls - narrow.onward.stalls_under(wide.gap, @whole)
+  expected_fall = narrow.stalls - narrow.projection.stalls_under(wide.gap)
   explained = max(min(fall, expected_fall), 0.0)
 
   var stalls = progress(gap, narrow, wide) * (explained - fall) + narrow.stalls
   if explained > 0.0 {
-    stalls += (narrow.onward.stalls_under(gap, @whole) - narrow.stalls)
-      * (explained / expected_fall)
+    stalls += (narrow.projection.stalls_under(gap) - narrow.stalls) * (explained / expected_fall)
   }
 
   keep_between(stalls, narrow.stalls, wide.stalls)

@@ -1,60 +1,59 @@
-// Gives each of a zone's samples the stalls that bursts like its own had at one measured gap.
+// Matches each of a zone's samples with those at one measured gap whose bursts are nearest its own,
+// and gives it their mean stalls. A burst that's larger than all of those there has no match.
+import ./by_burst { SortedSamples }
 import ./stalls { total_unsavable, unsavable_stalls }
 import ./trace { Count, Sample }
 import ./zones { Pages, Zone }
 
-// Totals over some samples at the measured gap. `unsavable` is part of `stalls`.
-data Counts { samples: F64, stalls: F64, unsavable: F64 }
+// Totals over some samples at the measured gap. `stalls` is of both kinds.
+data Totals { sample_count: F64, stalls: F64, unsavable: F64 }
 
-Counts is vector
+Totals is vector
 
-data Group { burst: Count, counts: Counts }
+fn Totals.mean_stalls(self) -> F64 { @stalls / @sample_count }
+
+// The samples at the measured gap that have one burst.
+data Group { burst: Count, totals: Totals }
 
 fn Group.new(zone: Zone, samples: [Sample]) -> Group {
-  counts = Counts {
-    samples: F64(samples.size),
+  totals = Totals {
+    sample_count: F64(samples.size),
     stalls: samples.sum(sample => F64(sample.stalls)),
     unsavable: total_unsavable(zone, samples),
   }
 
-  Group { burst: samples[0].burst, counts }
+  Group { burst: samples[0].burst, totals }
 }
 
 // `next` is the first group whose burst is at least this one.
-fn counts_nearest(burst: Count, groups: [Group], next: Int) -> Counts {
+fn totals_nearest(burst: Count, groups: [Group], next: Int) -> Totals {
   above = groups[next]
-  below = groups.get(next - 1) else return above.counts
+  below = groups.get(next - 1) else return above.totals
   (down, up) = (burst - below.burst, above.burst - burst)
-  if down == up { return below.counts + above.counts }
-  if down < up { below.counts } else { above.counts }
+  if down == up { return below.totals + above.totals }
+  if down < up { below.totals } else { above.totals }
 }
 
-// The first `covered` samples get their stalls from the gap, and the rest have larger bursts than
-// any there. `unsavable` is what no other gap is to save, and includes the rest's.
-pub data Tally {
-  covered: Int,
-  largest_burst: Count,
-  stalls_of_largest: F64,  // for each sample
-  savable: F64 = 0.0,
-  unsavable: F64 = 0.0,
-}
+// The largest burst at the measured gap, and the mean stalls of the samples there that had it.
+pub data LargestBurst { burst: Count, mean_stalls: F64 }
 
-// `own` is the samples at this gap. It and `all` are in order of their bursts.
-pub fn tally(zone: Zone, gap: Pages, own: [Sample], all: [Sample]) -> Tally {
-  groups = own.chunks_by(sample => sample.burst).map(samples => Group(zone, samples))
-  largest = groups[groups.size - 1]
-  var total = Tally {
-    covered: all.partition_point(sample => sample.burst <= largest.burst),
-    largest_burst: largest.burst,
-    stalls_of_largest: largest.counts.stalls / largest.counts.samples,
-  }
+// How many samples have a match, and the stalls that they're given in all.
+pub data Matches { sample_count: Int, savable: F64, unsavable: F64, largest: LargestBurst }
 
+// `at_gap` is the samples at the measured gap, and `all` is all of the zone's.
+pub fn matches(zone: Zone, gap: Pages, at_gap: SortedSamples, all: SortedSamples) -> Matches {
+  groups = at_gap.samples.chunks_by(sample => sample.burst).map(samples => Group(zone, samples))
+  last = groups[groups.size - 1]
+  largest = LargestBurst { burst: last.burst, mean_stalls: last.totals.mean_stalls() }
+  (matched, _) = all.split_above(largest.burst)
+
+  var found = Matches { sample_count: matched.size, savable: 0.0, unsavable: 0.0, largest }
   var next = 0
-  for sample in all[..total.covered] {
+  for sample in matched {
     while groups[next].burst < sample.burst { next += 1 }
-    near = counts_nearest(sample.burst, groups, next)
-    stalls = near.stalls / near.samples
-    var unsavable = near.unsavable / near.samples
+    near = totals_nearest(sample.burst, groups, next)
+    stalls = near.mean_stalls()
+    var unsavable = near.unsavable / near.sample_count
 
     // A sample's own unsavable stalls, from another gap, are saved only as far as this one shows.
     recorded = unsavable_stalls(zone, sample)
@@ -62,10 +61,9 @@ pub fn tally(zone: Zone, gap: Pages, own: [Sample], all: [Sample]) -> Tally {
       unsavable = max(unsavable, min(F64(recorded), stalls))
     }
 
-    total.savable += stalls - unsavable
-    total.unsavable += unsavable
+    found.savable += stalls - unsavable
+    found.unsavable += unsavable
   }
 
-  total.unsavable += total_unsavable(zone, all[total.covered..])
-  total
+  found
 }
