@@ -34,6 +34,5 @@ pub fn SortedFit.new(zone: Zone, sorted: SortedSamples) -> SortedFit {
   SortedFit { fit: Fit(zone, sorted.samples) }
 }
 
-pub fn SortedFit.demands_above(self, burst: Count) -> [Demand] {
-  @fit.demands[@fit.demands.partition_point(demand => demand.burst <= burst)..]
-}
+// Returns the demands that have the `count` largest bursts.
+pub fn SortedFit.largest_demands(self, count: Size) -> [Demand] { @fit.demands.last_items(count) }

@@ -12,7 +12,7 @@ import ./zones { Pages, Zone }
 const pages_per_stall = 32.0
 
 // What one sample asked of its zone. `headroom` is the pages that were free above min, under `gap`.
-pub type Demand { pub readonly burst: Count, headroom: F64, gap: F64 }
+pub type Demand { headroom: F64, burst: F64, gap: F64 }
 
 // Returns what the headroom would have been under another gap.
 fn Demand.headroom_under<T: Elementary>(self, gap: T) -> T {
@@ -70,7 +70,7 @@ data Axes { zone_size: F64, mean_gap: F64, typical_burst: F64 }
 
 fn Axes.new(zone: Zone, demands: [Demand]) -> Axes {
   count = F64(demands.size)
-  mean_square_burst = demands.sum(demand => F64(demand.burst).powi(2)) / count
+  mean_square_burst = demands.sum(demand => demand.burst.powi(2)) / count
   Axes {
     zone_size: F64(zone.size),
     mean_gap: demands.sum(demand => demand.gap) / count,
@@ -80,7 +80,7 @@ fn Axes.new(zone: Zone, demands: [Demand]) -> Axes {
 
 // Stalls follow how far a burst would take the zone below min.
 fn Axes.shortfall<T: Elementary>(self, demand: Demand, gap: T) -> T {
-  (F64(demand.burst) - demand.headroom_under(gap)) / @typical_burst
+  (demand.burst - demand.headroom_under(gap)) / @typical_burst
 }
 
 // Refaults follow the share of the zone that the gap keeps from the cache. They aren't fitted to
@@ -138,8 +138,8 @@ fn fit_curves(zone: Zone, samples: [Sample], narrowest_gap: Pages) -> Fit {
   claim result.sample_count() == samples.size
 
   demands = samples.map(sample => Demand {
-    burst: sample.burst,
     headroom: F64(sample.free - zone.min),
+    burst: F64(sample.burst),
     gap: F64(zone.gap(sample.scale)),
   })
 
@@ -191,5 +191,7 @@ pub fn Fit.savable_stalls_of<T: Elementary>(self, demands: [Demand], gap: T) -> 
 
 // Returns what that would be if each of them had this burst.
 pub fn Fit.savable_stalls_with_burst(self, demands: [Demand], burst: Count, gap: F64) -> F64 {
-  @savable_stalls.total(demands, demand => @axes.shortfall(Demand { ..demand, burst }, gap))
+  @savable_stalls.total(demands, demand => {
+    @axes.shortfall(Demand { ..demand, burst: F64(burst) }, gap)
+  })
 }

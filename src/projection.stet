@@ -9,7 +9,6 @@ import ./by_burst { SortedFit, SortedSamples }
 import ./fits { Fit }
 import ./nearest { LargestBurst, Matches }
 import ./stalls { total_unsavable }
-import ./trace { Count }
 import ./zones { Pages, Zone }
 
 // These follow the measured gap's own curves. `multiple` scales the stalls of its few samples up to
@@ -31,12 +30,18 @@ fn MatchedBursts.stalls_under<T: Elementary>(self, gap: T) -> T {
   @gap_fit.savable_stalls_under(gap) * @multiple
 }
 
-// The measured gap has no sample like these, so they follow the whole zone's curve. That has to fit
-// other gaps too, and may give stalls that this one rules out. `share_left` is what it doesn't.
-data LargerBursts { zone_fit: Frozen<SortedFit>, larger_than: Count, share_left: F64 }
+// The zone's `count` largest bursts are above all of those at the measured gap, so they follow the
+// whole zone's curve. That has to fit other gaps too, and may give them stalls that this one rules
+// out. `share_left` is the share of their stalls that remains.
+data LargerBursts { zone_fit: Frozen<SortedFit>, count: Size, share_left: F64 }
 
-fn LargerBursts.new(zone_fit: Frozen<SortedFit>, largest: LargestBurst, gap: F64) -> LargerBursts {
-  demands = zone_fit.demands_above(largest.burst)
+fn LargerBursts.new(
+  zone_fit: Frozen<SortedFit>,
+  count: Size,
+  largest: LargestBurst,
+  gap: F64,
+) -> LargerBursts {
+  demands = zone_fit.largest_demands(count)
 
   // If each were only as large as the gap's largest burst, it would have just that one's stalls.
   modelled = zone_fit.fit.savable_stalls_with_burst(demands, largest.burst, gap)
@@ -47,11 +52,11 @@ fn LargerBursts.new(zone_fit: Frozen<SortedFit>, largest: LargestBurst, gap: F64
     1.0 - ruled_out / max(zone_fit.fit.savable_stalls_of(demands, gap), ruled_out)
   }
 
-  LargerBursts { zone_fit, larger_than: largest.burst, share_left }
+  LargerBursts { zone_fit, count, share_left }
 }
 
 fn LargerBursts.stalls_under<T: Elementary>(self, gap: T) -> T {
-  @zone_fit.fit.savable_stalls_of(@zone_fit.demands_above(@larger_than), gap) * @share_left
+  @zone_fit.fit.savable_stalls_of(@zone_fit.largest_demands(@count), gap) * @share_left
 }
 
 pub type Projection { matched: MatchedBursts, larger: LargerBursts, unsavable_stalls: F64 }
@@ -69,7 +74,7 @@ pub fn Projection.new(
   (_, unmatched) = all.split_above(matches.largest.burst)
   Projection {
     matched: MatchedBursts(zone_fit.fit.refit(zone, at_gap.samples), matches, F64(gap)),
-    larger: LargerBursts(zone_fit, matches.largest, F64(gap)),
+    larger: LargerBursts(zone_fit, unmatched.size, matches.largest, F64(gap)),
     unsavable_stalls: matches.unsavable + total_unsavable(zone, unmatched),
   }
 }
