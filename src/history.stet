@@ -1,16 +1,17 @@
 // Splits recordings into snapshots, and makes a trace of the intervals between them.
 import ./drift { counts_as, is_near, may_share_machine }
-import ./interval
+import ./input_lines { Break, Line, UnreadLine, is_blank_or_comment }
+import ./interval { ImpossibleGrowth }
 import ./limits { Fraction }
 import ./snapshot { Draft, Snapshot, cut_word }
-import ./trace { Line, Problem, Sample, Trace, UnreadLine, is_blank_or_comment }
+import ./trace { Sample, Trace }
 import ./zones { Scale, Zone }
 
 // How a complete snapshot relates to the one before it in its file. That has to be near the machine
 // too, so its zones are kept.
 type Step =
   | first
-  | broken(earlier_zones: Frozen<List<Zone>>, problem: Problem)
+  | broken(earlier_zones: Frozen<List<Zone>>, reason: Break)
   | interval(earlier_zones: Frozen<List<Zone>>, samples: List<Sample>)
 
 // A complete snapshot has to wait for the last one, which says what the machine's zones are.
@@ -105,7 +106,8 @@ fn History.close(edit self, open: Open) {
       and @entries.last() is some(:complete(line, zones, step))
       and line == UnreadLine { ..open.first_line, problem: :other_zones }
       and zones.value == later.zones()
-      and (old self).step_to(later) == step
+      and (old self).step_to(later) returns made
+      and made == step
       and @machine is some(machine)
       and machine.zones.value == later.zones()
       and machine.scale == later.scale
@@ -114,7 +116,7 @@ fn History.close(edit self, open: Open) {
   }
 
   later = open.draft.finish() else return @list_incomplete(open)
-  step = @step_to(later) else return @list_incomplete(open)
+  step = @step_to(later) catch ImpossibleGrowth {} { return @list_incomplete(open) }
   zones = @zones_of(later)
 
   @entries.push(:complete(UnreadLine { ..open.first_line, problem: :other_zones }, zones, step))
@@ -132,17 +134,17 @@ fn History.zones_of(self, snapshot: Snapshot) -> Frozen<List<Zone>> {
   }
 }
 
-// Returns none if `later` has an impossible number, which only shows beside the earlier one.
-fn History.step_to(self, later: Snapshot) -> Step? {
+// Fails if `later` has an impossible number, which only shows beside the earlier one.
+fn History.step_to(self, later: Snapshot) -> Step {
   // Neighbours that may have the machine's zones give their samples, or else the later is listed.
-  claim (result != :first)
+  claim (fails or result != :first)
     == (@previous is some(earlier)
       and may_share_machine(earlier.zones(), later.zones(), @max_drift))
-  claim if result is some(:broken(zones, _) | :interval(zones, _)) {
+  claim if succeeds and result is :broken(zones, _) | :interval(zones, _) {
     @previous?.zones() == zones.value
   }
 
-  claim if result is some(:interval(_, samples)) {
+  claim if succeeds and result is :interval(_, samples) {
     @previous is some(earlier)
       and interval.samples_between(earlier, later) returns given
       and given == samples
@@ -151,12 +153,8 @@ fn History.step_to(self, later: Snapshot) -> Step? {
   earlier = @previous else return :first
   earlier_zones = @zones_of(earlier)
   if not may_share_machine(earlier_zones, later.zones(), @max_drift) { return :first }
-  samples = interval.samples_between(earlier, later) catch reason {
-    return match reason {
-      :counter_fell => :broken(earlier_zones, :counter_fell)
-      :counter_missing => :broken(earlier_zones, :counter_missing)
-      :too_much_growth => none
-    }
+  samples = interval.samples_between(earlier, later) catch Break(reason) {
+    return :broken(earlier_zones, reason)
   }
 
   :interval(earlier_zones, samples)
@@ -179,9 +177,9 @@ spec fn Entry.listing_for(self, machine_zones: [Zone], max_drift: Fraction) -> U
   match self {
     :unread(line) => line
     :complete(line, zones, _) if not counts_as(zones, machine_zones, max_drift) => line
-    :complete(line, _, :broken(earlier_zones, problem))
+    :complete(line, _, :broken(earlier_zones, reason))
         if counts_as(earlier_zones, machine_zones, max_drift) => {
-      UnreadLine { ..line, problem }
+      UnreadLine { ..line, problem: :no_interval(reason) }
     }
     :complete(_, _, _) => none
   }
@@ -214,9 +212,9 @@ pub fn History.to_trace(self, current: Scale) -> Trace {
       :unread(line) => trace.add_unread(line)
       :complete(line, zones, _) if not is_near(zones, machine_zones, @max_drift) =>
         trace.add_unread(line)
-      :complete(line, _, :broken(earlier, problem))
+      :complete(line, _, :broken(earlier, reason))
           if is_near(earlier, machine_zones, @max_drift) => {
-        trace.add_unread(UnreadLine { ..line, problem })
+        trace.add_unread(UnreadLine { ..line, problem: :no_interval(reason) })
       }
       :complete(_, _, :interval(earlier, samples))
           if is_near(earlier, machine_zones, @max_drift) => {

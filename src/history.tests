@@ -42,9 +42,13 @@ fn bursts(files: [Text], max_drift: Fraction = 0.01) -> List<Int> {
   zone_traces.flat_map(zone_trace => zone_trace.samples.map(sample => Int(sample.burst)))
 }
 
+fn name_of(problem: input_lines.Problem) -> Text {
+  if problem is :no_interval(reason) { reason.name } else { "{problem}" }
+}
+
 fn listed(files: [Text], max_drift: Fraction = 0.01) -> List<Text> {
   unread = read_files(files, max_drift).to_trace(10).unread
-  unread.map(line => "{line.file}:{line.number} {line.problem.name}")
+  unread.map(line => "{line.file}:{line.number} {name_of(line.problem)}")
 }
 
 test "neighbours in one file make an interval" {

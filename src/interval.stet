@@ -1,10 +1,11 @@
 // Turns the growth of the kernel's counters between two snapshots into a sample for each zone.
+import ./input_lines { Break }
 import ./snapshot { Counter, Kind, Snapshot, ZoneState }
 import ./trace { Count, Sample }
 import ./zones { Pages }
 
-// Why two snapshots give no samples.
-pub type Break = counter_fell | counter_missing | too_much_growth
+// The counters of one measure grew by more than a sample can hold, so one of them can't be right.
+pub type ImpossibleGrowth {}
 
 type Measure = allocations | refaults | stalls
 
@@ -68,7 +69,7 @@ pub fn samples_between(earlier: Snapshot, later: Snapshot) -> List<Sample> {
 
   claim (fails Break.counter_fell) == has_fallen(earlier, later)
   claim if fails Break.counter_missing { not has_same_counters(earlier, later) }
-  claim if fails Break.too_much_growth {
+  claim if fails ImpossibleGrowth {} {
     any measure: Measure { counted(earlier, later, measure) > Int.max_value() }
   }
 
@@ -126,7 +127,7 @@ fn share_out(growths: [Growth], measure: Measure, states: [ZoneState]) -> List<C
   var pools = Map<List<Pages>, Count>(), total: Count = 0
   for growth in growths {
     if measure_of(growth.counter) != measure { continue }
-    total = Count.of(i128(total) + growth.amount) else fail Break.too_much_growth
+    total = Count.of(i128(total) + growth.amount) else fail ImpossibleGrowth {}
     pools.get_or_insert(weights_for(growth.counter, states), 0) += Int(growth.amount)
   }
 

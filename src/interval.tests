@@ -75,25 +75,25 @@ test "growth that no zone has a claim on is shared among them all" {
 
 test "there are no samples if only one snapshot has a counter" (counter: Counter) {
   (has, lacks) = (with_totals([(counter, 900)]), with_totals([]))
-  expect samples_between(has, lacks) fails :counter_missing
-  expect samples_between(lacks, has) fails :counter_missing
+  expect samples_between(has, lacks) fails Break.counter_missing
+  expect samples_between(lacks, has) fails Break.counter_missing
 }
 
 test "a fall is given as the reason, even if a counter is missing too" {
   earlier = with_totals([(:stalls(:high), 1), (:stalls(:normal), 5)])
   later = with_totals([(:stalls(:dma), 1), (:stalls(:normal), 4)])
-  expect samples_between(earlier, later) fails :counter_fell
+  expect samples_between(earlier, later) fails Break.counter_fell
 }
 
 test "there are no samples if any one counter fell" (counter: Counter) {
   other = Counter.anon_refaults(0)
   earlier = with_totals([(other, 0), (counter, 5)])
   later = with_totals([(other, 100), (counter, 4)])
-  expect samples_between(earlier, later) fails :counter_fell
+  expect samples_between(earlier, later) fails Break.counter_fell
 }
 
 test "growth can be as large as a trace's counts, and no larger" {
   most = u64(Int.max_value())
   expect grown([(:stalls(:dma), most - 1), (:stalls(:dma32), 1)])[0].stalls == Int.max_value()
-  expect grown([(:stalls(:dma), most), (:stalls(:dma32), 1)]) fails :too_much_growth
+  expect grown([(:stalls(:dma), most), (:stalls(:dma32), 1)]) fails ImpossibleGrowth {}
 }

@@ -5,11 +5,12 @@ import streams
 import system
 import ./advice { Refusal }
 import ./history { History }
+import ./input_lines { Line }
 import ./limits { Fraction, Limits }
 import ./model { Prices }
 import ./printed_trace
 import ./report
-import ./trace { Line, Trace }
+import ./trace { Trace }
 import ./zone_argument { ZoneArgument }
 import ./zones { Scale }
 

@@ -1,6 +1,7 @@
 // Writes the samples from snapshots as a trace, which the tool can read back.
+import ./input_lines { UnreadLine }
 import ./report
-import ./trace { Sample, Trace, UnreadLine }
+import ./trace { Sample, Trace }
 import ./zones { Zone }
 
 // Every zone has to have a sample for each interval.

@@ -2,10 +2,11 @@
 import printf
 import unicode
 import ./advice { Advice, Refusal, margin }
+import ./input_lines { UnreadLine }
 import ./limits { Limits }
 import ./measured { traced_scales }
 import ./model { Cost, ZoneModel }
-import ./trace { UnreadLine, ZoneTrace }
+import ./trace { ZoneTrace }
 import ./zones { Scale, Zone }
 
 const setting = "vm.watermark_scale_factor"
@@ -180,7 +181,7 @@ pub fn unread_lines(lines: [UnreadLine]) -> Text {
 
 fn unread_entry(line: UnreadLine) -> Text {
   // Tabs only separate fields, so they needn't show as damage.
-  entry = "{line.file}:{line.number}: {line.problem.message}: {line.text.replace("\t", " ")}"
+  entry = "{line.file}:{line.number}: {line.problem.message()}: {line.text.replace("\t", " ")}"
   "{printf.replace_control_chars(entry)}\n"
 }
 

@@ -138,7 +138,13 @@ test "where a gap is measured, the cautions leave out the factors of those that 
 }
 
 test "an unread line can't control the terminal" {
-  line = UnreadLine { file: "a\nb", number: 7, text: "x\t\u{1b}[2J", problem: :unknown_zone }
+  line = UnreadLine {
+    file: "a\nb",
+    number: 7,
+    text: "x\t\u{1b}[2J",
+    problem: :bad_sample(:unknown_zone),
+  }
+
   expect unread_lines([line])
     == "1 trace line could not be read:\na\u{fffd}b:7: no --zone has this name: x \u{fffd}[2J\n"
 }

@@ -1,4 +1,6 @@
-// Reads a trace, whose lines are ZONE FREE BURST REFAULTS STALLS, and optionally SCALE.
+// A trace is each zone's samples. They're read from lines of ZONE FREE BURST REFAULTS STALLS
+// [SCALE], or added an interval at a time.
+import ./input_lines { BadSample, Line, UnreadLine, is_blank_or_comment }
 import ./zones { Pages, Scale, Zone, parse_scale }
 
 pub type Count = Int where it >= 0
@@ -10,31 +12,6 @@ pub Sample is Ordered
 
 // One zone's part of a trace.
 pub data ZoneTrace { zone: Zone, samples: List<Sample> = [] }
-
-pub table Problem  | message: Str {
-  field_count      | "expected ZONE FREE BURST REFAULTS STALLS [SCALE]"
-  unknown_zone     | "no --zone has this name"
-  bad_free         | "FREE isn't a whole number from 0 to the zone's size"
-  bad_burst        | "BURST isn't a count"
-  bad_refaults     | "REFAULTS isn't a count"
-  bad_stalls       | "STALLS isn't a count"
-  bad_scale        | "SCALE isn't a whole number from 1 to 3000"
-  no_ending        | "the line has no ending, so it may be cut short"
-  outside_snapshot | "the line is outside any snapshot"
-  incomplete       | "the snapshot is incomplete"
-  other_zones      | "the zones differ from the last snapshot's"
-  counter_fell     | "a counter fell, so no interval ends here"
-  counter_missing  | "a counter is missing, so no interval ends here"
-}
-
-// `bytes` leaves out the LF or CR LF, which only the last line of a file can lack.
-pub data Line { file: Str, number: Int, bytes: [u8], has_ending: Bool }
-
-pub data UnreadLine { file: Text, number: Int, text: Text, problem: Problem }
-
-pub fn Line.unread(self, problem: Problem) -> UnreadLine {
-  UnreadLine { file: @file, number: @number, text: @bytes.utf8_lossy(), problem }
-}
 
 pub type Trace {
   pub readonly zone_traces: List<ZoneTrace>,
@@ -81,8 +58,8 @@ pub fn Trace.add(edit self, line: Line) {
   claim line.has_ending or @zone_traces == old @zone_traces
 
   if is_blank_or_comment(line.bytes) { return }
-  (at, sample) = @parse(line) catch problem {
-    @unread.push(line.unread(problem))
+  (at, sample) = @parse(line) catch fault {
+    @unread.push(line.unread(:bad_sample(fault)))
     return
   }
 
@@ -114,20 +91,6 @@ spec fn Trace.sample_count(self) -> Int { @zone_traces.sum(zone_trace => zone_tr
 
 pub spec fn Trace.zones(self) -> [Zone] { @zone_traces.map(zone_trace => zone_trace.zone) }
 
-spec fn UnreadLine.shows(self, line: Line) -> Bool {
-  @file == line.file and @number == line.number and @text == line.bytes.utf8_lossy()
-}
-
-pub fn is_blank_or_comment(line: [u8]) -> Bool {
-  // The claims on `add` excuse these lines, so they wouldn't notice if this took in others.
-  claim result
-    == (line.first_where(byte => not byte.is_space()) is none | some('#')
-      and not line.trim().has('\r'))
-
-  // What follows a CR looks like another line, and may be samples.
-  line.trim_start().first() is none | some('#') and not line.trim().has('\r')
-}
-
 // The format, as README.md gives it.
 spec fn is_line_of(zone: Zone, words: [List<u8>]) -> Bool {
   words.size is 5 | 6
@@ -158,24 +121,24 @@ fn Trace.parse(self, line: Line) -> (Int, Sample) {
   }
 
   fields = line.bytes.words().list()
-  if fields.size is not 5 | 6 { fail Problem.field_count }
+  if fields.size is not 5 | 6 { fail BadSample.field_count }
   at = @zone_traces.find_where(zone_trace => zone_trace.zone.name.bytes == fields[0])
-    else fail Problem.unknown_zone
+    else fail BadSample.unknown_zone
 
   sample = Sample {
-    free: parse_free(fields[1], @zone_traces[at].zone) else fail Problem.bad_free,
-    burst: fields[2].parse_digits(10) else fail Problem.bad_burst,
-    refaults: fields[3].parse_digits(10) else fail Problem.bad_refaults,
-    stalls: fields[4].parse_digits(10) else fail Problem.bad_stalls,
+    free: parse_free(fields[1], @zone_traces[at].zone) else fail BadSample.bad_free,
+    burst: fields[2].parse_digits(10) else fail BadSample.bad_burst,
+    refaults: fields[3].parse_digits(10) else fail BadSample.bad_refaults,
+    stalls: fields[4].parse_digits(10) else fail BadSample.bad_stalls,
     scale: if fields.get(5) is some(field) {
-      parse_scale(field) else fail Problem.bad_scale
+      parse_scale(field) else fail BadSample.bad_scale
     } else {
       @current_scale
     },
   }
 
   // This comes last, so that a line with any other fault is listed for that.
-  if not line.has_ending { fail Problem.no_ending }
+  if not line.has_ending { fail BadSample.no_ending }
   (at, sample)
 }
 

@@ -14,7 +14,12 @@ fn read_lines(lines: [List<u8>]) -> Trace {
 
 fn read_text(text: Str) -> Trace { read_lines(text.lines().map(line => copy line.bytes)) }
 
-fn problem_in(line: Str) -> Problem? { read_text(line).unread.first()?.problem }
+fn Trace.first_fault(self) -> BadSample? {
+  :bad_sample(fault) = (try @unread.first()).problem else panic("a trace has no other problems")
+  fault
+}
+
+fn problem_in(line: Str) -> BadSample? { read_text(line).first_fault() }
 
 test "each sample goes to its zone, and has the default factor unless it gives one" {
   trace = read_text("Normal 1 2 3 4\n\tDMA  4000\t6 7 8 3000 \nNormal 0 0 0 0")
@@ -44,24 +49,24 @@ test "a line that can't be read says why" {
 
 test "a line with no ending is listed for that only if it would have been a sample" {
   (text, problem) = each(
-    ("DMA 1 2 3 4", some(Problem.no_ending)),
-    ("DMA 1 2 3 4 5 \r", some(Problem.no_ending)),
-    ("DMA 1 2 3", some(Problem.field_count)),
-    ("dma 1 2 3 4", some(Problem.unknown_zone)),
-    ("DMA 1 2 3 4 0", some(Problem.bad_scale)),
+    ("DMA 1 2 3 4", some(BadSample.no_ending)),
+    ("DMA 1 2 3 4 5 \r", some(BadSample.no_ending)),
+    ("DMA 1 2 3", some(BadSample.field_count)),
+    ("dma 1 2 3 4", some(BadSample.unknown_zone)),
+    ("DMA 1 2 3 4 0", some(BadSample.bad_scale)),
     ("# DMA 1 2 3 4", none),
     (" ", none),
   )
 
   var trace = Trace.new(two_zones, current_scale: 10)
   trace.add(Line { file: "t", number: 1, bytes: text, has_ending: false })
-  expect trace.unread.first()?.problem == problem and trace.zone_traces[0].samples.is_empty()
+  expect trace.first_fault() == problem and trace.zone_traces[0].samples.is_empty()
 }
 
 test "reading goes on after a line that can't be read" {
   trace = read_lines([[0xff, 'x'], copy "DMA 1 2 3 4".bytes])
   expect trace.unread
-    == [UnreadLine { file: "t", number: 1, text: "\u{fffd}x", problem: :field_count }]
+    == [UnreadLine { file: "t", number: 1, text: "\u{fffd}x", problem: :bad_sample(:field_count) }]
   expect trace.zone_traces[0].samples.size == 1
 }
 
