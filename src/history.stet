@@ -1,27 +1,32 @@
 // Splits recordings into snapshots, and makes a trace of the intervals between them.
 import ./drift { counts_as, is_near, may_share_machine }
-import ./input_lines { Break, Line, UnreadLine, is_blank_or_comment }
+import ./input_lines { Break, Line, SavedLine, UnreadLine, is_blank_or_comment }
 import ./interval { ImpossibleGrowth }
 import ./limits { Fraction }
 import ./snapshot { Draft, Snapshot, cut_word }
 import ./trace { Sample, Trace }
 import ./zones { Scale, Zone }
 
-// How a complete snapshot relates to the one before it in its file. That has to be near the machine
-// too, so its zones are kept.
+// How a complete snapshot relates to the one before it in its file. A break or an interval only
+// counts if that one is near the machine too, so its zones are kept.
 type Step =
-  | first
+  | no_neighbour       // It begins its file, or follows an incomplete snapshot.
+  | distant_neighbour  // Their zones are too far apart for both to be near the machine's.
   | broken(earlier_zones: Frozen<List<Zone>>, reason: Break)
   | interval(earlier_zones: Frozen<List<Zone>>, samples: List<Sample>)
 
-// A complete snapshot has to wait for the last one, which says what the machine's zones are.
-// `first_line` is how it's listed if it's too far from them.
+// A complete snapshot has to wait for the last one, which says what the machine's zones are. Only
+// then is it known whether its `first_line` has to be listed, and why.
 type Entry =
   | unread(UnreadLine)
-  | complete(first_line: UnreadLine, zones: Frozen<List<Zone>>, step: Step)
+  | complete(first_line: SavedLine, zones: Frozen<List<Zone>>, step: Step)
 
-// `first_line` is how the snapshot is listed if it's never completed.
-data Open { first_line: UnreadLine, draft: Draft }
+// A snapshot that has begun, and hasn't yet ended.
+data Open { first_line: SavedLine, draft: Draft }
+
+spec fn Open.as_incomplete(self) -> Entry {
+  :unread(UnreadLine { line: @first_line, problem: :incomplete })
+}
 
 data Machine { zones: Frozen<List<Zone>>, scale: Scale }
 
@@ -42,7 +47,7 @@ spec fn History.item_count(self) -> Int {
 }
 
 spec fn History.has_just_listed(self, open: Open?) -> Bool {
-  open is some(snapshot) and @entries.last() == :unread(snapshot.first_line)
+  open is some(snapshot) and @entries.last() == snapshot.as_incomplete()
 }
 
 pub fn History.add(edit self, line: Line) {
@@ -66,7 +71,7 @@ pub fn History.add(edit self, line: Line) {
   (word, rest) = cut_word(line.bytes)
   if word == "snapshot" {
     @abandon_open()
-    @open = Open { first_line: line.unread(:incomplete), draft: Draft(rest) }
+    @open = Open { first_line: line.saved(), draft: Draft(rest) }
   } else if word == "end"
       and rest.trim().is_empty()
       and line.has_ending
@@ -75,15 +80,14 @@ pub fn History.add(edit self, line: Line) {
   } else if edit @open is some(open) {
     open.draft.add(line.bytes)
   } else if not is_blank_or_comment(line.bytes) {
-    @entries.push(:unread(line.unread(:outside_snapshot)))
+    @entries.push(:unread(line.saved().unread(:outside_snapshot)))
   }
 }
 
 // No snapshot or interval goes on into the next file.
 pub fn History.end_file(edit self) {
   claim @open is none and @previous is none
-  claim @entries
-    == old @entries + if old @open is some(open) { [Entry.unread(open.first_line)] } else { [] }
+  claim @entries == old @entries + if old @open is some(open) { [open.as_incomplete()] } else { [] }
 
   @abandon_open()
   @previous = none
@@ -94,7 +98,7 @@ fn History.abandon_open(edit self) {
 }
 
 fn History.list_incomplete(edit self, open: Open) {
-  @entries.push(:unread(open.first_line))
+  @entries.push(:unread(open.first_line.unread(:incomplete)))
   @previous = none
 }
 
@@ -104,7 +108,7 @@ fn History.close(edit self, open: Open) {
   claim if @previous is some(later) {
     identical(open.draft.finish(), some(later))
       and @entries.last() is some(:complete(line, zones, step))
-      and line == UnreadLine { ..open.first_line, problem: :other_zones }
+      and line == open.first_line
       and zones.value == later.zones()
       and (old self).step_to(later) returns made
       and made == step
@@ -119,7 +123,7 @@ fn History.close(edit self, open: Open) {
   step = @step_to(later) catch ImpossibleGrowth {} { return @list_incomplete(open) }
   zones = @zones_of(later)
 
-  @entries.push(:complete(UnreadLine { ..open.first_line, problem: :other_zones }, zones, step))
+  @entries.push(:complete(open.first_line, zones, step))
   @machine = Machine { zones, scale: later.scale }
   @previous = later
 }
@@ -137,7 +141,7 @@ fn History.zones_of(self, snapshot: Snapshot) -> Frozen<List<Zone>> {
 // Fails if `later` has an impossible number, which only shows beside the earlier one.
 fn History.step_to(self, later: Snapshot) -> Step {
   // Neighbours that may have the machine's zones give their samples, or else the later is listed.
-  claim (fails or result != :first)
+  claim (fails or result is :broken(_, _) | :interval(_, _))
     == (@previous is some(earlier)
       and may_share_machine(earlier.zones(), later.zones(), @max_drift))
   claim if succeeds and result is :broken(zones, _) | :interval(zones, _) {
@@ -150,9 +154,9 @@ fn History.step_to(self, later: Snapshot) -> Step {
       and given == samples
   }
 
-  earlier = @previous else return :first
+  earlier = @previous else return :no_neighbour
   earlier_zones = @zones_of(earlier)
-  if not may_share_machine(earlier_zones, later.zones(), @max_drift) { return :first }
+  if not may_share_machine(earlier_zones, later.zones(), @max_drift) { return :distant_neighbour }
   samples = interval.samples_between(earlier, later) catch Break(reason) {
     return :broken(earlier_zones, reason)
   }
@@ -176,10 +180,12 @@ spec fn Entry.samples_for(self, machine_zones: [Zone], max_drift: Fraction) -> L
 spec fn Entry.listing_for(self, machine_zones: [Zone], max_drift: Fraction) -> UnreadLine? {
   match self {
     :unread(line) => line
-    :complete(line, zones, _) if not counts_as(zones, machine_zones, max_drift) => line
+    :complete(line, zones, _) if not counts_as(zones, machine_zones, max_drift) => {
+      UnreadLine { line, problem: :other_zones }
+    }
     :complete(line, _, :broken(earlier_zones, reason))
         if counts_as(earlier_zones, machine_zones, max_drift) => {
-      UnreadLine { ..line, problem: :no_interval(reason) }
+      UnreadLine { line, problem: :no_interval(reason) }
     }
     :complete(_, _, _) => none
   }
@@ -211,10 +217,10 @@ pub fn History.to_trace(self, current: Scale) -> Trace {
     match entry {
       :unread(line) => trace.add_unread(line)
       :complete(line, zones, _) if not is_near(zones, machine_zones, @max_drift) =>
-        trace.add_unread(line)
+        trace.add_unread(line.unread(:other_zones))
       :complete(line, _, :broken(earlier, reason))
           if is_near(earlier, machine_zones, @max_drift) => {
-        trace.add_unread(UnreadLine { ..line, problem: :no_interval(reason) })
+        trace.add_unread(line.unread(:no_interval(reason)))
       }
       :complete(_, _, :interval(earlier, samples))
           if is_near(earlier, machine_zones, @max_drift) => {

@@ -48,7 +48,7 @@ fn name_of(problem: input_lines.Problem) -> Text {
 
 fn listed(files: [Text], max_drift: Fraction = 0.01) -> List<Text> {
   unread = read_files(files, max_drift).to_trace(10).unread
-  unread.map(line => "{line.file}:{line.number} {name_of(line.problem)}")
+  unread.map(each => "{each.line.file}:{each.line.number} {name_of(each.problem)}")
 }
 
 test "neighbours in one file make an interval" {

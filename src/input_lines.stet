@@ -3,14 +3,21 @@
 // `bytes` leaves out the LF or CR LF, which only the last line of a file can lack.
 pub data Line { file: Str, number: Int, bytes: [u8], has_ending: Bool }
 
-pub data UnreadLine { file: Text, number: Int, text: Text, problem: Problem }
+// What's kept of a line so that it can be shown later.
+pub data SavedLine { file: Text, number: Int, text: Text }
 
-pub fn Line.unread(self, problem: Problem) -> UnreadLine {
-  UnreadLine { file: @file, number: @number, text: @bytes.utf8_lossy(), problem }
+pub fn Line.saved(self) -> SavedLine {
+  SavedLine { file: @file, number: @number, text: @bytes.utf8_lossy() }
 }
 
-pub spec fn UnreadLine.shows(self, line: Line) -> Bool {
+pub spec fn SavedLine.shows(self, line: Line) -> Bool {
   @file == line.file and @number == line.number and @text == line.bytes.utf8_lossy()
+}
+
+pub data UnreadLine { line: SavedLine, problem: Problem }
+
+pub fn SavedLine.unread(take self, problem: Problem) -> UnreadLine {
+  UnreadLine { line: self, problem }
 }
 
 // The first is for a trace, and the rest are for a recording.

@@ -179,9 +179,11 @@ pub fn unread_lines(lines: [UnreadLine]) -> Text {
   text
 }
 
-fn unread_entry(line: UnreadLine) -> Text {
+fn unread_entry(unread: UnreadLine) -> Text {
+  UnreadLine { line, problem } = unread
+
   // Tabs only separate fields, so they needn't show as damage.
-  entry = "{line.file}:{line.number}: {line.problem.message()}: {line.text.replace("\t", " ")}"
+  entry = "{line.file}:{line.number}: {problem.message()}: {line.text.replace("\t", " ")}"
   "{printf.replace_control_chars(entry)}\n"
 }
 

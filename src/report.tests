@@ -1,5 +1,6 @@
 import random
 import ./descent { Candidate }
+import ./input_lines { SavedLine }
 import ./limits { ScaleRange }
 import ./trace { Sample }
 import ./simulated_zone { Workload, prices }
@@ -138,14 +139,8 @@ test "where a gap is measured, the cautions leave out the factors of those that 
 }
 
 test "an unread line can't control the terminal" {
-  line = UnreadLine {
-    file: "a\nb",
-    number: 7,
-    text: "x\t\u{1b}[2J",
-    problem: :bad_sample(:unknown_zone),
-  }
-
-  expect unread_lines([line])
+  line = SavedLine { file: "a\nb", number: 7, text: "x\t\u{1b}[2J" }
+  expect unread_lines([line.unread(:bad_sample(:unknown_zone))])
     == "1 trace line could not be read:\na\u{fffd}b:7: no --zone has this name: x \u{fffd}[2J\n"
 }
 

@@ -51,7 +51,7 @@ pub fn Trace.add(edit self, line: Line) {
     @zone_traces == old @zone_traces
       and (old @unread).is_prefix_of(@unread)
       and @unread.last() is some(entry)
-      and entry.shows(line)
+      and entry.line.shows(line)
   }
 
   // A line that may have been cut short is never used, however whole it looks.
@@ -59,7 +59,7 @@ pub fn Trace.add(edit self, line: Line) {
 
   if is_blank_or_comment(line.bytes) { return }
   (at, sample) = @parse(line) catch fault {
-    @unread.push(line.unread(:bad_sample(fault)))
+    @unread.push(line.saved().unread(:bad_sample(fault)))
     return
   }
 

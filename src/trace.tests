@@ -65,8 +65,8 @@ test "a line with no ending is listed for that only if it would have been a samp
 
 test "reading goes on after a line that can't be read" {
   trace = read_lines([[0xff, 'x'], copy "DMA 1 2 3 4".bytes])
-  expect trace.unread
-    == [UnreadLine { file: "t", number: 1, text: "\u{fffd}x", problem: :bad_sample(:field_count) }]
+  line = input_lines.SavedLine { file: "t", number: 1, text: "\u{fffd}x" }
+  expect trace.unread == [UnreadLine { line, problem: :bad_sample(:field_count) }]
   expect trace.zone_traces[0].samples.size == 1
 }
 
