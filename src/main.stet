@@ -4,6 +4,7 @@ import io
 import streams
 import system
 import ./advice { Refusal }
+import ./collector { Collector }
 import ./history { History }
 import ./input_lines { Line }
 import ./limits { Fraction, Limits }
@@ -67,15 +68,15 @@ fn each_line(take reader: io.Reader, handle: fn([u8], Bool)) {
   }
 }
 
-fn read_into(edit trace: Trace, take reader: io.Reader, file: Str) {
-  claim trace.zones() == (old trace).zones() and trace.current_scale == old trace.current_scale
-  claim if succeeds { each_line returned _ }
+fn read_file(edit collector: Collector, take reader: io.Reader, file: Str) {
+  claim collector.has_settings_of(old collector)
+  claim if succeeds { each_line returned _ and Collector.end_file returned _ }
 
   var number = 0
   each_line(reader, (bytes, has_ending) => {
-    // Every line reaches the trace once, whole, and under its own number.
-    claim Trace.add.calls.size == 1 and number == old number + 1
-    claim any Trace.add(_, line) returned _ {
+    // Every line reaches the collector once, whole, and under its own number.
+    claim Collector.add.calls.size == 1 and number == old number + 1
+    claim any Collector.add(_, line) returned _ {
       line.bytes == bytes
         and line.file == file
         and line.number == number
@@ -83,99 +84,57 @@ fn read_into(edit trace: Trace, take reader: io.Reader, file: Str) {
     }
 
     number += 1
-    trace.add(Line { file, number, bytes, has_ending })
+    collector.add(Line { file, number, bytes, has_ending })
   })
+
+  collector.end_file()
 }
 
-fn read_traces(options: Options) -> Trace {
-  claim if succeeds { result.zones() == zone_argument.to_zones(options.zones) }
-
-  // Every file is read to its end, or else the run stops.
-  claim if succeeds {
-    read_into never failed and read_into.calls.size == max(options.traces.size, 1)
-  }
-
-  claim if succeeds {
-    every file in options.traces { read_into(file: file.text()) returned _ }
-  }
-
+fn collector_for(options: Options) -> Collector {
   claim before Trace.new(_, scale) { scale == (options.current else 10) }
-  claim if succeeds { result.current_scale == (options.current else 10) }
 
-  var trace =
-    Trace(zone_argument.to_zones(options.zones), options.current else kernel_default_scale)
-  if options.traces.is_empty() { read_into(edit trace, io.stdin(), "-") }
-  for file in options.traces {
-    read_into(edit trace, io.reader_or_stdin(file.path()), file.text())
+  if options.snapshots {
+    return :recordings(History(options.max_drift else default_max_drift))
   }
 
-  trace
-}
-
-fn read_recording(edit history: History, take reader: io.Reader, file: Str) {
-  claim if succeeds { each_line returned _ and History.end_file returned _ }
-
-  var number = 0
-  each_line(reader, (bytes, has_ending) => {
-    // Every line reaches the history once, whole, and under its own number.
-    claim History.add.calls.size == 1 and number == old number + 1
-    claim any History.add(_, line) returned _ {
-      line.bytes == bytes
-        and line.file == file
-        and line.number == number
-        and line.has_ending == has_ending
-    }
-
-    number += 1
-    history.add(Line { file, number, bytes, has_ending })
-  })
-
-  history.end_file()
-}
-
-fn read_snapshots(options: Options) -> Trace {
-  // Every file is read to its end, or else the run stops.
-  claim if succeeds {
-    read_recording never failed and read_recording.calls.size == max(options.traces.size, 1)
-  }
-
-  claim if succeeds {
-    every file in options.traces { read_recording(file: file.text()) returned _ }
-  }
-
-  claim if succeeds {
-    last History.to_trace returned made and identical(result, made)
-  }
-
-  claim before History.to_trace(made, _) { made.max_drift == (options.max_drift else 0.01) }
-
-  var history = History(options.max_drift else default_max_drift)
-  if options.traces.is_empty() { read_recording(edit history, io.stdin(), "-") }
-  for file in options.traces {
-    read_recording(edit history, io.reader_or_stdin(file.path()), file.text())
-  }
-
-  history.to_trace(options.current else history.last_scale() else kernel_default_scale)
+  :traces(Trace(zone_argument.to_zones(options.zones), options.current else kernel_default_scale))
 }
 
 fn read_input(options: Options) -> Trace {
-  claim before read_traces(asked) { identical(asked, options) and not options.snapshots }
-  claim before read_snapshots(asked) { identical(asked, options) and options.snapshots }
-  claim fails == (read_traces failed _ or read_snapshots failed _)
+  // Every file is read to its end, or else the run stops, and nothing else stops it.
+  claim fails == (io.reader_or_stdin failed _ or read_file failed _)
+  claim if succeeds { read_file.calls.size == max(options.traces.size, 1) }
+  claim if succeeds {
+    every file in options.traces { read_file(file: file.text()) returned _ }
+  }
+
+  // The files are read as what the options say that they are.
+  claim before History.to_trace(made, _) {
+    options.snapshots and made.max_drift == (options.max_drift else 0.01)
+  }
+
   claim if succeeds and options.snapshots {
-    last read_snapshots returned made and identical(result, made)
+    last History.to_trace returned made and identical(result, made)
   }
 
   claim if succeeds and not options.snapshots {
-    last read_traces returned made
-      and identical(result, made)
-      and result.zones() == zone_argument.to_zones(options.zones)
+    result.zones() == zone_argument.to_zones(options.zones)
       and result.current_scale == (options.current else 10)
   }
 
   claim if succeeds and options.current is some(given) { result.current_scale == given }
 
-  if options.snapshots { read_snapshots(options) } else { read_traces(options) }
+  var collector = collector_for(options)
+  if options.traces.is_empty() { read_file(edit collector, io.stdin(), "-") }
+  for file in options.traces {
+    read_file(edit collector, io.reader_or_stdin(file.path()), file.text())
+  }
+
+  match take collector {
+    :traces(trace) => trace
+    :recordings(history) =>
+      history.to_trace(options.current else history.last_scale() else kernel_default_scale)
+  }
 }
 
 fn complain(outcome: Outcome, message: Str) -> Outcome {
