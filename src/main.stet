@@ -6,7 +6,7 @@ import system
 import ./advice { Refusal }
 import ./collector { Collector }
 import ./history { History }
-import ./input_lines { Line }
+import ./input_lines { Line, UnreadLine }
 import ./limits { Fraction, Limits }
 import ./model { Prices }
 import ./printed_trace
@@ -49,11 +49,16 @@ data Options {
 
 Options is cli.Cli { traces as "TRACE", zones as "-z --zone NAME=PAGES[:MIN]" }
 
-table Outcome         | exit_code: u8 {
-  advised             | 0
-  advised_with_unread | 1
-  not_advised         | 2
-  output_lost         | 3
+// The answer is a recommendation, or with --print-trace a trace.
+table Outcome          | exit_code: u8 {
+  answered             | 0
+  answered_with_unread | 1
+  no_answer            | 2
+  output_lost          | 3
+}
+
+fn outcome_of_answer(unread: [UnreadLine]) -> Outcome {
+  if unread.is_empty() { :answered } else { :answered_with_unread }
 }
 
 // This is like io.Reader.each_line, but also tells `handle` whether the line ended in an LF.
@@ -176,10 +181,10 @@ fn run(options: Options) -> Outcome {
 
   // The output begins with that report, unless a file couldn't be read or the advice was refused.
   claim if succeeds {
-    (result == :not_advised) == (read_input failed _ or advice.advise failed _)
+    (result == :no_answer) == (read_input failed _ or advice.advise failed _)
   }
 
-  claim if succeeds and result != :not_advised {
+  claim if succeeds and result != :no_answer {
     last report.recommendation returned text
       and io.printed() is some(output)
       and output.starts_with(text)
@@ -188,15 +193,15 @@ fn run(options: Options) -> Outcome {
   // The output ends with the unread lines, even if there's no advice.
   claim if succeeds and last read_input returned recorded {
     if recorded.unread.is_empty() {
-      result is :advised | :not_advised
+      result is :answered | :no_answer
     } else {
-      result is :advised_with_unread | :not_advised
+      result is :answered_with_unread | :no_answer
         and io.printed() is some(output)
         and output.ends_with(report.unread_lines(recorded.unread))
     }
   }
 
-  recorded = read_input(options) catch e { return complain(:not_advised, "{e}") }
+  recorded = read_input(options) catch e { return complain(:no_answer, "{e}") }
   Options { min_scale, max_scale, min_gap, max_gap, .. } = options
   bounds = Limits { min_scale, max_scale, min_gap, max_gap }
   prices = Prices { refault: options.refault_cost, stall: options.stall_cost }
@@ -205,7 +210,7 @@ fn run(options: Options) -> Outcome {
     // The unread lines may be why there are no samples.
     if not recorded.unread.is_empty() { io.write_stdout(report.unread_lines(recorded.unread)) }
     return complain(
-      :not_advised,
+      :no_answer,
       report.refusal(reason, bounds, advice.zones_of(recorded.zone_traces)),
     )
   }
@@ -215,9 +220,8 @@ fn run(options: Options) -> Outcome {
     io.write_stdout("Where --zone gave no MIN, the kernel's default at boot is assumed.\n")
   }
 
-  if recorded.unread.is_empty() { return :advised }
-  io.write_stdout("\n{report.unread_lines(recorded.unread)}")
-  :advised_with_unread
+  if not recorded.unread.is_empty() { io.write_stdout("\n{report.unread_lines(recorded.unread)}") }
+  outcome_of_answer(recorded.unread)
 }
 
 fn print_trace(options: Options) -> Outcome {
@@ -230,21 +234,21 @@ fn print_trace(options: Options) -> Outcome {
   // The output ends with the unread lines, even if there are no samples.
   claim if succeeds and last read_input returned recorded {
     if recorded.unread.is_empty() {
-      result is :advised | :not_advised
+      result is :answered | :no_answer
     } else {
-      result is :advised_with_unread | :not_advised
+      result is :answered_with_unread | :no_answer
         and io.printed() is some(output)
         and output.ends_with(printed_trace.unread_lines(recorded.unread))
     }
   }
 
-  recorded = read_input(options) catch e { return complain(:not_advised, "{e}") }
+  recorded = read_input(options) catch e { return complain(:no_answer, "{e}") }
   has_samples = recorded.zone_traces.any(zone_trace => not zone_trace.samples.is_empty())
   if has_samples { io.write_stdout(printed_trace.options_and_samples(recorded)) }
   if not recorded.unread.is_empty() { io.write_stdout(printed_trace.unread_lines(recorded.unread)) }
 
-  if not has_samples { return complain(:not_advised, Refusal.no_samples.message) }
-  if recorded.unread.is_empty() { :advised } else { :advised_with_unread }
+  if not has_samples { return complain(:no_answer, Refusal.no_samples.message) }
+  outcome_of_answer(recorded.unread)
 }
 
 fn main() -> u8 {
