@@ -70,14 +70,19 @@ pub fn recommended_scale(report: [Str]) -> Int {
 }
 
 const readme: Str = embed "../README.md"
-const example_trace: Str = embed "../examples/trace.txt"
+const example_recording: [u8] = embed "../examples/recording.txt"
+const example_trace: [u8] = embed "../examples/trace.txt"
 
-test "the example in README.md prints what it says there" with scenarios {
-  arguments =
-    "--zone DMA32=480000:1960 --zone Normal=3600000:14700 --max-gap 0.02 examples/trace.txt"
-  scenarios.run(main, autostart: false, files: [("examples/trace.txt", example_trace)], () => {
+test "each example in README.md prints what it says there" with scenarios {
+  (arguments, exit_code) = each(
+    ("--snapshots examples/recording.txt", 0),
+    ("--zone DMA32=480000:1960 --zone Normal=3600000:14700 --max-gap 0.02 examples/trace.txt", 1),
+  )
+
+  files = [("examples/recording.txt", example_recording), ("examples/trace.txt", example_trace)]
+  scenarios.run(main, autostart: false, files: files, () => {
     outcome = run_command(arguments)
-    expect outcome.exit_code == 1 and outcome.stderr == ""
+    expect outcome.exit_code == exit_code and outcome.stderr == ""
     shown =
       outcome.stdout.lines().map(line => if line == "" { "" } else { "    {line}" }).join("\n")
     expect readme.contains("out/wmtune {arguments}\n\nThat prints:\n\n{shown}\n\n")
