@@ -1,5 +1,5 @@
-import ./trace { Sample }
 import ./simulated_zone { Workload, prices, recorded_cost }
+import ./trace { Sample }
 
 const open = Limits { min_scale: 1, max_scale: 3000, min_gap: 0, max_gap: 1 }
 const unsampled = ZoneTrace { zone: Zone { name: "DMA", size: 10_000, min: 80 } }

@@ -1,6 +1,5 @@
 // Keeps a zone's samples in order of their bursts, so that those on one side of a burst can be
-// found without a pass over the rest. Only this module can make these types, so the order always
-// holds.
+// found without a pass over the rest. Only this module can make these types.
 import ./fits { Demand, Fit }
 import ./trace { Count, Sample }
 import ./zones { Pages, Zone }

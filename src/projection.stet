@@ -11,7 +11,7 @@ import ./nearest { LargestBurst, Matches }
 import ./stalls { total_unsavable }
 import ./zones { Pages, Zone }
 
-// These follow the measured gap's own curves. `multiple` scales the stalls of its few samples up to
+// These follow the measured gap's own curves. `multiple` scales the stalls of its samples up to
 // those of all that are matched with them.
 data MatchedBursts { gap_fit: Fit, multiple: F64 }
 
@@ -61,8 +61,7 @@ fn LargerBursts.stalls_under<T: Elementary>(self, gap: T) -> T {
 
 pub type Projection { matched: MatchedBursts, larger: LargerBursts, unsavable_stalls: F64 }
 
-// `at_gap` is the samples at the measured gap. `all` is all of the zone's, and `zone_fit` their
-// fit.
+// `at_gap` is the samples at the measured gap, and `zone_fit` is fitted to `all` of the zone's.
 pub fn Projection.new(
   zone: Zone,
   gap: Pages,

@@ -2,8 +2,8 @@ import random
 import ./descent { Candidate }
 import ./input_lines { SavedLine }
 import ./limits { ScaleRange }
-import ./trace { Sample }
 import ./simulated_zone { Workload, prices }
+import ./trace { Sample }
 
 const open = Limits { min_scale: 1, max_scale: 3000, min_gap: 0, max_gap: 1 }
 const dma = Zone { name: "DMA", size: 3840, min: 8 }

@@ -1,8 +1,7 @@
 // Divides stalls into two kinds. Every stall is of just one, whether it's recorded or predicted.
 //
-// A *savable* stall is one that the gap may have caused, so it's predicted by a curve. An
-// *unsavable* one is predicted to be the same under every gap, unless a measured gap shows
-// otherwise.
+// The gap may have caused a *savable* stall, so a curve predicts those. No gap is predicted to save
+// an *unsavable* one, unless a measured gap shows that it does.
 import ./trace { Count, Sample }
 import ./zones { Zone }
 

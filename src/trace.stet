@@ -1,5 +1,5 @@
-// A trace is each zone's samples. They're read from lines of ZONE FREE BURST REFAULTS STALLS
-// [SCALE], or added an interval at a time.
+// Builds a trace, which has each zone's samples. They come from the intervals between snapshots, or
+// from lines of ZONE FREE BURST REFAULTS STALLS [SCALE].
 import ./input_lines { BadSample, Line, UnreadLine, is_blank_or_comment }
 import ./zones { Pages, Scale, Zone, parse_scale }
 
